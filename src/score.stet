@@ -1,0 +1,147 @@
+// The score's text format, and the material that each part gets from it. README.md has an example.
+
+// A part's name is also a file's name, so it has to be safe on any disk, even one that ignores
+// case.
+const max_name_size = 100
+
+// Who a section is for.
+type Audience = everyone | some_parts(List<Text>) | own_part(Text)
+
+// `text` is the section as an engraver gets it. `line_number` is that of its heading.
+data Section { audience: Audience, text: Text, line_number: Int }
+
+pub type Score { sections: List<Section> }
+
+pub type Mistake =
+  | not_utf8
+  | outside_section(line_number: Int)
+  | bad_heading(line_number: Int)
+  | bad_name(line_number: Int)
+  | repeated_part(line_number: Int, name: Text)
+  | unknown_part(line_number: Int, name: Text)
+  | after_end(line_number: Int)
+  | no_end
+  | no_parts
+
+pub Mistake is Shown {
+  fn text(self) -> LogLine {
+    match self {
+      :not_utf8 => "it isn't UTF-8 text"
+      :outside_section(line) => "line {line} comes before the first heading"
+      :bad_heading(line) => "line {line} should be [part NAME], [shared], [shared NAME...] or [end]"
+      :bad_name(line) =>
+        "line {line}: a name is up to {max_name_size} of a-z, 0-9 and inner hyphens"
+      :repeated_part(line, name) => "line {line}: there's already a part called {name}"
+      :unknown_part(line, name) => "line {line}: there's no part called {name}"
+      :after_end(line) => "line {line} comes after [end]"
+      :no_end => "it doesn't finish with [end], so it may be only partly saved"
+      :no_parts => "it has no parts"
+    }
+  }
+}
+
+fn is_name(word: Str) -> Bool {
+  1 <= word.size <= max_name_size
+    and word.bytes.all(byte => byte is 'a'..='z' | '0'..='9' | '-')
+    and not word.starts_with("-")
+    and not word.ends_with("-")
+}
+
+// Begins the section that a heading opens. The names in a shared heading are left out of its text,
+// so that sharing a passage with one more player doesn't change the others' parts.
+fn open_section(heading: Str, line_number: Int) -> Section {
+  inside = heading.strip_prefix("[")?.strip_suffix("]") else fail Mistake.bad_heading(line_number)
+  words = inside.words().list()
+  (audience, text): (Audience, Text) = match words {
+    ["part", name] => (:own_part(name), "[part {name}]\n")
+    ["shared"] => (:everyone, "[shared]\n")
+    ["shared", ..] => (:some_parts(words[1..].map(name => "{name}")), "[shared]\n")
+    else => fail Mistake.bad_heading(line_number)
+  }
+
+  if not words[1..].all(name => is_name(name)) { fail Mistake.bad_name(line_number) }
+  Section { audience, text, line_number }
+}
+
+fn read_sections(text: Str) -> List<Section> {
+  var sections = List<Section>(), has_ended = false
+  for index, whole_line in text.lines() {
+    line = whole_line.trim_end()
+    line_number = index + 1
+    if line.is_empty() or line.starts_with("#") { continue }
+    if has_ended { fail Mistake.after_end(line_number) }
+
+    if line == "[end]" {
+      has_ended = true
+    } else if line.starts_with("[") {
+      sections.push(open_section(line, line_number))
+    } else {
+      edit section = sections.last() else fail Mistake.outside_section(line_number)
+      section.text.add("{line}\n")
+    }
+  }
+
+  if not has_ended { fail Mistake.no_end }
+  sections
+}
+
+fn check_names(sections: [Section]) {
+  var parts = Set<Text>()
+  for section in sections {
+    if section.audience is :own_part(name) and not parts.add(name) {
+      fail Mistake.repeated_part(section.line_number, name)
+    }
+  }
+
+  if parts.is_empty() { fail Mistake.no_parts }
+
+  // A misspelled name would silently keep shared material from a player.
+  for section in sections {
+    :some_parts(names) = section.audience else continue
+    if names.first_where(name => not parts.has(name)) is some(unknown) {
+      fail Mistake.unknown_part(section.line_number, unknown)
+    }
+  }
+}
+
+pub fn parse(saved: [u8]) -> Score {
+  sections = read_sections(saved.utf8() else fail Mistake.not_utf8)
+  check_names(sections)
+  Score { sections }
+}
+
+pub fn Score.part_names(self) -> List<Text> {
+  claim every section in @sections {
+    if section.audience is :own_part(name) { result.has(name) }
+  }
+
+  var names = List<Text>()
+  for section in @sections {
+    if section.audience is :own_part(name) { names.push(name) }
+  }
+
+  names
+}
+
+fn Section.is_for(self, part: Str) -> Bool {
+  match @audience {
+    :everyone => true
+    :some_parts(names) => names.any(name => name == part)
+    :own_part(name) => name == part
+  }
+}
+
+// Returns all that the engraver is told about a part, a section at a time. It sees nothing else of
+// the score, so a part can't depend on anything that's left out here.
+pub fn Score.material_for(self, part: Str) -> List<Text> {
+  // A player never misses their own music, or a marking that's shared with them.
+  claim every section in @sections {
+    match section.audience {
+      :everyone => result.has(section.text)
+      :some_parts(names) => names.all(name => name != part) or result.has(section.text)
+      :own_part(name) => name != part or result.has(section.text)
+    }
+  }
+
+  @sections.filter(section => section.is_for(part)).map(section => section.text)
+}

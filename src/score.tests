@@ -1,0 +1,77 @@
+const trio = """
+  # Second draft
+  [shared]
+  tempo Allegro
+
+  [shared violin viola]
+  con sordino
+  [part violin]
+  g a b
+    [c e g]
+  [part viola]
+  c d e
+  [part horn]
+  f f f
+  [end]
+  """
+
+test "a part gets its own section and the shared ones that are for it" {
+  score = parse(trio)
+  expect score.part_names() == ["violin", "viola", "horn"]
+  expect score.material_for("violin").join("")
+    == "[shared]\ntempo Allegro\n[shared]\ncon sordino\n[part violin]\ng a b\n  [c e g]\n"
+  expect score.material_for("horn").join("") == "[shared]\ntempo Allegro\n[part horn]\nf f f\n"
+}
+
+// Lists the parts of the trio whose material is changed by an edit.
+fn affected_by(before: Str, after: Str) -> Text {
+  original = parse(trio)
+  edited = parse(trio.replace(before, after))
+  original.part_names()
+    .filter(name => original.material_for(name) != edited.material_for(name))
+    .join(" ")
+}
+
+expect affected_by("f f f", "f g f") == "horn"
+expect affected_by("Allegro", "Adagio") == "violin viola horn"
+expect affected_by("con sordino", "senza sordino") == "violin viola"
+expect affected_by("[shared violin viola]", "[shared violin viola horn]") == "horn"
+expect affected_by("[shared violin viola]", "[shared violin]") == "viola"
+expect affected_by("[end]", "[shared]\nfine\n[end]") == "violin viola horn"
+expect affected_by("[end]", "[part oboe]\n[end]") == ""
+expect affected_by("# Second", "\u{feff}# Third") == ""
+expect affected_by("\n", " \r\n\r\n") == ""
+
+test "each mistake is refused, with its line" {
+  expect parse([0xff]) fails :not_utf8
+  expect parse("") fails :no_end
+  expect parse("[shared]\n[end]") fails :no_parts
+  expect parse("\nc d e\n[part a]\n[end]") fails :outside_section(2)
+  expect parse("[part a]\n[end]\n# fine\nc") fails :after_end(4)
+  expect parse("[part a]\n[part a]\n[end]") fails :repeated_part(2, "a")
+  expect parse("[part a]\n[shared a b]\n[end]") fails :unknown_part(2, "b")
+}
+
+test "a heading has one of the known forms" {
+  heading = each("[", "[]", "[part]", "[part a b]", "[part a", "[tempo]", "[part a] c")
+  expect parse("{heading}\n[end]") fails :bad_heading(1)
+}
+
+test "a name has to be safe as a file's name" {
+  name = each("../a", "a/b", ".", "-a", "a-", "Horn", "flöte")
+  expect parse("[part {name}]\n[end]") fails :bad_name(1)
+  expect parse("[part {"a".repeat(101)}]\n[end]") fails :bad_name(1)
+  expect parse("[part {"a".repeat(98)}-2]\n[end]").part_names().size == 1
+}
+
+test "a score that's cut off anywhere is refused" {
+  expect parse(trio.bytes[..each(0..trio.size)]) fails _
+}
+
+test "a damaged score is read or refused, without a panic" (position: u8, byte: u8) {
+  var damaged = copy trio.bytes
+  damaged[Int(position) % trio.size] = byte
+  score = parse(damaged) catch _ { return }
+  expect score.part_names()
+    .all(name => score.material_for(name).join("").contains("[part {name}]\n"))
+}

@@ -1,0 +1,162 @@
+// Decides what to engrave, what to cancel and when a set is complete. It knows nothing about
+// processes or files, so its rules can be proved.
+
+// Everything that a part depends on. `engraver` tells one version of that program from another.
+pub data Source { engraver: Text, material: List<Text> }
+
+// One save of the score, and the source of each of its parts by name.
+pub data Revision { score: List<u8>, parts: Map<Text, Source> }
+
+pub type RunId = distinct Int
+pub data Run { part: Text, source: Source, is_canceled: Bool = false }
+
+// The pages that a run made, with the source that it was given.
+pub data Engraving { source: Source, pages: List<u8> }
+
+pub data Policy { max_running: Size }
+
+// A canceled run stays in `runs`, and keeps its place, until its engraver has really gone.
+pub type Plan {
+  policy: Policy,
+  revision: Revision,
+  runs: Map<RunId, Run> = Map(),
+  next_id: Int = 1,
+  engravings: Map<Text, Engraving> = Map(),
+  failed: Set<Text> = Set(),
+}
+  claim @runs.size <= @policy.max_running
+  claim every id, _ in @runs { Int(id) < @next_id }
+
+  // Neither a finished part nor a run that's still wanted is ever out of date.
+  claim every part, engraving in @engravings { @revision.parts.get(part) == engraving.source }
+  claim every _, run in @runs {
+    run.is_canceled or @revision.parts.get(run.part) == run.source
+  }
+
+// The plan for a score that hasn't been read yet.
+pub fn Plan.new(policy: Policy) -> Plan {
+  Plan { policy, revision: Revision { score: [], parts: Map() } }
+}
+
+fn Run.is_made_obsolete_by(self, revision: Revision) -> Bool {
+  not @is_canceled and revision.parts.get(@part) != @source
+}
+
+// Moves on to a newer save, and returns the runs that it has made obsolete.
+pub fn Plan.revise(edit self, take revision: Revision) -> List<RunId> {
+  claim identical(@revision, old revision)
+
+  // Exactly the parts whose source is unchanged are kept.
+  claim every part: Text {
+    @engravings.get(part)
+      == if @revision.parts.get(part) == (old @revision).parts.get(part) {
+        (old @engravings).get(part)
+      } else {
+        none
+      }
+  }
+
+  // Exactly the outdated runs are canceled, and a later save never brings one back.
+  claim every id, run in old @runs {
+    is_outdated = @revision.parts.get(run.part) != run.source
+    @runs.get(id) == Run { ..run, is_canceled: run.is_canceled or is_outdated }
+      and result.has(id) == (is_outdated and not run.is_canceled)
+  }
+
+  obsolete = @runs.keys().filter(id => @runs[id].is_made_obsolete_by(revision))
+  for _, edit run in @runs {
+    if run.is_made_obsolete_by(revision) { run.is_canceled = true }
+  }
+
+  @engravings.retain((part, engraving) => revision.parts.get(part) == engraving.source)
+  @failed.clear()
+  @revision = revision
+  obsolete
+}
+
+fn Plan.is_due(self, part: Text) -> Bool {
+  not @engravings.has(part)
+    and not @failed.has(part)
+    and not @runs.any((_, run) => run.part == part and not run.is_canceled)
+}
+
+// Returns the run to start for the first part that needs one, if there's room.
+pub fn Plan.start_next(edit self) -> (RunId, Run)? {
+  claim (result is not none)
+    == old (@runs.size < @policy.max_running and any part, _ in @revision.parts { @is_due(part) })
+
+  // The run is new, and its part is neither engraved nor being engraved already.
+  claim if result is some((id, run)) {
+    not (old @runs).has(id)
+      and @runs.get(id) == run
+      and not @engravings.has(run.part)
+      and every _, other in old @runs { other.is_canceled or other.part != run.part }
+  }
+
+  claim every id, run in old @runs { @runs.get(id) == run }
+  claim identical(@engravings, old @engravings) and identical(@revision, old @revision)
+
+  if @runs.size >= @policy.max_running { return none }
+  part = try @revision.parts.keys().first_where(name => @is_due(name))
+  id = RunId(@next_id)
+  run = Run { part, source: @revision.parts[part] }
+  @next_id += 1
+  @runs[id] = run
+  (id, run)
+}
+
+pub fn Plan.run(self, id: RunId) -> read Run? { @runs.get(id) }
+
+// What became of a run that has ended.
+pub type Verdict = engraved | discarded | given_up
+
+// Records the end of a run. `pages` is none unless it succeeded.
+pub fn Plan.finish(edit self, id: RunId, take pages: List<u8>?) -> Verdict {
+  require @runs.has(id)
+
+  // Pages are kept only from a run that succeeded and was never canceled, under its own source.
+  claim every part: Text {
+    ended = (old @runs)[id]
+    if part == ended.part and not ended.is_canceled and old pages is some(made) {
+      @engravings.get(part) == Engraving { source: ended.source, pages: made }
+    } else {
+      @engravings.get(part) == (old @engravings).get(part)
+    }
+  }
+
+  claim every other: RunId {
+    @runs.get(other) == if other == id { none } else { (old @runs).get(other) }
+  }
+
+  claim identical(@revision, old @revision)
+
+  run = @runs.swap_remove(id) else panic("it was required to be running")
+  if run.is_canceled { return :discarded }
+  if take pages is some(made) {
+    @engravings[run.part] = Engraving { source: run.source, pages: made }
+    return :engraved
+  }
+
+  @failed.add(run.part)
+  :given_up
+}
+
+// Only `complete_set` can make one of these, and nothing else can be published.
+pub check CompleteSet { pub score: [u8], pub parts: read Map<Text, Engraving> }
+
+pub fn Plan.complete_set(self) -> CompleteSet? {
+  claim (result is not none)
+    == (@revision.parts.size > 0 and every part, _ in @revision.parts { @engravings.has(part) })
+
+  // No player is left out or handed a part from another revision, and there's no stray part.
+  claim if result is some(set) {
+    set.score == @revision.score
+      and identical(set.parts, @engravings)
+      and (every part, source in @revision.parts { set.parts.get(part)?.source == source })
+      and every part, _ in set.parts { @revision.parts.has(part) }
+  }
+
+  if @revision.parts.is_empty() { return none }
+  if not @revision.parts.all((part, _) => @engravings.has(part)) { return none }
+  CompleteSet { score: @revision.score, parts: @engravings }
+}

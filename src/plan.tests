@@ -1,0 +1,68 @@
+// Makes a revision from words such as "a1 b2", where each part is a letter and its music a digit.
+fn revision_of(score: Str) -> Revision {
+  var parts = Map<Text, Source>()
+  for word in score.words() {
+    parts[word[..1]] = Source { engraver: "v1", material: [word] }
+  }
+
+  Revision { score: score.bytes, parts }
+}
+
+fn plan_for(score: Str, max_running: Size = 2) -> Plan {
+  var plan = Plan.new(Policy { max_running })
+  _ = plan.revise(revision_of(score))
+  plan
+}
+
+// Starts all that can start, and lists each run as its number and its material.
+fn Plan.start_all(edit self) -> Text {
+  var started = List<Text>()
+  while @start_next() is some((id, run)) { started.push("{Int(id)}:{run.source.material[0]}") }
+  started.join(" ")
+}
+
+// Ends a run with pages that say which run made them.
+fn Plan.succeed(edit self, id: Int) -> Verdict { @finish(RunId(id), copy "run {id}".bytes) }
+
+fn Plan.pages(self) -> Text? {
+  set = try @complete_set()
+  set.parts.map((part, engraving) => "{part}={engraving.pages.utf8_lossy()}").sorted().join(", ")
+}
+
+expect Plan.new(Policy { max_running: 1 }).pages() is none
+
+test "parts start in the score's order, and the set waits for the last" {
+  var plan = plan_for("c1 a1 b1")
+  expect plan.start_all() == "1:c1 2:a1"
+  expect plan.succeed(2) == :engraved and plan.start_all() == "3:b1"
+  expect plan.succeed(3) == :engraved and plan.pages() is none
+  expect plan.succeed(1) == :engraved and plan.pages() == "a=run 2, b=run 3, c=run 1"
+}
+
+test "a save keeps the parts and runs that it doesn't affect" {
+  var plan = plan_for("a1 b1 c1 d1", max_running: 4)
+  _ = plan.start_all()
+  for id in [1, 4] { _ = plan.succeed(id) }
+  expect plan.revise(revision_of("a1 b1 c2")) == [RunId(3)]
+  expect plan.start_all() == "5:c2"
+  for id in [5, 3, 2] { _ = plan.succeed(id) }
+  expect plan.pages() == "a=run 1, b=run 2, c=run 5"
+}
+
+test "a canceled run keeps its place until it ends, and an undo doesn't bring it back" {
+  var plan = plan_for("a1", max_running: 1)
+  _ = plan.start_all()
+  expect plan.revise(revision_of("a2")) == [RunId(1)]
+  expect plan.revise(revision_of("a1")).is_empty() and plan.start_all() == ""
+  expect plan.succeed(1) == :discarded and plan.pages() is none
+  expect plan.start_all() == "2:a1"
+}
+
+test "a part that has failed holds back the set until the next save" {
+  var plan = plan_for("a1 b1")
+  _ = plan.start_all()
+  expect plan.finish(RunId(1), none) == :given_up and plan.succeed(2) == :engraved
+  expect plan.start_all() == "" and plan.pages() is none
+  _ = plan.revise(revision_of("a1 b1"))
+  expect plan.start_all() == "3:a1"
+}

@@ -1,0 +1,83 @@
+// The output folder. Each set is written in work/, moved whole to sets/NUMBER and never changed
+// again. Pointing the link `current` at it is the one step that publishes it.
+import file_changes
+import file_details
+import io
+import ./plan { CompleteSet }
+
+// The system releases the lock however this process ends, so it's never left stale.
+pub type Shelf { top: Path, lock: io.Lock }
+
+pub table Refusal | message: LogLine {
+  in_use          | "another rebuilder is using it"
+  has_other_files | "it has other files in it, so choose a new or empty folder"
+}
+
+// Takes over the folder, and clears away whatever an earlier run left unfinished.
+pub fn Shelf.open(top: Path) -> Shelf {
+  // Things are removed from this folder, so it mustn't be anybody else's.
+  file_changes.claim_folder(
+    top,
+    ".rebuild-parts",
+    "Made by rebuild-parts",
+  ) catch io.Error { reason: :not_empty, .. } {
+    fail Refusal.has_other_files
+  }
+
+  lock = io.lock("{top}/.lock", 0s) catch io.Error { reason: :busy, .. } { fail Refusal.in_use }
+  shelf = Shelf { top, lock }
+  shelf.clear_work()
+  shelf
+}
+
+pub fn Shelf.work(self) -> Path { "{@top}/work" }
+pub fn Shelf.clear_work(self) { io.remove_tree(@work(), durable: false) }
+
+// Returns none for a name that this program wouldn't have given a set.
+fn number_in(name: Str) -> Int? {
+  number = try name.to_int()
+  if 1 <= number < Int.max_value() and name == "{number}" { number } else { none }
+}
+
+// Lists the numbers of the sets, oldest first.
+fn Shelf.set_numbers(self) -> List<Int> {
+  io.list_names("{@top}/sets").filter_map(name => number_in(name)).sorted()
+}
+
+fn write_set(folder: Path, set: CompleteSet) {
+  claim if succeeds { io.sync_tree(folder) returned _ and io.save never failed }
+
+  io.remove_tree(folder, durable: false)
+  io.make_folders(folder)
+  io.save("{folder}/score.txt", set.score, durable: false)
+  for part, engraving in set.parts {
+    io.save("{folder}/{part}.pdf", engraving.pages, durable: false)
+  }
+
+  io.sync_tree(folder)
+}
+
+fn Shelf.point_current_at(self, number: Int) {
+  io.remove("{@top}/.next", durable: false)
+  file_details.make_symlink_below(io.Folder.open_to_edit(@top), ".next", "sets/{number}")
+  io.rename("{@top}/.next", "{@top}/current")
+}
+
+// Publishes a set, and returns its number. If this fails, `current` is the old set or the new one.
+pub fn Shelf.publish(self, set: CompleteSet) -> Int {
+  // Nothing is moved into view until the whole set has been written and synced.
+  claim before io.rename(_, _, _) { write_set returned _ }
+  claim if succeeds { Shelf.point_current_at(_, result) returned _ }
+
+  // A link can't replace a folder. Without this test, every try would leave one more set behind.
+  current: Path = "{@top}/current"
+  if io.stat_no_follow(current)?.kind == :folder { fail io.error(current, :is_folder) }
+
+  io.make_folders("{@top}/sets")
+  number = (@set_numbers().last() else 0) + 1
+  draft: Path = "{@work()}/draft"
+  write_set(draft, set)
+  io.rename(draft, "{@top}/sets/{number}")
+  @point_current_at(number)
+  number
+}

@@ -1,0 +1,85 @@
+import system { FakeDisk }
+import ./plan { Plan, Policy, Revision, Source }
+
+with Fs, Disk, FileInfo, FileControl = FakeDisk.new()
+
+// Publishes a set with a part for each word of the score. Every file's text is the whole score.
+fn Shelf.publish_score(self, score: Str) -> Int {
+  var parts = Map<Text, Source>(), work = Plan.new(Policy { max_running: 1 })
+  for name in score.words() { parts[name] = Source { engraver: "", material: [] } }
+  _ = work.revise(Revision { score: score.bytes, parts })
+  while work.start_next() is some((id, _)) { _ = work.finish(id, copy score.bytes) }
+  @publish(work.complete_set() else panic("every part was engraved"))
+}
+
+// Checks that a folder has a whole set and nothing else, and returns that set's score.
+fn score_in(folder: Path) -> Text {
+  score = io.read_text("{folder}/score.txt")
+  pages = score.words().map(name => "{name}.pdf")
+  expect io.list_names(folder) == (pages + ["score.txt"]).sorted()
+  for name in pages { expect io.read_text("{folder}/{name}") == score }
+  score
+}
+
+test "each set replaces the whole of the last, which stays as it was" {
+  shelf = Shelf.open("out")
+  expect shelf.publish_score("horn oboe") == 1 and score_in("out/current") == "horn oboe"
+  expect shelf.publish_score("horn tuba") == 2 and score_in("out/current") == "horn tuba"
+  expect score_in("out/sets/1") == "horn oboe"
+}
+
+test "the next run goes on from the highest number, and clears unfinished work" {
+  _ = Shelf.open("out").publish_score("horn")
+  for path in ["sets/9/x", "sets/10/x", "sets/notes", "work/run/x"] { Fs.files["out/{path}"] = [] }
+  shelf = Shelf.open("out")
+  expect not io.exists("out/work") and score_in("out/current") == "horn"
+  expect shelf.publish_score("oboe") == 11
+}
+
+test "a folder that's in use or somebody else's is refused" {
+  _shelf = Shelf.open("out")
+  expect Shelf.open("out") fails Refusal.in_use
+  Fs.files["home/work/thesis"] = []
+  expect Shelf.open("home") fails Refusal.has_other_files
+  expect io.exists("home/work/thesis")
+}
+
+test "a folder in the place of the link is left alone" {
+  shelf = Shelf.open("out")
+  Fs.files["out/current/notes"] = []
+  expect shelf.publish_score("horn") fails io.Error { reason: :is_folder, .. }
+  expect io.exists("out/current/notes") and not io.exists("out/sets")
+}
+
+const max_changes = 50  // The tests below check that publishing makes fewer changes to the disk.
+
+test "whenever the power fails, the current set is the old one or the new one" {
+  changes = each(0..=max_changes)
+  _ = Shelf.open("out").publish_score("horn oboe")
+  Disk.power_loss_after = changes
+  was_published = { Shelf.open("out").publish_score("horn tuba") == 2 } catch _ { false }
+  Disk.restart(each(0..8))
+
+  if changes == 0 or changes == max_changes { expect was_published == (changes > 0) }
+  score = score_in("out/current")
+  expect score == "horn tuba" or (score == "horn oboe" and not was_published)
+  for name in io.list_names("out/sets") { _ = score_in("out/sets/{name}") }
+  _ = Shelf.open("out").publish_score("flute")
+  expect score_in("out/current") == "flute"
+}
+
+test "whichever change to the disk fails, a whole set is current and the next try works" {
+  changes = each(0..=max_changes)
+  shelf = Shelf.open("out")
+  _ = shelf.publish_score("horn oboe")
+  Fs.failing_changes = [changes]
+  was_published = { shelf.publish_score("horn tuba") == 2 } catch _ { false }
+  Fs.failing_changes = []
+
+  if changes == 0 or changes == max_changes { expect was_published == (changes > 0) }
+  score = score_in("out/current")
+  expect score == "horn tuba" or (score == "horn oboe" and not was_published)
+  _ = shelf.publish_score("flute")
+  Disk.restart(0)
+  expect score_in("out/current") == "flute"
+}

@@ -1,0 +1,74 @@
+// Notices each save of the score, and each new version of the engraver.
+//
+// It polls by name, which works however an editor saves, through links and on network drives.
+import file_details
+import io
+
+pub const poll_interval = 100ms
+
+// A burst of saves, or of writes in one save, counts as one once the files are still for this long.
+const settle_time = 200ms
+
+// A disk with a coarse clock can change a file and not its stamp, so the score is read this often
+// whatever its stamp says.
+const reread_interval = 2s
+
+// `engraver` is that program's stamp.
+pub data Save { score: List<u8>, engraver: Text }
+pub type Reading = saved(Save) | unreadable(io.Error)
+
+// Returns a text that changes when the file does.
+fn stamp(path: Path) -> Text {
+  file = file_details.metadata(path, follow: true) else fail io.error(path, :missing)
+  if file.kind is not :file { fail io.error(path, :not_file) }
+  "{file.device} {file.inode} {file.size} {file.modified} {file.changed}"
+}
+
+// A file that can't be looked at has no stamp. Reading it then says why.
+fn stamp_if_any(path: Path) -> Text? {
+  some(stamp(path)) catch _ { none }
+}
+
+pub type Watcher {
+  score: Path,
+  engraver: Path,
+  stamps: (Text?, Text?) = (none, none),
+  read_at: MonotonicTime,
+  last_reading: Reading? = none,
+  // A change has been seen, and `poll` hasn't returned it yet.
+  pub readonly is_settling: Bool = true,
+}
+
+// Fails unless both files are there, since a mistyped name would otherwise be watched forever.
+pub fn Watcher.new(score: Path, engraver: Path) -> Watcher {
+  stamps: (Text?, Text?) = (stamp(score), stamp(engraver))
+  Watcher { score, engraver, stamps, read_at: Clock.monotonic() + settle_time }
+}
+
+// Returns true, and starts the wait for stillness again, if a file has changed since the last look.
+fn Watcher.notice_change(edit self) -> Bool {
+  stamps = (stamp_if_any(@score), stamp_if_any(@engraver))
+  if stamps == @stamps { return false }
+  @stamps = stamps
+  @is_settling = true
+  @read_at = Clock.monotonic() + settle_time
+  true
+}
+
+fn Watcher.read_files(self) -> Save {
+  _ = stamp(@score)  // This refuses a pipe, whose read could block forever.
+  Save { engraver: stamp(@engraver), score: io.read(@score) }
+}
+
+// Returns what the files hold, once for each change that has settled.
+pub fn Watcher.poll(edit self) -> Reading? {
+  if @notice_change() or Clock.monotonic() < @read_at { return none }
+  reading = Reading.saved(@read_files()) catch e { Reading.unreadable(e) }
+  if @notice_change() { return none }
+
+  is_new = @is_settling or @last_reading != reading
+  @is_settling = false
+  @read_at = Clock.monotonic() + reread_interval
+  @last_reading = reading
+  if is_new { reading } else { none }
+}

@@ -1,0 +1,67 @@
+import system { FakeDisk }
+import tasks
+
+with Fs, Disk, FileInfo, FileControl = FakeDisk.new()
+
+// Polls for a while, and lists each score that was read, or the file that couldn't be.
+fn Watcher.poll_for(edit self, time: Duration) -> Text {
+  var seen = List<Text>()
+  for _ in 0..time.ms() / poll_interval.ms() {
+    match @poll() {
+      some(:saved(save)) => seen.push(save.score.utf8_lossy())
+      some(:unreadable(e)) => seen.push(e.unquoted())
+      none => {}
+    }
+
+    _ = tasks.sleep(poll_interval)
+  }
+
+  seen.join(", ")
+}
+
+fn settled_watcher() -> Watcher {
+  io.save("score", "first")
+  io.save("engrave", "v1")
+  var watcher = Watcher.new("score", "engrave")
+  expect watcher.poll_for(5s) == "first" and not watcher.is_settling
+  watcher
+}
+
+test "a burst of saves is read once, when it's over" {
+  var watcher = settled_watcher()
+  for draft in 1..=30 {
+    io.save("score", "draft {draft}")
+    expect watcher.poll_for(poll_interval) == "" and watcher.is_settling
+  }
+
+  expect watcher.poll_for(5s) == "draft 30"
+}
+
+test "saving the same text again counts, and so does a new engraver" {
+  var watcher = settled_watcher()
+  io.save(each("score", "engrave"), "first")
+  expect watcher.poll_for(1s) == "first"
+}
+
+test "a change that leaves the stamp alone is still noticed" {
+  var watcher = settled_watcher()
+  before = stamp("score")
+  Fs.files["score"] = copy "other".bytes
+  expect stamp("score") == before
+  expect watcher.poll_for(3s) == "other"
+}
+
+test "a score that goes missing is reported once, and read when it's back" {
+  var watcher = settled_watcher()
+  io.rename("score", "score~")
+  expect watcher.poll_for(10s) == "score: no such file or folder"
+  io.save("score", "second")
+  expect watcher.poll_for(1s) == "second"
+}
+
+test "both files have to be there at the start" {
+  io.save("there", "")
+  expect Watcher.new("there", "typo") fails io.Error { reason: :missing, .. }
+  expect Watcher.new("typo", "there") fails io.Error { reason: :missing, .. }
+  expect Watcher.new(".", "there") fails io.Error { reason: :not_file, .. }
+}

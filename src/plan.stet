@@ -13,7 +13,8 @@ pub data Run { part: Text, source: Source, is_canceled: Bool = false }
 // The pages that a run made, with the source that it was given.
 pub data Engraving { source: Source, pages: List<u8> }
 
-pub data Policy { max_running: Size }
+pub type Count = Int where it >= 1
+pub data Policy { max_running: Count }
 
 // A canceled run stays in `runs`, and keeps its place, until its engraver has really gone.
 pub type Plan {

@@ -8,7 +8,7 @@ fn revision_of(score: Str) -> Revision {
   Revision { score: score.bytes, parts }
 }
 
-fn plan_for(score: Str, max_running: Size = 2) -> Plan {
+fn plan_for(score: Str, max_running: Count = 2) -> Plan {
   var plan = Plan.new(Policy { max_running })
   _ = plan.revise(revision_of(score))
   plan

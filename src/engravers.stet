@@ -1,0 +1,104 @@
+// Runs the engraver as `ENGRAVER INPUT OUTPUT`, several copies at once. Each run has a folder of
+// its own, so it can't see or overwrite what another has made.
+import children
+import exec
+import io
+import tasks
+import ./plan { Run, RunId }
+
+// How long an engraver has to clean up, between SIGTERM and SIGKILL.
+pub const grace = 2s
+
+pub data Options { program: Path, time_limit: Duration }
+
+// Why a run made no pages.
+pub data Failure { reason: LogLine }
+
+pub type Engravers {
+  options: Options,
+  work: Path,
+  // This keeps the folders apart from those of a killed rebuilder, whose engravers may take a
+  // moment longer to die.
+  session: Int,
+  running: children.Children<RunId>,
+}
+
+pub fn Engravers.new(options: Options, work: Path) -> Engravers {
+  Engravers {
+    options,
+    work,
+    session: Random.below(1 << 48),
+    running: children.Children<RunId>.new(0),
+  }
+}
+
+fn Engravers.folder(self, id: RunId) -> Path { "{@work}/run-{@session.hex(12)}-{Int(id)}" }
+fn Engravers.output(self, id: RunId, part: Str) -> Path { "{@folder(id)}/{part}.pdf" }
+
+// Fails if the input can't be written. An engraver that won't start is reported as having ended.
+pub fn Engravers.start(edit self, id: RunId, run: Run) {
+  input: Path = "{@folder(id)}/{run.part}.txt"
+  io.make_folders(@folder(id), durable: false)
+  io.save(input, run.source.material.join(""), durable: false)
+
+  // In a tree, whatever the engraver starts ends with it, even if this program is killed. A helper
+  // such as `tee` gets a second to finish.
+  start = exec.Start { group: :tree(1s) }
+  output = @output(id, run.part)
+  started =
+    exec.start("{@options.program} {exec.any_argument(input)} {exec.any_argument(output)}", start)
+  if not @running.add(id, started, @options.time_limit, exec.StopOptions { grace }) {
+    panic("the plan never gives two runs the same id")
+  }
+}
+
+pub fn Engravers.cancel(edit self, id: RunId) { @running.stop(id) }
+
+// Returns once they have all gone, even in a canceled task.
+pub fn Engravers.stop_all(edit self) { @running.stop_all() }
+
+// Waits at most this long for a run to end, and returns all those that have.
+pub fn Engravers.wait(edit self, time: Duration) -> List<(RunId, exec.RunResult)> {
+  tasks.limit_waits(time, () => @running.wait())
+  var ended = List<(RunId, exec.RunResult)>()
+  while @running.next() is some(event) {
+    if event is :exited(id, result) { ended.push((id, result)) }
+  }
+
+  ended
+}
+
+// Returns none if the engraver finished its work.
+fn fault_in(ending: exec.RunResult) -> LogLine? {
+  match ending.status {
+    :exited(0) if ending.complete => none
+    :exited(0) => "the engraver exited while a process of its own was still at work"
+    :exited(code) => "the engraver exited with code {code}"
+    :killed(signal) => "the engraver was killed by signal {signal}"
+    :timed_out => "the engraver took too long"
+    :needs_terminal => "the engraver needed the terminal"
+    :too_large | :canceled => "the engraver was stopped"
+    :not_runnable => "the engraver isn't a program that can be run"
+    :failed(cause) => "the engraver couldn't be started: {cause}"
+  }
+}
+
+// Returns the pages of a run that has ended.
+pub fn Engravers.collect(self, id: RunId, part: Str, ending: exec.RunResult) -> List<u8> {
+  // Whatever a run that failed, timed out or was cut short left behind, it's never used.
+  claim if succeeds {
+    ending.status == :exited(0) and ending.complete and result.size > 0
+  }
+
+  if fault_in(ending) is some(reason) { fail Failure { reason } }
+
+  // Unlike a read by path, this refuses a pipe, which could block forever.
+  pages = io.Folder.open_to_read(@folder(id)).read("{part}.pdf") catch e {
+    fail Failure { reason: "the engraver's output can't be read: {e.reason}" }
+  }
+
+  if pages.is_empty() { fail Failure { reason: "the engraver's output is empty" } }
+  pages
+}
+
+pub fn Engravers.remove_files(self, id: RunId) { io.remove_tree(@folder(id), durable: false) }

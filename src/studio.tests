@@ -1,0 +1,80 @@
+// A composer, an engraver and a librarian for the scenario tests.
+import io
+import tasks
+import server/scenarios { HostProcess, main_host, read_file, start_command, write_file }
+
+// Tests give a score in short, as in "shared:allegro horn:a", with a word for each section.
+fn section(word: Str) -> Text {
+  (name, music) = word.cut(':')
+  heading = if name == "shared" { "[shared]" } else { "[part {name}]" }
+  "{heading}\n{music else ""}\n"
+}
+
+fn in_full(score: Str) -> Text {
+  "# {score}\n{score.words().map(word => section(word)).join("")}[end]\n"
+}
+
+pub fn save(score: Str) { write_file("score.txt", in_full(score)) }
+
+pub shared port Studio = Journal { note_start, take_starts }
+
+pub type Journal { pub starts: List<Text> = [] }
+
+pub fn Journal.note_start(edit self, part: Text) { @starts.push(part) }
+
+// Lists the parts that an engraver has been started on since the last call.
+pub fn Journal.take_starts(edit self) -> Text { replace(edit @starts, []).sorted().join(" ") }
+
+// The fake engraver takes a second, and its pages are a copy of its input.
+fn engrave(input: Path, output: Path) -> u8 {
+  material = io.read_text(input)
+  Studio.note_start(material.cut_text("[part ").1?.cut(']').0 else panic("it's given a part"))
+  io.save(output, "half a page", durable: false)
+  _ = tasks.sleep(1s)
+  io.save(output, "pages of {material}", durable: false)
+  0
+}
+
+fn engraver_main() -> u8 {
+  [input, output] = Env.args() else return 2
+  engrave("{input}", "{output}") catch _ { 1 }
+}
+
+pub fn with_studio(main: concurrent fn() -> u8, score: Str, scene: fn()) {
+  first = in_full(score)
+  scenarios.run(
+    main,
+    autostart: false,
+    files: [("score.txt", first), ("engrave", "version 1")],
+    other_programs: _ => engraver_main(),
+    scene,
+  )
+}
+
+pub fn start_rebuilder(options: Str) -> HostProcess {
+  start_command("score.txt --engraver ./engrave --out out {options}".trim())
+}
+
+// Checks that a folder has the right pages for every part of its score, and nothing else. Returns
+// that score in short, or none if there's no such folder.
+pub fn score_in(folder: Path) -> Text? {
+  if not io.exists(folder) { return none }
+  full = io.read_text("{folder}/score.txt")
+  score = full.lines()[0].trim_prefix("# ")
+  expect full == in_full(score)
+
+  var names: List<Text> = ["score.txt"]
+  for word in score.words() {
+    part = word.cut(':').0
+    if part == "shared" { continue }
+    material = score.words().filter(other => other == word or other.starts_with("shared:"))
+    expect io.read_text("{folder}/{part}.pdf")
+      == "pages of {material.map(each => section(each)).join("")}"
+    names.push("{part}.pdf")
+  }
+
+  expect io.list_names(folder) == names.sorted()
+  copy score
+}
+
+pub fn current_score() -> Text? { score_in("out/current") }

@@ -1,0 +1,130 @@
+// The event loop. It carries out the plan, and tells it about each save and each run that ends.
+import system
+import tasks
+import ./engravers { Engravers }
+import ./plan { Plan, Revision, RunId, Source }
+import ./saves { Save, Watcher }
+import ./score
+import ./shelf { Shelf }
+
+pub data Options { score: Path, out: Path, engraver: engravers.Options, policy: plan.Policy }
+
+// How long to wait after a set couldn't be published, as on a full disk.
+const publish_retry_delay = 5s
+
+type Worker {
+  watcher: Watcher,
+  plan: Plan,
+  engravers: Engravers,
+  shelf: Shelf,
+  // The save that the plan is for.
+  save: Save? = none,
+  // The earliest time to publish its set, or none once that has been done.
+  publish_at: MonotonicTime? = none,
+}
+
+// Rebuilds the parts at each save, until the task is canceled.
+pub fn run(options: Options) {
+  watcher = Watcher.new(options.score, options.engraver.program)
+  out = Shelf.open(options.out)
+  var worker = Worker {
+    watcher,
+    plan: Plan.new(options.policy),
+    engravers: Engravers.new(options.engraver, out.work()),
+    shelf: out,
+  }
+
+  while not tasks.is_canceled() { worker.take_turn() }
+  worker.shut_down()
+}
+
+fn Worker.take_turn(edit self) {
+  match @watcher.poll() {
+    some(:saved(save)) => @adopt(save)
+    some(:unreadable(e)) => warn("waiting for {e}")
+    none => {}
+  }
+
+  // While a save is settling, anything that was started or published might be obsolete already.
+  if not @watcher.is_settling {
+    @start_runs()
+    @publish_if_ready()
+  }
+
+  for (id, ending) in @engravers.wait(saves.poll_interval) {
+    part = copy (@plan.run(id) else panic("every engraver is in the plan")).part
+    pages = @engravers.collect(id, part, ending) catch failure {
+      @end_run(id, part, :failed(failure.reason))
+      continue
+    }
+
+    @end_run(id, part, :made(pages))
+  }
+}
+
+// A shutdown makes every wait and most file calls fail, which isn't worth reporting.
+fn warn(message: LogLine) {
+  if not tasks.is_canceled() { Log.line(message) }
+}
+
+fn revision_of(save: Save) -> Revision {
+  parsed = score.parse(save.score)
+  parts = Map.of(
+    parsed.part_names(),
+    name => (name, Source { engraver: save.engraver, material: parsed.material_for(name) }),
+  )
+  Revision { score: save.score, parts }
+}
+
+fn Worker.adopt(edit self, save: Save) {
+  revision = revision_of(save) catch mistake { return warn("ignored a save: {mistake}") }
+  Log.line(
+    "read a score with {system.unquoted_line(revision.parts.size.with_noun("part", "parts"))}"
+  )
+  for id in @plan.revise(revision) { @engravers.cancel(id) }
+
+  // Saving the same score again gives failed parts another chance, but doesn't repeat a set.
+  if @save != save { @publish_at = Clock.monotonic() }
+  @save = save
+}
+
+fn Worker.start_runs(edit self) {
+  while not tasks.is_canceled() and @plan.start_next() is some((id, next)) {
+    @engravers.start(id, next) catch e { @end_run(id, next.part, :failed("can't write {e}")) }
+  }
+}
+
+type Outcome = made(List<u8>) | failed(LogLine)
+
+fn Worker.end_run(edit self, id: RunId, part: Str, take outcome: Outcome) {
+  (pages, news): (List<u8>?, LogLine) = match take outcome {
+    :made(made) => (made, "engraved")
+    :failed(reason) => (none, reason)
+  }
+
+  name = system.unquoted_line(part)
+  match @plan.finish(id, pages) {
+    :engraved => Log.line("{name}: {news}")
+    :discarded => Log.line("{name}: canceled by a newer save")
+    :given_up => warn("{name}: {news}; nothing will be published until the next save")
+  }
+
+  @engravers.remove_files(id) catch e { warn("can't remove {e}") }
+}
+
+fn Worker.publish_if_ready(edit self) {
+  if Clock.monotonic() < (@publish_at else return) { return }
+  set = @plan.complete_set() else return
+  number = @shelf.publish(set) catch e {
+    @publish_at = Clock.monotonic() + publish_retry_delay
+    return warn("can't publish: {e}; trying again in {publish_retry_delay}")
+  }
+
+  Log.line("published set {number}")
+  @publish_at = none
+}
+
+fn Worker.shut_down(edit self) {
+  @engravers.stop_all()
+  as_cleanup(() => @shelf.clear_work() catch e { Log.line("can't remove {e}") })
+}

@@ -1,6 +1,8 @@
 // These tests run the real main on a simulated machine, with the engraver in studio.tests.
-import server/scenarios { CommandResult, HostProcess, run_command, wait, write_file }
-import ./studio { Journal, Studio, current_score, save, start_rebuilder, with_studio }
+import server/scenarios { CommandResult, HostProcess, consistently, run_command, wait, write_file }
+import ./studio {
+  Journal, Studio, current_score, engravers_running, save, start_rebuilder, with_studio,
+}
 
 with scenarios, Studio = Journal {}
 
@@ -39,5 +41,116 @@ test "a wrong command line or a folder that can't be used ends the program at on
 
     wait(2s)
     expect current_score() == "horn:a"
+  })
+}
+
+test "engravers run side by side, up to the limit, and the set waits for the last" {
+  with_studio(main, "a:x b:x c:x d:x e:slow", () => {
+    _ = start_rebuilder("--jobs 3")
+    wait(800ms)
+    expect engravers_running() == 3
+    expect consistently(10s, () => engravers_running() <= 3 and current_score() is none)
+    wait(2s)
+    expect current_score() == "a:x b:x c:x d:x e:slow"
+  })
+}
+
+test "a save cancels the runs that it makes obsolete, and no others" {
+  with_studio(main, "horn:slow oboe:slow tuba:slow", () => {
+    _ = start_rebuilder("")
+    wait(2s)
+    expect Studio.take_starts() == "horn oboe tuba"
+
+    save("horn:b oboe:slow")
+    wait(2s)
+    expect Studio.take_starts() == "horn" and engravers_running() == 1
+    wait(7s)
+    expect current_score() == "horn:b oboe:slow" and io.list_names("out/sets") == ["1"]
+  })
+}
+
+test "a canceled run that reports success isn't used, even after an undo" {
+  with_studio(main, "horn:sly", () => {
+    rebuilder = start_rebuilder("")
+    wait(2s)
+    save("horn:slow")
+    wait(500ms)
+    save("horn:sly")
+    expect consistently(9s, () => current_score() is none)
+    wait(2s)
+    expect current_score() == "horn:sly" and Studio.take_starts() == "horn horn horn"
+    expect rebuilder.stderr().count("horn: canceled by a newer save") == 2
+  })
+}
+
+test "an engraver that ignores its cancel is killed, and counts as running until then" {
+  with_studio(main, "horn:stuck", () => {
+    _ = start_rebuilder("--jobs 1")
+    wait(1s)
+    save("horn:b")
+    expect consistently(5s, () => engravers_running() <= 1)
+    expect current_score() == "horn:b" and engravers_running() == 0
+  })
+}
+
+test "of many rapid saves, only the last is engraved" {
+  with_studio(main, "horn:0", () => {
+    _ = start_rebuilder("")
+    for draft in 1..=30 {
+      wait(50ms)
+      save("horn:{draft}")
+    }
+
+    wait(2s)
+    expect current_score() == "horn:30" and Studio.take_starts() == "horn"
+  })
+}
+
+test "a half-written save is ignored, and the one before it is still published" {
+  with_studio(main, "horn:slow", () => {
+    rebuilder = start_rebuilder("")
+    wait(1s)
+    write_file("score.txt", "[part horn]\nb\n[part ob")
+    wait(11s)
+    expect current_score() == "horn:slow" and Studio.take_starts() == "horn"
+    expect rebuilder.stderr().count("ignored a save: line 3") == 1
+  })
+}
+
+test "removing a part needs no engraver, and saving the same score publishes nothing" {
+  with_studio(main, "horn:a oboe:a", () => {
+    _ = start_rebuilder("")
+    wait(2s)
+    for _ in 0..2 {
+      save("oboe:a")
+      wait(1s)
+    }
+
+    expect current_score() == "oboe:a" and io.list_names("out/sets") == ["1", "2"]
+    expect Studio.take_starts() == "horn oboe"
+  })
+}
+
+test "a new version of the engraver does every part again" {
+  with_studio(main, "horn:a oboe:a", () => {
+    _ = start_rebuilder("")
+    wait(2s)
+    write_file("engrave", "version 2")
+    wait(2s)
+    expect Studio.take_starts() == "horn horn oboe oboe" and io.list_names("out/sets") == ["1", "2"]
+  })
+}
+
+test "a signal stops every engraver, and leaves the last good set" {
+  with_studio(main, "horn:a oboe:a", () => {
+    rebuilder = start_rebuilder("")
+    wait(2s)
+    save("horn:{each("sly", "stuck")} oboe:a")
+    wait(1s)
+    expect engravers_running() == 1
+
+    rebuilder.signal(each(:term, :int, :hup))
+    expect rebuilder.wait_for_exit(3s) is not none and engravers_running() == 0
+    expect current_score() == "horn:a oboe:a" and not io.exists("out/work")
   })
 }

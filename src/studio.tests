@@ -1,7 +1,9 @@
 // A composer, an engraver and a librarian for the scenario tests.
 import io
+import sockets
 import tasks
-import server/scenarios { HostProcess, main_host, read_file, start_command, write_file }
+import unix
+import server/scenarios { HostProcess, process_with_pid, start_command, write_file }
 
 // Tests give a score in short, as in "shared:allegro horn:a", with a word for each section.
 fn section(word: Str) -> Text {
@@ -16,21 +18,40 @@ fn in_full(score: Str) -> Text {
 
 pub fn save(score: Str) { write_file("score.txt", in_full(score)) }
 
-pub shared port Studio = Journal { note_start, take_starts }
+pub shared port Studio = Journal { note_start, take_starts, pids }
 
-pub type Journal { pub starts: List<Text> = [] }
+pub type Journal { pub starts: List<Text> = [], pub all_pids: List<Int> = [] }
 
-pub fn Journal.note_start(edit self, part: Text) { @starts.push(part) }
+pub fn Journal.note_start(edit self, part: Text, pid: Int) {
+  @starts.push(part)
+  @all_pids.push(pid)
+}
 
 // Lists the parts that an engraver has been started on since the last call.
 pub fn Journal.take_starts(edit self) -> Text { replace(edit @starts, []).sorted().join(" ") }
 
-// The fake engraver takes a second, and its pages are a copy of its input.
+pub fn Journal.pids(self) -> List<Int> { @all_pids }
+
+pub fn engravers_running() -> Int {
+  Studio.pids().count(pid => process_with_pid(pid).exit_code() is none)
+}
+
+// The fake engraver takes a second, and its pages are a copy of its input. Some music makes it
+// misbehave.
 fn engrave(input: Path, output: Path) -> u8 {
   material = io.read_text(input)
-  Studio.note_start(material.cut_text("[part ").1?.cut(']').0 else panic("it's given a part"))
+  own = material.cut_text("[part ").1 else panic("it's given a part")
+  Studio.note_start(own.cut(']').0, Process.pid())
   io.save(output, "half a page", durable: false)
-  _ = tasks.sleep(1s)
+
+  match own.lines()[1] {
+    "slow" => _ = tasks.sleep(10s)
+    "stuck" => sockets.ignore_signals([:term], () => { _ = tasks.sleep(forever) })
+    // At SIGTERM it leaves its half page, and reports success.
+    "sly" => if sockets.until_signal([:term], 1m, () => tasks.sleep(10s)).1 is not none { return 0 }
+    else => _ = tasks.sleep(1s)
+  }
+
   io.save(output, "pages of {material}", durable: false)
   0
 }

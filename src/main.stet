@@ -12,10 +12,11 @@ import ./worker
 // Keeps a complete set of orchestral parts up to date while a score is revised.
 data Arguments {
   score: cli.File,
-  engraver: cli.File,     // the path of the program to run, as PROGRAM INPUT OUTPUT
-  out: cli.File,          // where to publish; the newest set is FOLDER/current
-  jobs: plan.Count = 4,   // how many engravers to run at once
-  timeout: Timeout = 2m,  // the time limit for each run
+  engraver: cli.File,        // the path of the program to run, as PROGRAM INPUT OUTPUT
+  out: cli.File,             // where to publish; the newest set is FOLDER/current
+  jobs: plan.Count = 4,      // how many engravers to run at once
+  attempts: plan.Count = 3,  // how many times to try a part after each save
+  timeout: Timeout = 2m,     // the time limit for each run
 }
 
 Arguments is cli.Cli {
@@ -54,7 +55,7 @@ fn main() -> u8 {
       program: arguments.engraver.path(),
       time_limit: arguments.timeout,
     },
-    policy: plan.Policy { max_running: arguments.jobs },
+    policy: plan.Policy { max_running: arguments.jobs, max_attempts: arguments.attempts },
   }
 
   // A signal cancels the worker, which then needs long enough to stop its engravers.

@@ -154,3 +154,46 @@ test "a signal stops every engraver, and leaves the last good set" {
     expect current_score() == "horn:a oboe:a" and not io.exists("out/work")
   })
 }
+
+test "a run that fails is tried again" {
+  with_studio(main, "horn:flaky", () => {
+    rebuilder = start_rebuilder("")
+    wait(5s)
+    expect current_score() == "horn:flaky"
+    expect rebuilder.stderr() == """
+      read a score with 1 part
+      horn: the engraver exited with code 3; trying again in 1s
+      horn: the engraver exited with code 3; trying again in 2s
+      horn: engraved
+      published set 1
+
+      """
+  })
+}
+
+table Fault | reason: Str {
+  broken    | "the engraver exited with code 3"
+  stuck     | "the engraver took too long"
+  sly       | "the engraver took too long"
+  blank     | "the engraver's output is empty"
+  absent    | "the engraver's output can't be read: no such file or folder"
+}
+
+test "a part that keeps failing leaves the last good set, until a save mends it" {
+  fault = each(Fault.all)
+  with_studio(main, "horn:a oboe:a", () => {
+    rebuilder = start_rebuilder("--timeout 2s --attempts 2")
+    wait(2s)
+    _ = Studio.take_starts()
+    save("horn:{fault.name} oboe:b")
+    wait(15s)
+    expect current_score() == "horn:a oboe:a"
+    expect Studio.take_starts() == "horn horn oboe" and engravers_running() == 0
+    expect rebuilder.stderr().ends_with("horn: {fault.reason}; giving up until the next save\n")
+
+    save("horn:b oboe:b")
+    wait(2s)
+    expect current_score() == "horn:b oboe:b" and Studio.take_starts() == "horn"
+    expect io.list_names("out/work").is_empty()
+  })
+}

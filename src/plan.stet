@@ -1,5 +1,9 @@
 // Decides what to engrave, what to cancel and when a set is complete. It knows nothing about
 // processes or files, so its rules can be proved.
+import backoff
+
+const first_retry_delay = 1s
+const longest_retry_delay = 30s
 
 // Everything that a part depends on. `engraver` tells one version of that program from another.
 pub data Source { engraver: Text, material: List<Text> }
@@ -14,7 +18,10 @@ pub data Run { part: Text, source: Source, is_canceled: Bool = false }
 pub data Engraving { source: Source, pages: List<u8> }
 
 pub type Count = Int where it >= 1
-pub data Policy { max_running: Count }
+pub data Policy { max_running: Count, max_attempts: Count }
+
+// A part's failures since the last save.
+data Failures { count: Count, retry_at: MonotonicTime }
 
 // A canceled run stays in `runs`, and keeps its place, until its engraver has really gone.
 pub type Plan {
@@ -23,7 +30,7 @@ pub type Plan {
   runs: Map<RunId, Run> = Map(),
   next_id: Int = 1,
   engravings: Map<Text, Engraving> = Map(),
-  failed: Set<Text> = Set(),
+  failures: Map<Text, Failures> = Map(),
 }
   claim @runs.size <= @policy.max_running
   claim every id, _ in @runs { Int(id) < @next_id }
@@ -45,7 +52,7 @@ fn Run.is_made_obsolete_by(self, revision: Revision) -> Bool {
 
 // Moves on to a newer save, and returns the runs that it has made obsolete.
 pub fn Plan.revise(edit self, take revision: Revision) -> List<RunId> {
-  claim identical(@revision, old revision)
+  claim identical(@revision, old revision) and @failures.is_empty()
 
   // Exactly the parts whose source is unchanged are kept.
   claim every part: Text {
@@ -70,21 +77,24 @@ pub fn Plan.revise(edit self, take revision: Revision) -> List<RunId> {
   }
 
   @engravings.retain((part, engraving) => revision.parts.get(part) == engraving.source)
-  @failed.clear()
+  @failures.clear()
   @revision = revision
   obsolete
 }
 
-fn Plan.is_due(self, part: Text) -> Bool {
-  not @engravings.has(part)
-    and not @failed.has(part)
-    and not @runs.any((_, run) => run.part == part and not run.is_canceled)
+fn Plan.is_due(self, part: Text, now: MonotonicTime) -> Bool {
+  if @failures.get(part) is some(past) {
+    if past.count >= @policy.max_attempts or now < past.retry_at { return false }
+  }
+
+  not @engravings.has(part) and not @runs.any((_, run) => run.part == part and not run.is_canceled)
 }
 
 // Returns the run to start for the first part that needs one, if there's room.
-pub fn Plan.start_next(edit self) -> (RunId, Run)? {
+pub fn Plan.start_next(edit self, now: MonotonicTime) -> (RunId, Run)? {
   claim (result is not none)
-    == old (@runs.size < @policy.max_running and any part, _ in @revision.parts { @is_due(part) })
+    == old (@runs.size < @policy.max_running
+      and any part, _ in @revision.parts { @is_due(part, now) })
 
   // The run is new, and its part is neither engraved nor being engraved already.
   claim if result is some((id, run)) {
@@ -94,11 +104,16 @@ pub fn Plan.start_next(edit self) -> (RunId, Run)? {
       and every _, other in old @runs { other.is_canceled or other.part != run.part }
   }
 
+  // A part that keeps failing isn't tried forever.
+  claim if result is some((_, run)) and @failures.get(run.part) is some(past) {
+    past.count < @policy.max_attempts
+  }
+
   claim every id, run in old @runs { @runs.get(id) == run }
   claim identical(@engravings, old @engravings) and identical(@revision, old @revision)
 
   if @runs.size >= @policy.max_running { return none }
-  part = try @revision.parts.keys().first_where(name => @is_due(name))
+  part = try @revision.parts.keys().first_where(name => @is_due(name, now))
   id = RunId(@next_id)
   run = Run { part, source: @revision.parts[part] }
   @next_id += 1
@@ -109,10 +124,10 @@ pub fn Plan.start_next(edit self) -> (RunId, Run)? {
 pub fn Plan.run(self, id: RunId) -> read Run? { @runs.get(id) }
 
 // What became of a run that has ended.
-pub type Verdict = engraved | discarded | given_up
+pub type Verdict = engraved | discarded | retrying(delay: Duration) | given_up
 
 // Records the end of a run. `pages` is none unless it succeeded.
-pub fn Plan.finish(edit self, id: RunId, take pages: List<u8>?) -> Verdict {
+pub fn Plan.finish(edit self, id: RunId, take pages: List<u8>?, now: MonotonicTime) -> Verdict {
   require @runs.has(id)
 
   // Pages are kept only from a run that succeeded and was never canceled, under its own source.
@@ -138,8 +153,10 @@ pub fn Plan.finish(edit self, id: RunId, take pages: List<u8>?) -> Verdict {
     return :engraved
   }
 
-  @failed.add(run.part)
-  :given_up
+  count = (@failures.get(run.part)?.count else 0) + 1
+  delay = backoff.delay_after(count, first_retry_delay, longest_retry_delay)
+  @failures[run.part] = Failures { count, retry_at: now + delay }
+  if count < @policy.max_attempts { :retrying(delay) } else { :given_up }
 }
 
 // Only `complete_set` can make one of these, and nothing else can be published.

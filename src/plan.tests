@@ -9,7 +9,7 @@ fn revision_of(score: Str) -> Revision {
 }
 
 fn plan_for(score: Str, max_running: Count = 2) -> Plan {
-  var plan = Plan.new(Policy { max_running })
+  var plan = Plan.new(Policy { max_running, max_attempts: 3 })
   _ = plan.revise(revision_of(score))
   plan
 }
@@ -17,19 +17,26 @@ fn plan_for(score: Str, max_running: Count = 2) -> Plan {
 // Starts all that can start, and lists each run as its number and its material.
 fn Plan.start_all(edit self) -> Text {
   var started = List<Text>()
-  while @start_next() is some((id, run)) { started.push("{Int(id)}:{run.source.material[0]}") }
+  while @start_next(Clock.monotonic()) is some((id, run)) {
+    started.push("{Int(id)}:{run.source.material[0]}")
+  }
+
   started.join(" ")
 }
 
 // Ends a run with pages that say which run made them.
-fn Plan.succeed(edit self, id: Int) -> Verdict { @finish(RunId(id), copy "run {id}".bytes) }
+fn Plan.succeed(edit self, id: Int) -> Verdict {
+  @finish(RunId(id), copy "run {id}".bytes, Clock.monotonic())
+}
+
+fn Plan.fail_run(edit self, id: Int) -> Verdict { @finish(RunId(id), none, Clock.monotonic()) }
 
 fn Plan.pages(self) -> Text? {
   set = try @complete_set()
   set.parts.map((part, engraving) => "{part}={engraving.pages.utf8_lossy()}").sorted().join(", ")
 }
 
-expect Plan.new(Policy { max_running: 1 }).pages() is none
+expect Plan.new(Policy { max_running: 1, max_attempts: 1 }).pages() is none
 
 test "parts start in the score's order, and the set waits for the last" {
   var plan = plan_for("c1 a1 b1")
@@ -58,11 +65,32 @@ test "a canceled run keeps its place until it ends, and an undo doesn't bring it
   expect plan.start_all() == "2:a1"
 }
 
-test "a part that has failed holds back the set until the next save" {
+test "a failed part is retried at growing intervals, and then waits for the next save" {
   var plan = plan_for("a1 b1")
   _ = plan.start_all()
-  expect plan.finish(RunId(1), none) == :given_up and plan.succeed(2) == :engraved
-  expect plan.start_all() == "" and plan.pages() is none
+  expect plan.succeed(2) == :engraved
+  for (id, delay) in [(1, 1s), (3, 2s)] {
+    expect plan.fail_run(id) == :retrying(delay)
+    expect plan.start_next(Clock.monotonic() + delay - 100ms) is none
+    expect plan.start_next(Clock.monotonic() + delay) is not none
+  }
+
+  expect plan.fail_run(4) == :given_up
+  expect plan.start_next(Clock.monotonic() + 24h) is none and plan.pages() is none
   _ = plan.revise(revision_of("a1 b1"))
-  expect plan.start_all() == "3:a1"
+  expect plan.start_all() == "5:a1" and plan.fail_run(5) == :retrying(1s)
+}
+
+test "a part that's waiting for a retry doesn't hold up the others" {
+  var plan = plan_for("a1 b1", max_running: 1)
+  _ = plan.start_all()
+  _ = plan.fail_run(1)
+  expect plan.start_all() == "2:b1"
+}
+
+test "a canceled run's failure doesn't count against the newer revision" {
+  var plan = plan_for("a1")
+  _ = plan.start_all()
+  _ = plan.revise(revision_of("a2"))
+  expect plan.fail_run(1) == :discarded and plan.start_all() == "2:a2"
 }

@@ -5,10 +5,11 @@ with Fs, Disk, FileInfo, FileControl = FakeDisk.new()
 
 // Publishes a set with a part for each word of the score. Every file's text is the whole score.
 fn Shelf.publish_score(self, score: Str) -> Int {
-  var parts = Map<Text, Source>(), work = Plan.new(Policy { max_running: 1 })
+  var parts = Map<Text, Source>(), work = Plan.new(Policy { max_running: 1, max_attempts: 1 })
   for name in score.words() { parts[name] = Source { engraver: "", material: [] } }
   _ = work.revise(Revision { score: score.bytes, parts })
-  while work.start_next() is some((id, _)) { _ = work.finish(id, copy score.bytes) }
+  now = Clock.monotonic()
+  while work.start_next(now) is some((id, _)) { _ = work.finish(id, copy score.bytes, now) }
   @publish(work.complete_set() else panic("every part was engraved"))
 }
 

@@ -49,6 +49,16 @@ fn engrave(input: Path, output: Path) -> u8 {
     "stuck" => sockets.ignore_signals([:term], () => { _ = tasks.sleep(forever) })
     // At SIGTERM it leaves its half page, and reports success.
     "sly" => if sockets.until_signal([:term], 1m, () => tasks.sleep(10s)).1 is not none { return 0 }
+    "broken" => return 3
+    "flaky" => if Studio.pids().size <= 2 { return 3 }
+    "blank" => {
+      io.save(output, "", durable: false)
+      return 0
+    }
+    "absent" => {
+      io.remove(output, durable: false)
+      return 0
+    }
     else => _ = tasks.sleep(1s)
   }
 

@@ -89,7 +89,7 @@ fn Worker.adopt(edit self, save: Save) {
 }
 
 fn Worker.start_runs(edit self) {
-  while not tasks.is_canceled() and @plan.start_next() is some((id, next)) {
+  while not tasks.is_canceled() and @plan.start_next(Clock.monotonic()) is some((id, next)) {
     @engravers.start(id, next) catch e { @end_run(id, next.part, :failed("can't write {e}")) }
   }
 }
@@ -103,10 +103,11 @@ fn Worker.end_run(edit self, id: RunId, part: Str, take outcome: Outcome) {
   }
 
   name = system.unquoted_line(part)
-  match @plan.finish(id, pages) {
+  match @plan.finish(id, pages, Clock.monotonic()) {
     :engraved => Log.line("{name}: {news}")
     :discarded => Log.line("{name}: canceled by a newer save")
-    :given_up => warn("{name}: {news}; nothing will be published until the next save")
+    :retrying(delay) => warn("{name}: {news}; trying again in {delay}")
+    :given_up => warn("{name}: {news}; giving up until the next save")
   }
 
   @engravers.remove_files(id) catch e { warn("can't remove {e}") }

@@ -34,6 +34,7 @@ pub fn Engravers.new(options: Options, work: Path) -> Engravers {
 
 fn Engravers.folder(self, id: RunId) -> Path { "{@work}/run-{@session.hex(12)}-{Int(id)}" }
 fn Engravers.output(self, id: RunId, part: Str) -> Path { "{@folder(id)}/{part}.pdf" }
+fn Engravers.log(self, id: RunId) -> Path { "{@folder(id)}/log" }
 
 // Fails if the input can't be written. An engraver that won't start is reported as having ended.
 pub fn Engravers.start(edit self, id: RunId, run: Run) {
@@ -43,7 +44,7 @@ pub fn Engravers.start(edit self, id: RunId, run: Run) {
 
   // In a tree, whatever the engraver starts ends with it, even if this program is killed. A helper
   // such as `tee` gets a second to finish.
-  start = exec.Start { group: :tree(1s) }
+  start = exec.Start { group: :tree(1s), output: :file(@log(id), :append), error: :same_as_output }
   output = @output(id, run.part)
   started =
     exec.start("{@options.program} {exec.any_argument(input)} {exec.any_argument(output)}", start)
@@ -99,6 +100,16 @@ pub fn Engravers.collect(self, id: RunId, part: Str, ending: exec.RunResult) -> 
 
   if pages.is_empty() { fail Failure { reason: "the engraver's output is empty" } }
   pages
+}
+
+// Moves what a run printed to PART.log in the folder. A run that never started has no log.
+pub fn Engravers.keep_log(self, id: RunId, part: Str, folder: Path) {
+  io.make_folders(folder, durable: false)
+  io.rename(
+    @log(id),
+    "{folder}/{part}.log",
+    durable: false,
+  ) catch io.Error { reason: :missing, .. } {}
 }
 
 pub fn Engravers.remove_files(self, id: RunId) { io.remove_tree(@folder(id), durable: false) }

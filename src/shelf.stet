@@ -30,6 +30,7 @@ pub fn Shelf.open(top: Path) -> Shelf {
   shelf
 }
 
+pub fn Shelf.logs(self) -> Path { "{@top}/logs" }
 pub fn Shelf.work(self) -> Path { "{@top}/work" }
 pub fn Shelf.clear_work(self) { io.remove_tree(@work(), durable: false) }
 

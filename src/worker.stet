@@ -103,11 +103,16 @@ fn Worker.end_run(edit self, id: RunId, part: Str, take outcome: Outcome) {
   }
 
   name = system.unquoted_line(part)
-  match @plan.finish(id, pages, Clock.monotonic()) {
+  verdict = @plan.finish(id, pages, Clock.monotonic())
+  match verdict {
     :engraved => Log.line("{name}: {news}")
     :discarded => Log.line("{name}: canceled by a newer save")
     :retrying(delay) => warn("{name}: {news}; trying again in {delay}")
     :given_up => warn("{name}: {news}; giving up until the next save")
+  }
+
+  if verdict is not :discarded {
+    @engravers.keep_log(id, part, @shelf.logs()) catch e { warn("can't keep the log {e}") }
   }
 
   @engravers.remove_files(id) catch e { warn("can't remove {e}") }

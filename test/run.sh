@@ -20,6 +20,7 @@ published() { grep -qsx "$2" "parts/current/$1.pdf"; }
 cat > engrave <<'END'
 #!/bin/sh
 basename "$1" .txt >> starts
+if grep -q wrong "$1"; then echo "engraving"; echo "no such note" >&2; exit 3; fi
 cp "$1" "$2"
 END
 chmod +x engrave
@@ -39,6 +40,12 @@ mv new.txt score.txt
 wait_for published oboe adagio
 test "$(sort starts | xargs)" = "horn horn horn oboe oboe"
 cmp score.txt parts/current/score.txt
+
+# A part that can't be engraved holds back the whole set, and its log says why.
+score presto wrong > score.txt
+wait_for grep -q 'horn: the engraver exited with code 3; giving up' log
+test "$(xargs < parts/logs/horn.log)" = "engraving no such note"
+published oboe adagio
 
 kill -TERM $rebuilder
 status=0

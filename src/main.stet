@@ -17,6 +17,7 @@ data Arguments {
   jobs: plan.Count = 4,      // how many engravers to run at once
   attempts: plan.Count = 3,  // how many times to try a part after each save
   timeout: Timeout = 2m,     // the time limit for each run
+  keep: plan.Count = 10,     // how many sets to keep, counting the current one
 }
 
 Arguments is cli.Cli {
@@ -56,6 +57,7 @@ fn main() -> u8 {
       time_limit: arguments.timeout,
     },
     policy: plan.Policy { max_running: arguments.jobs, max_attempts: arguments.attempts },
+    kept_sets: arguments.keep,
   }
 
   // A signal cancels the worker, which then needs long enough to stop its engravers.

@@ -197,3 +197,16 @@ test "a part that keeps failing leaves the last good set, until a save mends it"
     expect io.list_names("out/work").is_empty()
   })
 }
+
+test "old sets are removed" {
+  with_studio(main, "horn:1", () => {
+    _ = start_rebuilder("--keep 2")
+    for draft in 2..=4 {
+      wait(2s)
+      save("horn:{draft}")
+    }
+
+    wait(2s)
+    expect io.list_names("out/sets") == ["3", "4"] and current_score() == "horn:4"
+  })
+}

@@ -3,7 +3,7 @@
 import file_changes
 import file_details
 import io
-import ./plan { CompleteSet }
+import ./plan { CompleteSet, Count }
 
 // The system releases the lock however this process ends, so it's never left stale.
 pub type Shelf { top: Path, lock: io.Lock }
@@ -81,4 +81,22 @@ pub fn Shelf.publish(self, set: CompleteSet) -> Int {
   io.rename(draft, "{@top}/sets/{number}")
   @point_current_at(number)
   number
+}
+
+// Removes all but the `keep` sets that end with the current one. The others are kept for a while so
+// that someone who is printing one can finish.
+pub fn Shelf.remove_old_sets(self, current: Int, keep: Count) {
+  // The current set is never removed.
+  claim before Shelf.remove_set(_, number) { number < current }
+
+  older = @set_numbers().filter(number => number < current)
+  for number in older.first_items(max(older.size - (keep - 1), 0)) { @remove_set(number) }
+}
+
+// Moves the set out of view first, so that a crash can't leave half of it in sets/.
+fn Shelf.remove_set(self, number: Int) {
+  discarded: Path = "{@work()}/discarded"
+  io.remove_tree(discarded, durable: false)
+  io.rename("{@top}/sets/{number}", discarded)
+  io.remove_tree(discarded, durable: false)
 }

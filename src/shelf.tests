@@ -84,3 +84,21 @@ test "whichever change to the disk fails, a whole set is current and the next tr
   Disk.restart(0)
   expect score_in("out/current") == "flute"
 }
+
+test "only the newest sets are kept" {
+  shelf = Shelf.open("out")
+  for _ in 0..11 { shelf.remove_old_sets(shelf.publish_score("horn"), 3) }
+  expect io.list_names("out/sets") == ["10", "11", "9"]
+  shelf.remove_old_sets(11, 1)
+  expect io.list_names("out/sets") == ["11"] and score_in("out/current") == "horn"
+}
+
+test "whenever the power fails, an old set is whole or gone" {
+  shelf = Shelf.open("out")
+  for score in ["horn oboe", "horn tuba"] { _ = shelf.publish_score(score) }
+  Disk.power_loss_after = each(0..15)
+  shelf.remove_old_sets(2, 1) catch _ {}
+  Disk.restart(each(0..8))
+  for name in io.list_names("out/sets") { _ = score_in("out/sets/{name}") }
+  expect score_in("out/current") == "horn tuba"
+}

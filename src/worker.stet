@@ -7,7 +7,13 @@ import ./saves { Save, Watcher }
 import ./score
 import ./shelf { Shelf }
 
-pub data Options { score: Path, out: Path, engraver: engravers.Options, policy: plan.Policy }
+pub data Options {
+  score: Path,
+  out: Path,
+  engraver: engravers.Options,
+  policy: plan.Policy,
+  kept_sets: plan.Count,
+}
 
 // How long to wait after a set couldn't be published, as on a full disk.
 const publish_retry_delay = 5s
@@ -17,6 +23,7 @@ type Worker {
   plan: Plan,
   engravers: Engravers,
   shelf: Shelf,
+  kept_sets: plan.Count,
   // The save that the plan is for.
   save: Save? = none,
   // The earliest time to publish its set, or none once that has been done.
@@ -32,6 +39,7 @@ pub fn run(options: Options) {
     plan: Plan.new(options.policy),
     engravers: Engravers.new(options.engraver, out.work()),
     shelf: out,
+    kept_sets: options.kept_sets,
   }
 
   while not tasks.is_canceled() { worker.take_turn() }
@@ -128,6 +136,7 @@ fn Worker.publish_if_ready(edit self) {
 
   Log.line("published set {number}")
   @publish_at = none
+  @shelf.remove_old_sets(number, @kept_sets) catch e { warn("can't remove {e}") }
 }
 
 fn Worker.shut_down(edit self) {

@@ -210,3 +210,25 @@ test "old sets are removed" {
     expect io.list_names("out/sets") == ["3", "4"] and current_score() == "horn:4"
   })
 }
+
+test "a score inside the output folder is refused" {
+  with_studio(main, "horn:a", () => {
+    rebuilder = start_rebuilder("")
+    wait(2s)
+    rebuilder.signal(:term)
+    _ = rebuilder.wait_for_exit(1s)
+    refused = run_command("out/current/score.txt --engraver ./engrave --out out")
+    expect refused.exit_code == 1 and refused.stderr.contains("the score is inside it")
+  })
+}
+
+test "it stops its engravers and exits if the output folder is taken away" {
+  with_studio(main, "horn:stuck", () => {
+    rebuilder = start_rebuilder("")
+    wait(1s)
+    io.rename("out", "elsewhere")
+    expect rebuilder.wait_for_exit(3s) == 1 and engravers_running() == 0
+    expect rebuilder.stderr().ends_with("can't use out: it was removed or moved\n")
+    expect not io.exists("out")
+  })
+}

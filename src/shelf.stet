@@ -6,11 +6,13 @@ import io
 import ./plan { CompleteSet, Count }
 
 // The system releases the lock however this process ends, so it's never left stale.
-pub type Shelf { top: Path, lock: io.Lock }
+pub type Shelf { top: Path, lock: io.Lock, lock_file: io.Stat }
 
 pub table Refusal | message: LogLine {
   in_use          | "another rebuilder is using it"
   has_other_files | "it has other files in it, so choose a new or empty folder"
+  has_score       | "the score is inside it, where it could be removed"
+  taken_away      | "it was removed or moved"
 }
 
 // Takes over the folder, and clears away whatever an earlier run left unfinished.
@@ -25,9 +27,16 @@ pub fn Shelf.open(top: Path) -> Shelf {
   }
 
   lock = io.lock("{top}/.lock", 0s) catch io.Error { reason: :busy, .. } { fail Refusal.in_use }
-  shelf = Shelf { top, lock }
+  shelf = Shelf { top, lock, lock_file: io.stat("{top}/.lock") else fail Refusal.taken_away }
   shelf.clear_work()
   shelf
+}
+
+// Returns true if the folder has gone, so that the lock no longer keeps other rebuilders out. A
+// disk that can't answer just now doesn't count.
+pub fn Shelf.is_lost(self) -> Bool {
+  found = io.stat("{@top}/.lock") catch _ { return false }
+  not (found is some(file) and file.is_same_file(@lock_file))
 }
 
 pub fn Shelf.logs(self) -> Path { "{@top}/logs" }

@@ -1,4 +1,5 @@
 // The event loop. It carries out the plan, and tells it about each save and each run that ends.
+import io
 import system
 import tasks
 import ./engravers { Engravers }
@@ -33,6 +34,10 @@ type Worker {
 // Rebuilds the parts at each save, until the task is canceled.
 pub fn run(options: Options) {
   watcher = Watcher.new(options.score, options.engraver.program)
+  if io.exists(options.out) and io.is_within(options.score, options.out) {
+    fail shelf.Refusal.has_score
+  }
+
   out = Shelf.open(options.out)
   var worker = Worker {
     watcher,
@@ -42,8 +47,11 @@ pub fn run(options: Options) {
     kept_sets: options.kept_sets,
   }
 
-  while not tasks.is_canceled() { worker.take_turn() }
-  worker.shut_down()
+  while not tasks.is_canceled() and not worker.shelf.is_lost() { worker.take_turn() }
+
+  worker.engravers.stop_all()
+  if worker.shelf.is_lost() { fail shelf.Refusal.taken_away }
+  as_cleanup(() => worker.shelf.clear_work() catch e { Log.line("can't remove {e}") })
 }
 
 fn Worker.take_turn(edit self) {
@@ -137,9 +145,4 @@ fn Worker.publish_if_ready(edit self) {
   Log.line("published set {number}")
   @publish_at = none
   @shelf.remove_old_sets(number, @kept_sets) catch e { warn("can't remove {e}") }
-}
-
-fn Worker.shut_down(edit self) {
-  @engravers.stop_all()
-  as_cleanup(() => @shelf.clear_work() catch e { Log.line("can't remove {e}") })
 }

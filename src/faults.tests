@@ -1,0 +1,94 @@
+// These tests run the real main while the machine fails under it, and while the composer saves at
+// awkward moments.
+import io
+import server/scenarios { becomes_true, consistently, set_disk_fault, wait }
+import ./main
+import ./studio {
+  Journal, Studio, current_score, engravers_running, save, score_in, start_rebuilder, with_studio,
+}
+
+with scenarios, Studio = Journal {}
+
+fn check_every_set() {
+  for name in io.list_names("out/sets") { _ = score_in("out/sets/{name}") }
+}
+
+test "a set that doesn't fit on the disk is published once there's room" {
+  with_studio(main.main, "horn:a oboe:a", () => {
+    rebuilder = start_rebuilder("")
+    wait(2s)
+    save("oboe:a")
+    set_disk_fault(:full)
+    wait(12s)
+    expect current_score() == "horn:a oboe:a" and rebuilder.stderr().count("can't publish") == 3
+
+    set_disk_fault(:ok)
+    wait(5s)
+    expect current_score() == "oboe:a"
+    check_every_set()
+  })
+}
+
+test "whatever fails, the set is the old one or the new one, and a restart catches up" {
+  set_time_limit(120s)
+  with_studio(main.main, "horn:a oboe:a", () => {
+    rebuilder = start_rebuilder("--keep 1")
+    wait(2s)
+    save("horn:b oboe:a")
+    simulate(() => wait(2s))
+    expect current_score() is some("horn:a oboe:a" | "horn:b oboe:a")
+    check_every_set()
+
+    rebuilder.signal(:term)
+    expect rebuilder.wait_for_exit(15s) is not none
+    expect becomes_true(2s, () => engravers_running() == 0)
+    save("horn:c oboe:a")
+    _ = start_rebuilder("")
+    wait(3s)
+    expect current_score() == "horn:c oboe:a"
+    check_every_set()
+  })
+}
+
+table Music | text: Str {
+  quick     | "quick"
+  other     | "other"
+  sly       | "sly"
+  broken    | "broken"
+  stuck     | "stuck"
+}
+
+data Edit { is_adagio: Bool, horn: Music, oboe: Music?, pause: u8 }
+type Edits = List<Edit> where it.size <= 6
+
+fn Edit.score(self) -> Text {
+  oboe = if @oboe is some(music) { " oboe:{music.text}" } else { "" }
+  "shared:{if @is_adagio { "adagio" } else { "allegro" }} horn:{@horn.text}{oboe} tuba:quick"
+}
+
+test "however the composer saves, each set is of one save, in order, and the last is published" (
+  edits: Edits,
+) {
+  set_time_limit(120s)
+  first = "shared:allegro horn:quick tuba:quick"
+  last = "shared:allegro horn:other oboe:quick tuba:quick"
+  with_studio(main.main, first, () => {
+    _ = start_rebuilder("--jobs 2")
+    wait(2s)
+    for change in edits {
+      save(change.score())
+      expect consistently(100ms * (Int(change.pause) % 25 + 1), () => engravers_running() <= 2)
+    }
+
+    save(last)
+    wait(6s)
+    expect current_score() == last and engravers_running() == 0
+
+    var saved = [first] + edits.map(change => change.score()) + [last]
+    for number in 1..=io.list_names("out/sets").size {
+      published = score_in("out/sets/{number}") else panic("a set is missing")
+      position = saved.find(published) else panic("{published} is out of order, or was never saved")
+      saved.remove_range(0, position + 1)
+    }
+  })
+}

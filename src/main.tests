@@ -232,3 +232,15 @@ test "it stops its engravers and exits if the output folder is taken away" {
     expect not io.exists("out")
   })
 }
+
+test "a set never mixes two versions of the engraver, even while the score can't be read" {
+  is_missing = each(false, true)
+  with_studio(main, "horn:a oboe:slow", () => {
+    _ = start_rebuilder("")
+    wait(2s)
+    if is_missing { io.remove("score.txt") } else { write_file("score.txt", "[part ho") }
+    write_file("engrave", "version 2")
+    wait(12s)
+    expect current_score() == "horn:a oboe:slow" and Studio.take_starts() == "horn horn oboe oboe"
+  })
+}

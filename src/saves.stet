@@ -55,6 +55,9 @@ fn Watcher.notice_change(edit self) -> Bool {
   true
 }
 
+// Returns none if the engraver was missing at the last poll.
+pub fn Watcher.engraver_stamp(self) -> Text? { @stamps.1 }
+
 fn Watcher.read_files(self) -> Save {
   _ = stamp(@score)  // This refuses a pipe, whose read could block forever.
   Save { engraver: stamp(@engraver), score: io.read(@score) }

@@ -55,11 +55,7 @@ pub fn run(options: Options) {
 }
 
 fn Worker.take_turn(edit self) {
-  match @watcher.poll() {
-    some(:saved(save)) => @adopt(save)
-    some(:unreadable(e)) => warn("waiting for {e}")
-    none => {}
-  }
+  if @watcher.poll() is some(reading) { @notice(reading) }
 
   // While a save is settling, anything that was started or published might be obsolete already.
   if not @watcher.is_settling {
@@ -90,6 +86,18 @@ fn revision_of(save: Save) -> Revision {
     name => (name, Source { engraver: save.engraver, material: parsed.material_for(name) }),
   )
   Revision { score: save.score, parts }
+}
+
+fn Worker.notice(edit self, reading: saves.Reading) {
+  match reading {
+    :saved(save) => @adopt(save)
+    :unreadable(e) => warn("waiting for {e}")
+  }
+
+  // If that score was no use, work goes on with the last good one. A new engraver still has to
+  // start it over, or the set would mix the work of two.
+  engraver = @watcher.engraver_stamp() else return
+  if @save is some(last) and last.engraver != engraver { @adopt(Save { ..last, engraver }) }
 }
 
 fn Worker.adopt(edit self, save: Save) {

@@ -15,3 +15,24 @@
 5. No engraver is left running, and no more run at once than I asked for.
 6. Once I stop saving, my last save is published, or I'm told why not.
 7. A score that's only half saved is never engraved.
+
+## Other rules
+- A save counts once the score has been still for 200 ms, so a burst of saves counts as its last.
+  From when a change is noticed until then, nothing is started or published.
+- A save that comes while a set is being written doesn't stop that set. Its own set follows.
+- A score that's missing, unreadable or has a mistake is reported once, and waited for. At the start,
+  the score and the engraver both have to exist.
+- Comments, blank lines, line endings and spaces at the end of a line don't reach the engraver. A
+  save that changes only those publishes a new set of the same pages.
+- Saving the same text again publishes nothing new, but gives failed parts their attempts back.
+- A failed part is retried after 1 s, then 2 s and so on, up to 30 s. If it runs out of attempts,
+  nothing is published until a save mends it. The other parts are still engraved, and kept.
+- Every part also depends on the engraver's own file, so changing that engraves them all again. That's
+  why `--engraver` needs a path. After changing its fonts or helpers, touch that file or restart.
+- An engraver that's canceled or too slow gets SIGTERM, and SIGKILL 2 s later. It counts toward
+  `--jobs` until it has gone.
+- A run fails if a process that the engraver started is still there a second after it exits, since
+  the pages may be unfinished. That process is killed.
+- If a set can't be published, as on a full disk, it's tried again every 5 s.
+- The output folder has to be new, empty or made by this program, and mustn't hold the score. Only one
+  rebuilder can use it at a time, and that one exits with 1 if the folder is removed or moved.

@@ -36,12 +36,15 @@ test "whatever fails, the set is the old one or the new one, and a restart catch
     wait(2s)
     save("horn:b oboe:a")
     simulate(() => wait(2s))
-    expect current_score() is some("horn:a oboe:a" | "horn:b oboe:a")
-    check_every_set()
 
+    // Reading the sets takes many calls, so a rebuilder that's running late has to be stopped
+    // first.
     rebuilder.signal(:term)
     expect rebuilder.wait_for_exit(15s) is not none
     expect becomes_true(2s, () => engravers_running() == 0)
+    expect current_score() is some("horn:a oboe:a" | "horn:b oboe:a")
+    check_every_set()
+
     save("horn:c oboe:a")
     _ = start_rebuilder("")
     wait(3s)

@@ -110,10 +110,12 @@ pub fn parse(saved: [u8]) -> Score {
   Score { sections }
 }
 
+pub spec fn Score.has_part(self, part: Str) -> Bool {
+  any section in @sections { section.audience is :own_part(name) and name == part }
+}
+
 pub fn Score.part_names(self) -> List<Text> {
-  claim every section in @sections {
-    if section.audience is :own_part(name) { result.has(name) }
-  }
+  claim every name: Text { result.has(name) == @has_part(name) }
 
   var names = List<Text>()
   for section in @sections {
@@ -131,9 +133,34 @@ fn Section.is_for(self, part: Str) -> Bool {
   }
 }
 
+// Who may see a section. The claims use this and not `is_for`, so that a slip there is caught.
+spec fn Section.is_meant_for(self, part: Str) -> Bool {
+  @audience is :everyone
+    or (@audience is :own_part(name) and name == part)
+    or (@audience is :some_parts(names) and any name in names { name == part })
+}
+
+// Each section that's meant for the part, once and in the score's order, and nothing else.
+pub spec fn Score.sections_meant_for(self, part: Str) -> [Text] {
+  @sections.filter(section => section.is_meant_for(part)).map(section => section.text)
+}
+
 // Returns all that the engraver is told about a part, a section at a time. It sees nothing else of
 // the score, so a part can't depend on anything that's left out here.
 pub fn Score.material_for(self, part: Str) -> List<Text> {
+  claim result == @sections_meant_for(part)
+
+  // A player is never handed another's music, or a marking that's only for others.
+  claim every text in result {
+    any section in @sections {
+      section.text == text and match section.audience {
+        :everyone => true
+        :some_parts(names) => names.any(name => name == part)
+        :own_part(name) => name == part
+      }
+    }
+  }
+
   // A player never misses their own music, or a marking that's shared with them.
   claim every section in @sections {
     match section.audience {

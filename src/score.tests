@@ -23,6 +23,15 @@ test "a part gets its own section and the shared ones that are for it" {
   expect score.material_for("horn").join("") == "[shared]\ntempo Allegro\n[part horn]\nf f f\n"
 }
 
+test "a part's sections stay in the score's order, and one that repeats another is kept" {
+  score = parse(
+    "[shared]\nf\n[part horn]\nc\n[shared horn horn]\np\n[part horn-2]\nd\n[shared]\nf\n[end]"
+  )
+  expect score.material_for("horn").join("")
+    == "[shared]\nf\n[part horn]\nc\n[shared]\np\n[shared]\nf\n"
+  expect score.material_for("horn-2").join("") == "[shared]\nf\n[part horn-2]\nd\n[shared]\nf\n"
+}
+
 // Lists the parts of the trio whose material is changed by an edit.
 fn affected_by(before: Str, after: Str) -> Text {
   original = parse(trio)

@@ -63,9 +63,24 @@ fn open_section(heading: Str, line_number: Int) -> Section {
   Section { audience, text, line_number }
 }
 
+// The last line that's neither blank nor a comment is [end].
+pub spec fn finishes_with_end(lines: [Str]) -> Bool {
+  if lines.is_empty() { return false }
+  last = lines[lines.size - 1].trim_end()
+  if last.is_empty() or last.starts_with("#") {
+    finishes_with_end(lines[..lines.size - 1])
+  } else {
+    last == "[end]"
+  }
+}
+
 fn read_sections(text: Str) -> List<Section> {
+  claim if succeeds { finishes_with_end(text.lines()) }
+
   var sections = List<Section>(), has_ended = false
   for index, whole_line in text.lines() {
+    invariant has_ended == finishes_with_end(text.lines()[..index])
+
     line = whole_line.trim_end()
     line_number = index + 1
     if line.is_empty() or line.starts_with("#") { continue }
@@ -105,6 +120,16 @@ fn check_names(sections: [Section]) {
 }
 
 pub fn parse(saved: [u8]) -> Score {
+  // A save that stops short of its end is never taken for a score.
+  claim if succeeds {
+    saved.utf8() is some(text) and finishes_with_end(text.lines())
+  }
+
+  // A score with no parts could never be published, and nobody would be told why.
+  claim if succeeds {
+    any section in result.sections { section.audience is :own_part(_) }
+  }
+
   sections = read_sections(saved.utf8() else fail Mistake.not_utf8)
   check_names(sections)
   Score { sections }

@@ -84,3 +84,58 @@ test "a damaged score is read or refused, without a panic" (position: u8, byte: 
   expect score.part_names()
     .all(name => score.material_for(name).join("").contains("[part {name}]\n"))
 }
+
+type Player = horn | oboe | viola
+type Line = music(u8) | comment | blank
+type Body = List<Line> where it.size <= 3
+
+// With no players, it's shared with everyone.
+data Passage { players: List<Player>, body: Body }
+data Block { shared_before: Passage?, own: Body, shared_after: Passage? }
+
+// Writes a score, and beside it what each player should be given, without reading the score back.
+type Copyist { line_end: Text, score: Text = "", parts: Map<Player, Text> = Map() }
+
+fn Copyist.write(edit self, heading: Str, heading_in_part: Str, readers: [Player], body: Body) {
+  @score.add("{heading}{@line_end}")
+  var kept = "{heading_in_part}\n"
+  for line in body {
+    text: Text = match line {
+      :music(n) => ["c d e", " [end]", " # sharp", "fl\u{f6}te {n}"][Int(n) % 4]
+      :comment => "#[part tuba]"
+      :blank => ""
+    }
+
+    @score.add("{text}{@line_end}")
+    if line is :music(_) { kept.add("{text}\n") }
+  }
+
+  for player in Player.all {
+    if readers.has(player) { @parts.get_or_insert(player, "").add(kept) }
+  }
+}
+
+fn Copyist.share(edit self, passage: Passage?) {
+  some(Passage { players, body }) = passage else return
+  names = players.map(player => " {player.name}").join("")
+  @write("[shared{names}]", "[shared]", if players.is_empty() { Player.all } else { players }, body)
+}
+
+test "each player gets exactly the lines that were written for them" (
+  blocks: [Block; 3],
+  is_windows: Bool,
+) {
+  var copyist = Copyist { line_end: if is_windows { " \r\n" } else { "\n" } }
+  for position, player in Player.all {
+    copyist.share(blocks[position].shared_before)
+    copyist.write("[part {player.name}]", "[part {player.name}]", [player], blocks[position].own)
+    copyist.share(blocks[position].shared_after)
+  }
+
+  expect parse(copyist.score) fails :no_end
+  score = parse("{copyist.score}[end]{copyist.line_end}")
+  expect score.part_names() == ["horn", "oboe", "viola"]
+  for player, material in copyist.parts {
+    expect score.material_for(player.name).join("") == material
+  }
+}

@@ -41,6 +41,14 @@ pub type Plan {
     run.is_canceled or @revision.parts.get(run.part) == run.source
   }
 
+  // A part is never engraved twice at once, or again while it has pages.
+  claim every id, run in @runs {
+    run.is_canceled
+      or (not @engravings.has(run.part) and every other_id, other in @runs {
+        other_id == id or other.is_canceled or other.part != run.part
+      })
+  }
+
 // The plan for a score that hasn't been read yet.
 pub fn Plan.new(policy: Policy) -> Plan {
   Plan { policy, revision: Revision { score: [], parts: Map() } }
@@ -71,6 +79,8 @@ pub fn Plan.revise(edit self, take revision: Revision) -> List<RunId> {
       and result.has(id) == (is_outdated and not run.is_canceled)
   }
 
+  claim @runs.size == (old @runs).size
+
   obsolete = @runs.keys().filter(id => @runs[id].is_made_obsolete_by(revision))
   for _, edit run in @runs {
     if run.is_made_obsolete_by(revision) { run.is_canceled = true }
@@ -83,6 +93,14 @@ pub fn Plan.revise(edit self, take revision: Revision) -> List<RunId> {
 }
 
 fn Plan.is_due(self, part: Text, now: MonotonicTime) -> Bool {
+  // Only its pages, a live run, its retry delay or its last attempt can hold a part back.
+  claim result
+    == (not @engravings.has(part)
+      and (every _, run in @runs { run.is_canceled or run.part != part })
+      and if @failures.get(part) is some(past) {
+        past.count < @policy.max_attempts and now >= past.retry_at
+      })
+
   if @failures.get(part) is some(past) {
     if past.count >= @policy.max_attempts or now < past.retry_at { return false }
   }
@@ -96,20 +114,24 @@ pub fn Plan.start_next(edit self, now: MonotonicTime) -> (RunId, Run)? {
     == old (@runs.size < @policy.max_running
       and any part, _ in @revision.parts { @is_due(part, now) })
 
-  // The run is new, and its part is neither engraved nor being engraved already.
+  // The run is new and up to date, and its part is neither engraved nor being engraved already.
   claim if result is some((id, run)) {
     not (old @runs).has(id)
       and @runs.get(id) == run
+      and not run.is_canceled
+      and @revision.parts.get(run.part) == run.source
       and not @engravings.has(run.part)
       and every _, other in old @runs { other.is_canceled or other.part != run.part }
   }
 
-  // A part that keeps failing isn't tried forever.
+  // A part that keeps failing isn't tried forever, or before its time.
   claim if result is some((_, run)) and @failures.get(run.part) is some(past) {
-    past.count < @policy.max_attempts
+    past.count < @policy.max_attempts and now >= past.retry_at
   }
 
   claim every id, run in old @runs { @runs.get(id) == run }
+  claim @runs.size == (old @runs).size + if result is none { 0 } else { 1 }
+  claim identical(@failures, old @failures)
   claim identical(@engravings, old @engravings) and identical(@revision, old @revision)
 
   if @runs.size >= @policy.max_running { return none }
@@ -125,6 +147,20 @@ pub fn Plan.run(self, id: RunId) -> read Run? { @runs.get(id) }
 
 // What became of a run that has ended.
 pub type Verdict = engraved | discarded | retrying(delay: Duration) | given_up
+
+fn retry_delay(failures: Count) -> Duration {
+  // The delays are written out, so that a change to the constants is caught.
+  claim result == match failures {
+    1 => 1s
+    2 => 2s
+    3 => 4s
+    4 => 8s
+    5 => 16s
+    else => 30s
+  }
+
+  backoff.delay_after(failures, first_retry_delay, longest_retry_delay)
+}
 
 // Records the end of a run. `pages` is none unless it succeeded.
 pub fn Plan.finish(edit self, id: RunId, take pages: List<u8>?, now: MonotonicTime) -> Verdict {
@@ -146,6 +182,26 @@ pub fn Plan.finish(edit self, id: RunId, take pages: List<u8>?, now: MonotonicTi
 
   claim identical(@revision, old @revision)
 
+  // The verdict, which the user is told, is true.
+  claim (result is :discarded) == (old @runs)[id].is_canceled
+  claim (result is :engraved) == (not (old @runs)[id].is_canceled and old pages is not none)
+
+  // Each failure of a wanted run counts once, and the part is given up only at its last attempt.
+  claim every part: Text {
+    before = (old @failures).get(part)
+    if part == (old @runs)[id].part and result is :retrying(_) | :given_up {
+      @failures.get(part) is some(past)
+        and past.count == (before?.count else 0) + 1
+        and past.retry_at == now + retry_delay(past.count)
+        and (result is :given_up) == (past.count >= @policy.max_attempts)
+    } else {
+      @failures.get(part) == before
+    }
+  }
+
+  // A failing engraver isn't run in a tight loop, and one that has recovered isn't kept waiting.
+  claim if result is :retrying(delay) { 1s <= delay <= 30s }
+
   run = @runs.swap_remove(id) else panic("it was required to be running")
   if run.is_canceled { return :discarded }
   if take pages is some(made) {
@@ -154,7 +210,7 @@ pub fn Plan.finish(edit self, id: RunId, take pages: List<u8>?, now: MonotonicTi
   }
 
   count = (@failures.get(run.part)?.count else 0) + 1
-  delay = backoff.delay_after(count, first_retry_delay, longest_retry_delay)
+  delay = retry_delay(count)
   @failures[run.part] = Failures { count, retry_at: now + delay }
   if count < @policy.max_attempts { :retrying(delay) } else { :given_up }
 }

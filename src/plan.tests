@@ -81,6 +81,18 @@ test "a failed part is retried at growing intervals, and then waits for the next
   expect plan.start_all() == "5:a1" and plan.fail_run(5) == :retrying(1s)
 }
 
+test "the delay before a retry stops growing at 30 s" {
+  var plan = Plan.new(Policy { max_running: 1, max_attempts: 100 }), now = Clock.monotonic()
+  _ = plan.revise(revision_of("a1"))
+  for failures in 0..99 {
+    delay = [1s, 2s, 4s, 8s, 16s].get(failures) else 30s
+    (id, _) = plan.start_next(now) else panic("the part is due")
+    expect plan.finish(id, none, now) == :retrying(delay)
+    now += delay
+    expect plan.start_next(now - 1ms) is none
+  }
+}
+
 test "a part that's waiting for a retry doesn't hold up the others" {
   var plan = plan_for("a1 b1", max_running: 1)
   _ = plan.start_all()

@@ -198,6 +198,34 @@ test "a part that keeps failing leaves the last good set, until a save mends it"
   })
 }
 
+test "saving the same text again gives a failed part its attempts back" {
+  with_studio(main, "horn:flaky oboe:a", () => {
+    rebuilder = start_rebuilder("--attempts 2 --jobs 1")
+    wait(10s)
+    expect current_score() is none and Studio.take_starts() == "horn horn oboe"
+    expect rebuilder.stderr().contains("giving up until the next save")
+
+    save("horn:flaky oboe:a")
+    wait(2s)
+    expect current_score() == "horn:flaky oboe:a" and Studio.take_starts() == "horn"
+  })
+}
+
+test "a shared section keeps its place in each part" {
+  with_studio(main, "shared:1 horn:a shared:2 oboe:a shared:1", () => {
+    _ = start_rebuilder("")
+    wait(2s)
+    expect current_score() == "shared:1 horn:a shared:2 oboe:a shared:1"
+
+    // Only the oboe's sections change their order.
+    _ = Studio.take_starts()
+    save("shared:1 horn:a oboe:a shared:2 shared:1")
+    wait(2s)
+    expect current_score() == "shared:1 horn:a oboe:a shared:2 shared:1"
+    expect Studio.take_starts() == "oboe"
+  })
+}
+
 test "old sets are removed" {
   with_studio(main, "horn:1", () => {
     _ = start_rebuilder("--keep 2")

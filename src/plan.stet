@@ -26,7 +26,7 @@ data Failures { count: Count, retry_at: MonotonicTime }
 // A canceled run stays in `runs`, and keeps its place, until its engraver has really gone.
 pub type Plan {
   policy: Policy,
-  revision: Revision,
+  pub readonly revision: Revision,
   runs: Map<RunId, Run> = Map(),
   next_id: Int = 1,
   engravings: Map<Text, Engraving> = Map(),

@@ -20,11 +20,18 @@ pub fn save(score: Str) { write_file("score.txt", in_full(score)) }
 
 pub shared port Studio = Journal { note_start, take_starts, pids }
 
-pub type Journal { pub starts: List<Text> = [], pub all_pids: List<Int> = [] }
+pub type Journal {
+  pub starts: List<Text> = [],
+  pub all_pids: List<Int> = [],
+  pub attempts: Map<Text, Int> = Map(),
+}
 
-pub fn Journal.note_start(edit self, part: Text, pid: Int) {
+// Returns how many times an engraver has been started on this part.
+pub fn Journal.note_start(edit self, part: Text, pid: Int) -> Int {
   @starts.push(part)
   @all_pids.push(pid)
+  @attempts.increment(part)
+  @attempts[part]
 }
 
 // Lists the parts that an engraver has been started on since the last call.
@@ -41,7 +48,7 @@ pub fn engravers_running() -> Int {
 fn engrave(input: Path, output: Path) -> u8 {
   material = io.read_text(input)
   own = material.cut_text("[part ").1 else panic("it's given a part")
-  Studio.note_start(own.cut(']').0, Process.pid())
+  attempt = Studio.note_start(own.cut(']').0, Process.pid())
   io.save(output, "half a page", durable: false)
 
   match own.lines()[1] {
@@ -50,7 +57,7 @@ fn engrave(input: Path, output: Path) -> u8 {
     // At SIGTERM it leaves its half page, and reports success.
     "sly" => if sockets.until_signal([:term], 1m, () => tasks.sleep(10s)).1 is not none { return 0 }
     "broken" => return 3
-    "flaky" => if Studio.pids().size <= 2 { return 3 }
+    "flaky" => if attempt <= 2 { return 3 }
     "blank" => {
       io.save(output, "", durable: false)
       return 0

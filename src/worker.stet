@@ -30,6 +30,11 @@ type Worker {
   // The earliest time to publish its set, or none once that has been done.
   publish_at: MonotonicTime? = none,
 }
+  claim if @save is some(save) {
+    is_revision_of(@plan.revision, save)
+  } else {
+    @plan.revision.parts.is_empty()
+  }
 
 // Rebuilds the parts at each save, until the task is canceled.
 pub fn run(options: Options) {
@@ -79,7 +84,20 @@ fn warn(message: LogLine) {
   if not tasks.is_canceled() { Log.line(message) }
 }
 
+// The revision has the save's text and its parts, no more, each with the sections meant for it.
+spec fn is_revision_of(revision: Revision, save: Save) -> Bool {
+  score.parse(save.score) returns parsed
+    and revision.score == save.score
+    and (every part: Text { revision.parts.has(part) == parsed.has_part(part) })
+    and every part, source in revision.parts {
+      source.engraver == save.engraver and source.material == parsed.sections_meant_for(part)
+    }
+}
+
 fn revision_of(save: Save) -> Revision {
+  claim succeeds == (score.parse(save.score) succeeds)
+  claim if succeeds { is_revision_of(result, save) }
+
   parsed = score.parse(save.score)
   parts = Map.of(
     parsed.part_names(),
@@ -101,6 +119,26 @@ fn Worker.notice(edit self, reading: saves.Reading) {
 }
 
 fn Worker.adopt(edit self, save: Save) {
+  // Every good save reaches the plan, even one that repeats the last, and a bad one changes
+  // nothing.
+  claim if score.parse(save.score) succeeds {
+    @save == save and Plan.revise called
+  } else {
+    identical(self, old self)
+  }
+
+  // A new save is owed a set, and repeating one neither adds to that debt nor clears it.
+  claim if @save == old @save { @publish_at == old @publish_at } else { @publish_at is not none }
+
+  // The engravers that are stopped are exactly those whose runs the plan has canceled.
+  claim before Engravers.cancel(_, id) {
+    any Plan.revise(_, _) returned obsolete { obsolete.has(id) }
+  }
+
+  claim after Plan.revise(_, _) returned obsolete {
+    every id in obsolete { Engravers.cancel(_, id) called }
+  }
+
   revision = revision_of(save) catch mistake { return warn("ignored a save: {mistake}") }
   Log.line(
     "read a score with {system.unquoted_line(revision.parts.size.with_noun("part", "parts"))}"
@@ -143,6 +181,24 @@ fn Worker.end_run(edit self, id: RunId, part: Str, take outcome: Outcome) {
 }
 
 fn Worker.publish_if_ready(edit self) {
+  // What's published is the adopted save: all its parts, each made from its own sections.
+  claim before Shelf.publish(_, set) {
+    (old @save) is some(save)
+      and is_revision_of((old @plan).revision, save)
+      and set.score == save.score
+      and every part: Text {
+        set.parts.get(part)?.source == (old @plan).revision.parts.get(part)
+      }
+  }
+
+  // A set stops being owed only once it has been published.
+  claim if old @publish_at is not none and @publish_at is none { Shelf.publish returned _ }
+
+  // Old sets are counted back from the one that has just become current.
+  claim before Shelf.remove_old_sets(_, current, _) {
+    last Shelf.publish returned number and number == current
+  }
+
   if Clock.monotonic() < (@publish_at else return) { return }
   set = @plan.complete_set() else return
   number = @shelf.publish(set) catch e {

@@ -106,6 +106,38 @@ test "of many rapid saves, only the last is engraved" {
   })
 }
 
+// Saves a new draft for the tuba every 50 ms, for 3 s.
+fn keep_saving(others: Str) {
+  for draft in 1..=60 {
+    save("{others} tuba:{draft}")
+    wait(50ms)
+  }
+}
+
+test "a part that's waiting for its turn isn't started while a save is settling" {
+  with_studio(main, "horn:a oboe:a", () => {
+    _ = start_rebuilder("--jobs 1")
+    wait(500ms)
+    expect Studio.take_starts() == "horn"
+
+    keep_saving("horn:a oboe:b")
+    expect engravers_running() == 0 and Studio.take_starts() == ""
+    wait(3s)
+    expect current_score() == "horn:a oboe:b tuba:60" and Studio.take_starts() == "oboe tuba"
+  })
+}
+
+test "a set that becomes complete isn't published while a save is settling" {
+  with_studio(main, "horn:a", () => {
+    rebuilder = start_rebuilder("")
+    wait(500ms)
+    keep_saving("horn:a")
+    expect rebuilder.stderr().contains("horn: engraved") and current_score() is none
+    wait(2s)
+    expect current_score() == "horn:a tuba:60" and io.list_names("out/sets") == ["1"]
+  })
+}
+
 test "a half-written save is ignored, and the one before it is still published" {
   with_studio(main, "horn:slow", () => {
     rebuilder = start_rebuilder("")

@@ -59,7 +59,15 @@ pub fn run(options: Options) {
   as_cleanup(() => worker.shelf.clear_work() catch e { Log.line("can't remove {e}") })
 }
 
+spec fn has_found_files_settled() -> Bool {
+  last Watcher.poll(watcher) returned _ and not watcher.is_settling
+}
+
 fn Worker.take_turn(edit self) {
+  // Nothing is started or published unless this turn's look at the files found them settled.
+  claim before Engravers.start(_, _, _) { has_found_files_settled() }
+  claim before Shelf.publish(_, _) { has_found_files_settled() }
+
   if @watcher.poll() is some(reading) { @notice(reading) }
 
   // While a save is settling, anything that was started or published might be obsolete already.

@@ -1,7 +1,8 @@
 // These tests run the real main while the machine fails under it, and while the composer saves at
 // awkward moments.
 import io
-import server/scenarios { becomes_true, consistently, set_disk_fault, wait }
+import sim
+import server/scenarios { becomes_true, consistently, holds, read_file, set_disk_fault, wait }
 import ./main
 import ./studio {
   Journal, Studio, current_score, engravers_running, save, score_in, start_rebuilder, with_studio,
@@ -50,6 +51,35 @@ test "whatever fails, the set is the old one or the new one, and a restart catch
     wait(3s)
     expect current_score() == "horn:c oboe:a"
     check_every_set()
+  })
+}
+
+const max_file_operations = 30  // The test below checks that reading a save takes fewer.
+
+test "a save that begins just as the score is read isn't engraved until it's whole" {
+  operation = each(1..=max_file_operations)
+  with_studio(main.main, "horn:a", () => {
+    _ = start_rebuilder("")
+    wait(1450ms)
+    expect Studio.take_starts() == "horn"
+    save("horn:a")
+
+    // An editor that writes in place leaves the old [end] there, so half a save is a valid score.
+    (_, interruption) = sim.pause_at_file_operation(
+      operation,
+      1s,
+      () => for _ in 0..35 {
+        if not holds(read_file("score.txt"), "half") { wait(10ms) }
+      },
+      _ => save("horn:half"),
+    )
+    if operation == 1 { expect interruption is not none }
+    if operation == max_file_operations { expect interruption is none }
+
+    wait(100ms)
+    save("horn:whole")
+    wait(2s)
+    expect current_score() == "horn:whole" and Studio.take_starts() == "horn"
   })
 }
 

@@ -47,6 +47,10 @@ pub fn Watcher.new(score: Path, engraver: Path) -> Watcher {
 
 // Returns true, and starts the wait for stillness again, if a file has changed since the last look.
 fn Watcher.notice_change(edit self) -> Bool {
+  claim result == (@stamps != old @stamps)
+  claim any stamp_if_any(path) returned found { path == @score and found == @stamps.0 }
+  claim any stamp_if_any(path) returned found { path == @engraver and found == @stamps.1 }
+
   stamps = (stamp_if_any(@score), stamp_if_any(@engraver))
   if stamps == @stamps { return false }
   @stamps = stamps
@@ -65,6 +69,19 @@ fn Watcher.read_files(self) -> Save {
 
 // Returns what the files hold, once for each change that has settled.
 pub fn Watcher.poll(edit self) -> Reading? {
+  // What was read counts only if a look before the read and a look after it both found no change.
+  claim before Watcher.read_files(_) { last Watcher.notice_change returned false }
+  claim if result is some(:saved(save)) {
+    Watcher.read_files returned save
+      and @stamps == old @stamps
+      and after Watcher.read_files(_) returned _ { Watcher.notice_change returned false }
+  }
+
+  // A change goes on settling until it's returned, so no save is dropped.
+  claim if old @is_settling or Watcher.notice_change returned true {
+    @is_settling == (result is none)
+  }
+
   if @notice_change() or Clock.monotonic() < @read_at { return none }
   reading = Reading.saved(@read_files()) catch e { Reading.unreadable(e) }
   if @notice_change() { return none }

@@ -1,3 +1,4 @@
+import file_details
 import system { FakeDisk }
 import tasks
 
@@ -41,6 +42,38 @@ test "saving the same text again counts, and so does a new engraver" {
   var watcher = settled_watcher()
   io.save(each("score", "engrave"), "first")
   expect watcher.poll_for(1s) == "first"
+}
+
+test "a save is read once it has been still for 200 ms" {
+  var watcher = settled_watcher()
+  io.save("score", "second")
+  expect watcher.poll() is none
+  _ = tasks.sleep(199ms)
+  expect watcher.poll() is none
+  _ = tasks.sleep(1ms)
+  expect watcher.poll() is some(:saved(_))
+}
+
+test "an engraver that's replaced by one with the same size and time is noticed" {
+  var watcher = settled_watcher()
+  before = watcher.engraver_stamp()
+  original = file_details.metadata("engrave", follow: true) else panic("it was just saved")
+  is_in_place = each(false, true)
+  if is_in_place { io.open_to_write("engrave").write_at(0, "v2") } else { io.save("engrave", "v2") }
+  file_details.set_times("engrave", original.modified, original.accessed)
+
+  expect watcher.poll_for(1s) == "first" and watcher.engraver_stamp() != before
+}
+
+test "a link that's turned to another engraver is noticed, though all their times are the same" {
+  for name in ["score", "v1", "v2"] { Fs.files[name] = copy name.bytes }
+  file_details.make_symlink("v1", "engrave")
+  var watcher = Watcher.new("score", "engrave")
+  expect watcher.poll_for(1s) == "score"
+
+  io.remove("engrave")
+  file_details.make_symlink("v2", "engrave")
+  expect watcher.poll_for(1s) == "score"
 }
 
 test "a change that leaves the stamp alone is still noticed" {

@@ -34,6 +34,7 @@ pub type Watcher {
   engraver: Path,
   stamps: (Text?, Text?) = (none, none),
   read_at: MonotonicTime,
+  // What the files held at the last read, or none if a stamp has changed since.
   last_reading: Reading? = none,
   // A change has been seen, and `poll` hasn't returned it yet.
   pub readonly is_settling: Bool = true,
@@ -54,9 +55,14 @@ fn Watcher.notice_change(edit self) -> Bool {
   stamps = (stamp_if_any(@score), stamp_if_any(@engraver))
   if stamps == @stamps { return false }
   @stamps = stamps
+  @last_reading = none
+  @begin_settling()
+  true
+}
+
+fn Watcher.begin_settling(edit self) {
   @is_settling = true
   @read_at = Clock.monotonic() + settle_time
-  true
 }
 
 // Returns none if the engraver was missing at the last poll.
@@ -77,6 +83,9 @@ pub fn Watcher.poll(edit self) -> Reading? {
       and after Watcher.read_files(_) returned _ { Watcher.notice_change returned false }
   }
 
+  // Nor does it count if it differs from the last read, and the stamps don't explain why.
+  claim if result is some(reading) and (old @last_reading) is some(earlier) { reading == earlier }
+
   // A change goes on settling until it's returned, so no save is dropped.
   claim if old @is_settling or Watcher.notice_change returned true {
     @is_settling == (result is none)
@@ -86,9 +95,14 @@ pub fn Watcher.poll(edit self) -> Reading? {
   reading = Reading.saved(@read_files()) catch e { Reading.unreadable(e) }
   if @notice_change() { return none }
 
-  is_new = @is_settling or @last_reading != reading
+  // A change that the stamps missed may be half a save, like any other.
+  if replace(edit @last_reading, reading) is some(earlier) and earlier != reading {
+    @begin_settling()
+    return none
+  }
+
+  is_new = @is_settling
   @is_settling = false
   @read_at = Clock.monotonic() + reread_interval
-  @last_reading = reading
   if is_new { reading } else { none }
 }

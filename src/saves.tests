@@ -84,6 +84,16 @@ test "a change that leaves the stamp alone is still noticed" {
   expect watcher.poll_for(3s) == "other"
 }
 
+test "a burst of writes that leave the stamp alone has to settle too" {
+  var watcher = settled_watcher()
+  for draft in 10..50 {
+    Fs.files["score"] = copy "bar{draft}".bytes
+    expect watcher.poll_for(poll_interval) == ""
+  }
+
+  expect watcher.is_settling and watcher.poll_for(5s) == "bar49"
+}
+
 test "a score that goes missing is reported once, and read when it's back" {
   var watcher = settled_watcher()
   io.rename("score", "score~")

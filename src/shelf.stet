@@ -54,8 +54,35 @@ fn Shelf.set_numbers(self) -> List<Int> {
   io.list_names("{@top}/sets").filter_map(name => number_in(name)).sorted()
 }
 
+// The names that README.md gives, for the claims. The code spells them out for itself.
+fn score_file(folder: Path) -> Path { "{folder}/score.txt" }
+fn pages_file(folder: Path, part: Str) -> Path { "{folder}/{part}.pdf" }
+fn Shelf.set_folder(self, number: Int) -> Path { "{@top}/sets/{number}" }
+
+spec fn was_saved(file: Path, contents: [u8]) -> Bool {
+  any io.save(path, data, _) returned _ { path == file and data == contents }
+}
+
 fn write_set(folder: Path, set: CompleteSet) {
   claim if succeeds { io.sync_tree(folder) returned _ and io.save never failed }
+
+  // Every part's pages are written under that part's name, and so is the score.
+  claim if succeeds {
+    was_saved(score_file(folder), set.score) and every part, engraving in set.parts {
+      was_saved(pages_file(folder, part), engraving.pages)
+    }
+  }
+
+  // Nothing else is: the folder starts empty, and the sync comes after the last write.
+  claim never uses files except [io.remove_tree, io.make_folders, io.save, io.sync_tree]
+  claim before io.remove_tree(_, _) { io.save never called }
+  claim before io.save(path, data, _) {
+    io.remove_tree(folder) returned _
+      and io.sync_tree never called
+      and ((path == score_file(folder) and data == set.score) or any part, engraving in set.parts {
+        path == pages_file(folder, part) and data == engraving.pages
+      })
+  }
 
   io.remove_tree(folder, durable: false)
   io.make_folders(folder)
@@ -77,6 +104,15 @@ fn Shelf.point_current_at(self, number: Int) {
 pub fn Shelf.publish(self, set: CompleteSet) -> Int {
   // Nothing is moved into view until the whole set has been written and synced.
   claim before io.rename(_, _, _) { write_set returned _ }
+  claim before write_set(_, written) { identical(written, set) }
+
+  // The link is only pointed at the folder that this set was written in.
+  claim before Shelf.point_current_at(_, number) {
+    any write_set(draft, _) returned _ {
+      any io.rename(from, to, _) returned _ { from == draft and to == @set_folder(number) }
+    }
+  }
+
   claim if succeeds { Shelf.point_current_at(_, result) returned _ }
 
   // A link can't replace a folder. Without this test, every try would leave one more set behind.

@@ -57,6 +57,7 @@ fn Shelf.set_numbers(self) -> List<Int> {
 // The names that README.md gives, for the claims. The code spells them out for itself.
 fn score_file(folder: Path) -> Path { "{folder}/score.txt" }
 fn pages_file(folder: Path, part: Str) -> Path { "{folder}/{part}.pdf" }
+fn Shelf.current_link(self) -> Path { "{@top}/current" }
 fn Shelf.set_folder(self, number: Int) -> Path { "{@top}/sets/{number}" }
 
 spec fn was_saved(file: Path, contents: [u8]) -> Bool {
@@ -95,6 +96,15 @@ fn write_set(folder: Path, set: CompleteSet) {
 }
 
 fn Shelf.point_current_at(self, number: Int) {
+  // The switch is one durable rename of a finished link, so there's never a moment with no set.
+  claim before io.rename(_, to, is_durable) {
+    to == @current_link()
+      and is_durable
+      and any file_details.make_symlink_below(_, _, target) returned _ { target == "sets/{number}" }
+  }
+
+  claim if succeeds { io.rename returned _ }
+
   io.remove("{@top}/.next", durable: false)
   file_details.make_symlink_below(io.Folder.open_to_edit(@top), ".next", "sets/{number}")
   io.rename("{@top}/.next", "{@top}/current")
@@ -115,7 +125,7 @@ pub fn Shelf.publish(self, set: CompleteSet) -> Int {
 
   claim if succeeds { Shelf.point_current_at(_, result) returned _ }
 
-  // A link can't replace a folder. Without this test, every try would leave one more set behind.
+  // A link can't replace a folder. This says so before a whole set is written in vain.
   current: Path = "{@top}/current"
   if io.stat_no_follow(current)?.kind == :folder { fail io.error(current, :is_folder) }
 
@@ -123,9 +133,27 @@ pub fn Shelf.publish(self, set: CompleteSet) -> Int {
   number = (@set_numbers().last() else 0) + 1
   draft: Path = "{@work()}/draft"
   write_set(draft, set)
-  io.rename(draft, "{@top}/sets/{number}")
-  @point_current_at(number)
+  {
+    io.rename(draft, "{@top}/sets/{number}")
+    @point_current_at(number)
+  } catch e {
+    @withdraw(number) catch _ {}  // The first failure is the one to report.
+    fail e
+  }
+
   number
+}
+
+// Removes a set that didn't become current, or else each failed try would leave one more behind.
+fn Shelf.withdraw(self, number: Int) {
+  // A rename can fail after it has happened, and then the set has to stay.
+  claim before Shelf.remove_set(_, removed) {
+    removed == number and any io.is_same_file(link, folder) returned false {
+      link == @current_link() and folder == @set_folder(number)
+    }
+  }
+
+  if not io.is_same_file("{@top}/current", "{@top}/sets/{number}") { @remove_set(number) }
 }
 
 // Removes all but the `keep` sets that end with the current one. The others are kept for a while so

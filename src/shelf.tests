@@ -85,6 +85,24 @@ test "whichever change to the disk fails, a whole set is current and the next tr
   expect score_in("out/current") == "flute"
 }
 
+test "a try that fails leaves no set behind, to fill the disk or push a published one out" {
+  shelf = Shelf.open("out")
+  _ = shelf.publish_score("horn oboe")
+  Fs.failing_changes = [each(0..=max_changes)]
+  _ = shelf.publish_score("horn tuba") catch _ {}
+  Fs.failing_changes = []
+
+  published: List<Text> = if score_in("out/current") == "horn oboe" { ["1"] } else { ["1", "2"] }
+  expect io.list_names("out/sets") == published
+}
+
+test "sets don't pile up on a disk that can't make the link" {
+  shelf = Shelf.open("out")
+  Fs.supports_links = false
+  for _ in 0..3 { expect shelf.publish_score("horn") fails io.Error { .. } }
+  expect io.list_names("out/sets").is_empty()
+}
+
 test "only the newest sets are kept" {
   shelf = Shelf.open("out")
   for _ in 0..11 { shelf.remove_old_sets(shelf.publish_score("horn"), 3) }

@@ -33,14 +33,24 @@ pub fn Engravers.new(options: Options, work: Path) -> Engravers {
 }
 
 fn Engravers.folder(self, id: RunId) -> Path { "{@work}/run-{@session.hex(12)}-{Int(id)}" }
+fn Engravers.input(self, id: RunId, part: Str) -> Path { "{@folder(id)}/{part}.txt" }
 fn Engravers.output(self, id: RunId, part: Str) -> Path { "{@folder(id)}/{part}.pdf" }
 fn Engravers.log(self, id: RunId) -> Path { "{@folder(id)}/log" }
 
+fn text_of(run: Run) -> Text { run.source.material.join("") }
+
 // Fails if the input can't be written. An engraver that won't start is reported as having ended.
 pub fn Engravers.start(edit self, id: RunId, run: Run) {
-  input: Path = "{@folder(id)}/{run.part}.txt"
+  // The engraver is started only once the run's own material is in the run's own folder.
+  claim before exec.start(_, _) {
+    last io.save(path, data, _) returned _
+      and path == old @input(id, run.part)
+      and data == text_of(run).bytes
+  }
+
+  input = @input(id, run.part)
   io.make_folders(@folder(id), durable: false)
-  io.save(input, run.source.material.join(""), durable: false)
+  io.save(input, text_of(run), durable: false)
 
   // In a tree, whatever the engraver starts ends with it, even if this program is killed. A helper
   // such as `tee` gets a second to finish.
@@ -89,6 +99,12 @@ pub fn Engravers.collect(self, id: RunId, part: Str, ending: exec.RunResult) -> 
   // Whatever a run that failed, timed out or was cut short left behind, it's never used.
   claim if succeeds {
     ending.status == :exited(0) and ending.complete and result.size > 0
+  }
+
+  // The pages are what was read from this run's folder, and no other's.
+  claim before io.Folder.open_to_read(folder) { folder == @folder(id) }
+  claim if succeeds {
+    any io.Folder.read(_, name, _) returned pages { name == "{part}.pdf" and pages == result }
   }
 
   if fault_in(ending) is some(reason) { fail Failure { reason } }

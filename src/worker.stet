@@ -38,6 +38,16 @@ type Worker {
 
 // Rebuilds the parts at each save, until the task is canceled.
 pub fn run(options: Options) {
+  // However it ends, short of a panic, it waits for the engravers to go.
+  claim after Engravers.start(_, _, _) returned _ { Engravers.stop_all called }
+
+  // The claims below are about these functions, so nothing may go around them.
+  claim never uses Shelf.publish except [Worker.publish_if_ready]
+  claim never uses Plan.revise except [Worker.adopt]
+  claim never uses Plan.finish except [Worker.take_turn]
+  claim never uses Engravers.start except [Worker.take_turn]
+  claim never uses Worker.publish_if_ready except [Worker.take_turn]
+
   watcher = Watcher.new(options.score, options.engraver.program)
   if io.exists(options.out) and io.is_within(options.score, options.out) {
     fail shelf.Refusal.has_score
@@ -67,6 +77,20 @@ fn Worker.take_turn(edit self) {
   // Nothing is started or published unless this turn's look at the files found them settled.
   claim before Engravers.start(_, _, _) { has_found_files_settled() }
   claim before Shelf.publish(_, _) { has_found_files_settled() }
+
+  // Each engraver is started with the id and the material that the plan has just given out.
+  claim before Engravers.start(_, id, next) {
+    last Plan.start_next returned started and started == (id, next)
+  }
+
+  // A run's pages are collected by how that run ended, and the plan gets them under the same id.
+  claim before Engravers.collect(_, id, _, ending) {
+    last Engravers.wait returned ended and ended.has((id, ending))
+  }
+
+  claim before Plan.finish(_, id, pages, _) {
+    if pages is some(made) { last Engravers.collect(_, id, _, _) returned made }
+  }
 
   if @watcher.poll() is some(reading) { @notice(reading) }
 

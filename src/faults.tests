@@ -2,7 +2,9 @@
 // awkward moments.
 import io
 import sim
-import server/scenarios { becomes_true, consistently, holds, read_file, set_disk_fault, wait }
+import server/scenarios {
+  becomes_true, consistently, holds, read_file, set_disk_fault, wait, write_file,
+}
 import ./main
 import ./studio {
   Journal, Studio, current_score, engravers_running, save, score_in, start_rebuilder, with_studio,
@@ -51,6 +53,24 @@ test "whatever fails, the set is the old one or the new one, and a restart catch
     wait(3s)
     expect current_score() == "horn:c oboe:a"
     check_every_set()
+  })
+}
+
+test "an engraver that outlives a killed rebuilder can't write over the next one's pages" {
+  with_studio(main.main, "horn:slow", () => {
+    killed = start_rebuilder("")
+    wait(1s)
+    old_output = Studio.last_output()
+    killed.signal(:kill)
+
+    save("horn:early")
+    _ = start_rebuilder("")
+    wait(700ms)
+    expect Studio.take_starts() == "horn horn" and current_score() is none
+
+    write_file(old_output, "pages of an old revision")  // This is the survivor's last act.
+    wait(2s)
+    expect current_score() == "horn:early"
   })
 }
 

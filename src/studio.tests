@@ -18,16 +18,18 @@ fn in_full(score: Str) -> Text {
 
 pub fn save(score: Str) { write_file("score.txt", in_full(score)) }
 
-pub shared port Studio = Journal { note_start, take_starts, pids }
+pub shared port Studio = Journal { note_start, take_starts, pids, last_output }
 
 pub type Journal {
   pub starts: List<Text> = [],
   pub all_pids: List<Int> = [],
   pub attempts: Map<Text, Int> = Map(),
+  pub output: Text = "",
 }
 
 // Returns how many times an engraver has been started on this part.
-pub fn Journal.note_start(edit self, part: Text, pid: Int) -> Int {
+pub fn Journal.note_start(edit self, part: Text, pid: Int, output: Text) -> Int {
+  @output = output
   @starts.push(part)
   @all_pids.push(pid)
   @attempts.increment(part)
@@ -39,6 +41,9 @@ pub fn Journal.take_starts(edit self) -> Text { replace(edit @starts, []).sorted
 
 pub fn Journal.pids(self) -> List<Int> { @all_pids }
 
+// Where the latest engraver was told to write.
+pub fn Journal.last_output(self) -> Text { @output }
+
 pub fn engravers_running() -> Int {
   Studio.pids().count(pid => process_with_pid(pid).exit_code() is none)
 }
@@ -48,7 +53,7 @@ pub fn engravers_running() -> Int {
 fn engrave(input: Path, output: Path) -> u8 {
   material = io.read_text(input)
   own = material.cut_text("[part ").1 else panic("it's given a part")
-  attempt = Studio.note_start(own.cut(']').0, Process.pid())
+  attempt = Studio.note_start(own.cut(']').0, Process.pid(), output.display())
   io.save(output, "half a page", durable: false)
 
   match own.lines()[1] {
@@ -56,6 +61,12 @@ fn engrave(input: Path, output: Path) -> u8 {
     "stuck" => sockets.ignore_signals([:term], () => { _ = tasks.sleep(forever) })
     // At SIGTERM it leaves its half page, and reports success.
     "sly" => if sockets.until_signal([:term], 1m, () => tasks.sleep(10s)).1 is not none { return 0 }
+    // It writes its pages at once, and exits a second later.
+    "early" => {
+      io.save(output, "pages of {material}", durable: false)
+      _ = tasks.sleep(1s)
+      return 0
+    }
     "broken" => return 3
     "flaky" => if attempt <= 2 { return 3 }
     "blank" => {

@@ -32,6 +32,21 @@ test "a set that doesn't fit on the disk is published once there's room" {
   })
 }
 
+test "a part whose input doesn't fit on the disk is reported, and tried again" {
+  with_studio(main.main, "horn:a", () => {
+    rebuilder = start_rebuilder("--jobs 1")
+    wait(2s)
+    save("horn:b")
+    set_disk_fault(:full)
+    wait(2s)
+    expect current_score() == "horn:a" and rebuilder.stderr().count("horn: can't write") == 2
+
+    set_disk_fault(:ok)
+    wait(3s)
+    expect current_score() == "horn:b"
+  })
+}
+
 test "whatever fails, the set is the old one or the new one, and a restart catches up" {
   set_time_limit(120s)
   with_studio(main.main, "horn:a oboe:a", () => {

@@ -181,7 +181,7 @@ test "a signal stops every engraver, and leaves the last good set" {
     wait(1s)
     expect engravers_running() == 1
 
-    rebuilder.signal(each(:term, :int, :hup))
+    rebuilder.signal(each(:term, :int, :hup, :quit))
     expect rebuilder.wait_for_exit(3s) is not none and engravers_running() == 0
     expect current_score() == "horn:a oboe:a" and not io.exists("out/work")
   })
@@ -209,6 +209,8 @@ table Fault | reason: Str {
   sly       | "the engraver took too long"
   blank     | "the engraver's output is empty"
   absent    | "the engraver's output can't be read: no such file or folder"
+  piped     | "the engraver's output can't be read: it's a pipe, a socket or a device that can't be used here"
+  linked    | "the engraver's output can't be read: it's a symbolic link, which isn't followed"
 }
 
 test "a part that keeps failing leaves the last good set, until a save mends it" {
@@ -293,6 +295,16 @@ test "it stops its engravers and exits if the output folder is taken away" {
   })
 }
 
+test "it exits if its folder is replaced by another rebuilder's, and leaves that alone" {
+  with_studio(main, "horn:a", () => {
+    rebuilder = start_rebuilder("")
+    wait(2s)
+    io.rename("out", "elsewhere")
+    for path in ["out/.lock", "out/work/run/horn.pdf"] { write_file(path, "another's") }
+    expect rebuilder.wait_for_exit(1s) == 1 and io.exists("out/work/run/horn.pdf")
+  })
+}
+
 test "a set never mixes two versions of the engraver, even while the score can't be read" {
   is_missing = each(false, true)
   with_studio(main, "horn:a oboe:slow", () => {
@@ -302,5 +314,89 @@ test "a set never mixes two versions of the engraver, even while the score can't
     write_file("engrave", "version 2")
     wait(12s)
     expect current_score() == "horn:a oboe:slow" and Studio.take_starts() == "horn horn oboe oboe"
+  })
+}
+
+test "by default, four engravers run at once, and each has three attempts of two minutes" {
+  with_studio(main, "a:x b:x c:x d:x e:stuck", () => {
+    rebuilder = start_rebuilder("")
+    wait(800ms)
+    expect Studio.take_starts() == "a b c d"
+
+    wait(2m)
+    expect Studio.take_starts() == "e" and not rebuilder.stderr().contains("took too long")
+    wait(3s)
+    expect rebuilder.stderr().contains("took too long")
+    wait(5m)
+    expect Studio.take_starts() == "e e" and rebuilder.stderr().contains("giving up")
+  })
+}
+
+test "by default, ten sets are kept" {
+  with_studio(main, "horn:0", () => {
+    _ = start_rebuilder("")
+    for draft in 1..=11 {
+      save("horn:{draft}")
+      wait(2s)
+    }
+
+    expect current_score() == "horn:11" and io.list_names("out/sets").size == 10
+  })
+}
+
+test "an engraver has two seconds between SIGTERM and SIGKILL" {
+  with_studio(main, "horn:stuck", () => {
+    rebuilder = start_rebuilder("")
+    wait(1s)
+    rebuilder.signal(:term)
+    wait(1900ms)
+    expect engravers_running() == 1
+    wait(200ms)
+    expect engravers_running() == 0
+  })
+}
+
+test "a part's log is that of its last run that wasn't canceled" {
+  with_studio(main, "horn:a", () => {
+    _ = start_rebuilder("")
+    wait(2s)
+    save("horn:slow")
+    wait(1s)
+    save("horn:sly")
+    wait(1s)
+    expect io.read_text("out/logs/horn.log") == "engraving a\n"
+
+    save("horn:broken")
+    wait(1s)
+    expect io.read_text("out/logs/horn.log") == "engraving broken\n"
+  })
+}
+
+test "a save that changes only a comment publishes the same pages, with the new score" {
+  with_studio(main, "horn:a", () => {
+    _ = start_rebuilder("")
+    wait(2s)
+    annotated = io.read_text("score.txt").replace("# horn", "# Horn")
+    write_file("score.txt", annotated)
+    wait(1s)
+    expect io.read_text("out/current/score.txt") == annotated and Studio.take_starts() == "horn"
+    expect io.read("out/sets/2/horn.pdf") == io.read("out/sets/1/horn.pdf")
+  })
+}
+
+test "a file that goes missing is reported once, and the save is published when it's back" {
+  file = each("score.txt", "engrave")
+  with_studio(main, "horn:a", () => {
+    rebuilder = start_rebuilder("")
+    wait(2s)
+    save("horn:b")
+    io.rename("./{file}", "away")
+    wait(10s)
+    expect rebuilder.stderr().count("waiting for") == 1 and current_score() == "horn:a"
+    expect rebuilder.stderr().ends_with("{file}\": no such file or folder\n")
+
+    io.rename("away", "./{file}")
+    wait(2s)
+    expect current_score() == "horn:b"
   })
 }

@@ -102,6 +102,13 @@ test "a score that goes missing is reported once, and read when it's back" {
   expect watcher.poll_for(1s) == "second"
 }
 
+test "a score that turns into a pipe is reported, and not read" {
+  var watcher = settled_watcher()
+  io.remove("score")
+  file_details.make_pipe("score", 0x180)
+  expect watcher.poll_for(5s) == "score: it's a pipe, a socket or a device that can't be used here"
+}
+
 test "both files have to be there at the start" {
   io.save("there", "")
   expect Watcher.new("there", "typo") fails io.Error { reason: :missing, .. }

@@ -111,6 +111,14 @@ test "only the newest sets are kept" {
   expect io.list_names("out/sets") == ["11"] and score_in("out/current") == "horn"
 }
 
+test "a folder that somebody else put among the sets is left alone" {
+  name: Text = each("01", "+1", "0", "-1", "concert")
+  shelf = Shelf.open("out")
+  Fs.files["out/sets/{name}/notes"] = []
+  for _ in 0..3 { shelf.remove_old_sets(shelf.publish_score("horn"), 1) }
+  expect io.list_names("out/sets") == [name, "3"].sorted()
+}
+
 test "whenever the power fails, an old set is whole or gone" {
   shelf = Shelf.open("out")
   for score in ["horn oboe", "horn tuba"] { _ = shelf.publish_score(score) }

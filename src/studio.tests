@@ -1,4 +1,5 @@
 // A composer, an engraver and a librarian for the scenario tests.
+import file_details
 import io
 import sockets
 import tasks
@@ -54,6 +55,8 @@ fn engrave(input: Path, output: Path) -> u8 {
   material = io.read_text(input)
   own = material.cut_text("[part ").1 else panic("it's given a part")
   attempt = Studio.note_start(own.cut(']').0, Process.pid(), output.display())
+  Console.print("engraving {own.lines()[1]}")
+  _ = Stdout.flush()
   io.save(output, "half a page", durable: false)
 
   match own.lines()[1] {
@@ -75,6 +78,16 @@ fn engrave(input: Path, output: Path) -> u8 {
     }
     "absent" => {
       io.remove(output, durable: false)
+      return 0
+    }
+    "piped" | "linked" => {
+      io.remove(output, durable: false)
+      if own.contains("piped") {
+        file_details.make_pipe(output, 0x180)
+      } else {
+        file_details.make_symlink("log", output)
+      }
+
       return 0
     }
     else => _ = tasks.sleep(1s)

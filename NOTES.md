@@ -6,6 +6,9 @@
   changed unseen.
 - Should a save with a mistake in it cancel the work on the save before it? Today it doesn't, so the
   last readable revision is still finished and published.
+- Does rule 7 have to hold for an editor that overwrites the score without emptying it first, and
+  stalls halfway for over 200 ms? The old `[end]` is still there, so today that half is taken for a
+  save. Telling them apart would need something like a checksum in the score.
 
 ## Rules that must always hold
 1. A published set appears all at once, and has every part of one revision of the score.
@@ -19,6 +22,8 @@
 ## Other rules
 - A save counts once the score has been still for 200 ms, so a burst of saves counts as its last.
   From when a change is noticed until then, nothing is started or published.
+- The score is also read every 2 s, in case the disk's times missed a change. A change that's found
+  that way counts once two reads, 200 ms apart, agree.
 - A save that comes while a set is being written doesn't stop that set. Its own set follows.
 - A score that's missing, unreadable or has a mistake is reported once, and waited for. At the start,
   the score and the engraver both have to exist.
@@ -33,6 +38,8 @@
   `--jobs` until it has gone.
 - A run fails if a process that the engraver started is still there a second after it exits, since
   the pages may be unfinished. That process is killed.
-- If a set can't be published, as on a full disk, it's tried again every 5 s.
+- If a set can't be published, as on a full disk, it's tried again every 5 s. A try that fails takes
+  its set back out of sets/. One that's cut short by a shutdown or a crash may leave a whole set
+  there that was never current, and that counts toward `--keep`.
 - The output folder has to be new, empty or made by this program, and mustn't hold the score. Only one
   rebuilder can use it at a time, and that one exits with 1 if the folder is removed or moved.

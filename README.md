@@ -63,28 +63,61 @@ it, in the score's order. The engraver has to write a file that isn't empty at O
 | work | Unfinished work |
 
 `current` may switch between two of your reads. To print or copy a whole set, follow the link once,
-as in `cd -P parts/current`. That set never changes, and stays until `--keep` newer ones are
-published. Finished parts are also held in memory, so allow for the size of one set.
+as in `cd -P parts/current`. That set never changes, and stays until there are `--keep` newer ones.
+Finished parts are also held in memory, so allow for the size of one set.
 
 ## What's proved
 
-- A part's material includes its own section and every shared section that's for it. Splitting the
-  text into sections is only tested.
-- A save keeps exactly the finished parts whose material and engraver are unchanged, and marks as
-  canceled exactly the runs for which either has changed. No later save brings a canceled run back.
-- Pages are kept only from a run that was never canceled, and are collected only if the engraver
-  exited with 0, in time, and wrote something.
-- A set counts as complete exactly when it has every part of the plan's revision, each made from that
-  revision's material, and no other part. Publishing accepts nothing but such a set.
-- The plan never has more runs than its limit, or two live runs for one part.
-- A set is renamed into view only if none of its writes failed and its folder has been synced. That
-  every file is among those writes is only tested.
-- The removal of old sets picks only numbers below the one that it's told is current.
+The proofs are about what the program decides and which calls it makes. They take it on trust that
+those calls do what they say, and most say nothing about a run that panics.
+
+**The score**
+- A part's material is exactly its own section and the shared ones that are for it, each once and in
+  the score's order. Splitting the text into sections, and checking the names, is only tested.
+- A score that doesn't finish with `[end]`, or has no parts, is refused. That a good score is
+  accepted is only tested.
+
+**Saves**
+- What's read counts only if the files' stamps were the same before and after the read. That a stamp
+  changes when its file does, and the 200 ms wait, are only tested.
+- Nothing is started or published while a change that has been noticed is settling.
+- The plan's revision has exactly the parts of the adopted save, each with its own material and that
+  save's engraver. Adopting a good save, even the same one again, gives failed parts their attempts
+  back. That each save which is read goes on to be adopted is only tested.
+
+**Runs**
+- A save keeps exactly the finished parts whose material and engraver are unchanged, and cancels
+  exactly the runs for which either has changed. Just those engravers are told to stop, and no later
+  save brings a canceled run back.
+- An engraver is started only after its run's material has been written to that run's input file.
+  Joining the sections, the command line, and that no two runs share a folder are only tested.
+- Pages are kept only from a run that was never canceled, whose engraver exited with 0, in time, and
+  wrote something. They're the bytes that were read from that run's folder.
+- The plan never has more runs than its limit, or two live runs for one part. If there's room, it
+  offers a run for a part that's due.
+- A failed part waits 1, 2, 4, 8, 16 and from then on 30 s, and is given up at its last attempt.
+- If it has started an engraver, the worker stops them all before it returns. That they and their
+  helpers really end, even if the rebuilder is killed, is only tested.
+
+**Sets**
+- A set counts as complete exactly when it has every part of the adopted save, each made from that
+  save's material, and no other part. Nothing else is published, and a new save's set stays owed
+  until a set has been.
+- A set's folder is emptied, and then gets the score and every part's pages under that part's name,
+  and no other file. It's renamed into view only if every write succeeded and it was then synced.
+- `current` is switched by a durable rename, after a link to that folder has been made. That this is
+  the link that's renamed is only tested.
+- The removal of old sets picks only numbers below the one that was just published. A set that
+  failed to publish is removed only after a check that `current` doesn't lead to it.
 
 ## What's only tested
 
-Everything that joins those rules to the system: noticing saves, giving each run its material and
-each file its pages, retries and timeouts, ending the engravers and whatever they started, and that
-the last good set survives a failure. src/main.tests and src/faults.tests run the whole program on a
-simulated machine, with misbehaving engravers, kills, power cuts and a failing disk. The scripts in
-test/ use real processes and signals, and a score with 200 parts.
+Besides the jobs that are named above: that the last save is published in the end or you're told
+why not, timeouts, the options and their defaults, the logs, the lock on the output folder, how many
+sets are kept, and that the last good set survives a failure. src/main.tests and src/faults.tests run
+the whole program on a simulated machine, with misbehaving engravers, saves in the middle of a read,
+kills, power cuts and a failing disk. The scripts in test/ use real processes and signals, and a
+score with 200 parts.
+
+Two things are checked as it runs, and end the program if they fail: that each engraver which ends is
+in the plan, and that no two have the same id.

@@ -1,5 +1,7 @@
 // These tests run the real main on a simulated machine, with the engraver in studio.tests.
-import server/scenarios { CommandResult, HostProcess, consistently, run_command, wait, write_file }
+import server/scenarios {
+  CommandResult, HostProcess, consistently, run_command, start_command, wait, write_file,
+}
 import ./studio {
   Journal, Studio, current_score, engravers_running, save, start_rebuilder, with_studio,
 }
@@ -39,6 +41,15 @@ test "a wrong command line or a folder that can't be used ends the program at on
       stderr: "rebuild-parts: can't use out: another rebuilder is using it\n",
     }
 
+    wait(2s)
+    expect current_score() == "horn:a"
+  })
+}
+
+test "an engraver in another folder is run" {
+  with_studio(main, "horn:a", () => {
+    write_file("bin/engrave", "version 1")
+    _ = start_command("score.txt --engraver bin/engrave --out out")
     wait(2s)
     expect current_score() == "horn:a"
   })

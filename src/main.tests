@@ -1,4 +1,5 @@
 // These tests run the real main on a simulated machine, with the engraver in studio.tests.
+import file_details
 import server/scenarios {
   CommandResult, HostProcess, consistently, run_command, start_command, wait, write_file,
 }
@@ -52,6 +53,26 @@ test "an engraver in another folder is run" {
     _ = start_command("score.txt --engraver bin/engrave --out out")
     wait(2s)
     expect current_score() == "horn:a"
+  })
+}
+
+// Each of these leads to the working folder, which is /here on the simulated machine.
+const ways_here: List<Text> = [
+  "./", "././", ".//", "bin/../", "../here/", "./../here/", "/here/", "/here/./", "link/",
+]
+
+test "the score, the engraver and the output folder work however their paths are spelled" {
+  here = each(ways_here)
+  with_studio(main, "horn:a", () => {
+    io.make_folders("bin")
+    file_details.make_symlink(".", "link")
+    _ = start_command("{here}score.txt --engraver {here}engrave --out {here}out")
+    wait(2s)
+    expect current_score() == "horn:a"
+
+    write_file("engrave", "version 2")
+    wait(2s)
+    expect Studio.take_starts() == "horn horn" and io.list_names("out/sets") == ["1", "2"]
   })
 }
 

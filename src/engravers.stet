@@ -9,7 +9,9 @@ import ./plan { Run, RunId }
 // How long an engraver has to clean up, between SIGTERM and SIGKILL.
 pub const grace = 2s
 
-pub data Options { program: Path, time_limit: Duration }
+// `program` is spelled as on the command line, since the limits allow no other spelling to be run.
+// A Path would turn bin/engrave into ./bin/engrave.
+pub data Options { program: Setting, time_limit: Duration }
 
 // Why a run made no pages.
 pub data Failure { reason: LogLine }

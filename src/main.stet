@@ -53,7 +53,7 @@ fn main() -> u8 {
     score: arguments.score.path(),
     out: arguments.out.path(),
     engraver: engravers.Options {
-      program: arguments.engraver.path(),
+      program: arguments.engraver.setting(),
       time_limit: arguments.timeout,
     },
     policy: plan.Policy { max_running: arguments.jobs, max_attempts: arguments.attempts },

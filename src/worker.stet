@@ -48,7 +48,7 @@ pub fn run(options: Options) {
   claim never uses Engravers.start except [Worker.take_turn]
   claim never uses Worker.publish_if_ready except [Worker.take_turn]
 
-  watcher = Watcher.new(options.score, options.engraver.program)
+  watcher = Watcher.new(options.score, "{options.engraver.program}")
   if io.exists(options.out) and io.is_within(options.score, options.out) {
     fail shelf.Refusal.has_score
   }

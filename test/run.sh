@@ -17,16 +17,17 @@ wait_for() {
 score() { printf '[shared]\n%s\n[part horn]\n%s\n[part oboe]\nc d e\n[end]\n' "$1" "$2"; }
 published() { grep -qsx "$2" "parts/current/$1.pdf"; }
 
-cat > engrave <<'END'
+mkdir bin
+cat > bin/engrave <<'END'
 #!/bin/sh
 basename "$1" .txt >> starts
 if grep -q wrong "$1"; then echo "engraving"; echo "no such note" >&2; exit 3; fi
 cp "$1" "$2"
 END
-chmod +x engrave
+chmod +x bin/engrave
 
 score allegro first > score.txt
-"$PROGRAM" score.txt --engraver ./engrave --out parts 2> log &
+"$PROGRAM" score.txt --engraver bin/engrave --out parts 2> log &
 rebuilder=$!
 trap 'kill $rebuilder 2> /dev/null || true' EXIT
 wait_for published horn first

@@ -327,6 +327,19 @@ test "it stops its engravers and exits if the output folder is taken away" {
   })
 }
 
+test "it can be started again after its folder was moved just as a run ended" {
+  with_studio(main, "horn:a", () => {
+    rebuilder = start_rebuilder("")
+    wait(each(115..=130) * 10ms)
+    io.rename("out", "elsewhere")
+    expect rebuilder.wait_for_exit(3s) == 1
+
+    _ = start_rebuilder("")
+    wait(2s)
+    expect current_score() == "horn:a"
+  })
+}
+
 test "it exits if its folder is replaced by another rebuilder's, and leaves that alone" {
   with_studio(main, "horn:a", () => {
     rebuilder = start_rebuilder("")

@@ -118,6 +118,55 @@ test "a save that begins just as the score is read isn't engraved until it's who
   })
 }
 
+// What's left in the output folder's place, once it has been moved away.
+type Successor = nothing | empty_folder | another_rebuilders
+
+fn Successor.move_in(self) {
+  match self {
+    :nothing => {}
+    :empty_folder => io.make_folders("out")
+    :another_rebuilders => for name in [".lock", "sets/1/horn.pdf", "work/draft/horn.pdf"] {
+      write_file("out/{name}", "another's")
+    }
+  }
+}
+
+fn everything_in_out() -> List<(Text, io.Stat)>? {
+  if not io.exists("out") { return none }
+  io.walk("out", _ => true).map(entry => (entry.name, entry.stat))
+}
+
+const max_rebuild_operations = 200  // The test below checks that a whole rebuild takes fewer.
+
+test "whenever its folder is moved away, it leaves alone whatever takes that folder's place" {
+  set_time_limit(120s)
+  operation = each(1..=max_rebuild_operations)
+  successor = each(Successor.all)
+  with_studio(main.main, "horn:instant", () => {
+    rebuilder = start_rebuilder("--keep 1")
+    wait(450ms)
+    save("shared:adagio horn:instant")
+    (_, interruption) = sim.pause_at_file_operation(
+      operation,
+      1s,
+      () => wait(500ms),
+      _ => {
+        io.rename("out", "elsewhere")
+        successor.move_in()
+        everything_in_out()
+      },
+    )
+    if operation == 1 { expect interruption is not none }
+    if operation == max_rebuild_operations {
+      expect interruption is none and io.list_names("out/sets") == ["2"]
+    }
+
+    left = interruption else return
+    expect rebuilder.wait_for_exit(3s) == 1 and everything_in_out() == left
+    expect score_in("elsewhere/current") is not none
+  })
+}
+
 table Music | text: Str {
   quick     | "quick"
   other     | "other"

@@ -70,6 +70,7 @@ fn engrave(input: Path, output: Path) -> u8 {
       _ = tasks.sleep(1s)
       return 0
     }
+    "instant" => {}
     "broken" => return 3
     "flaky" => if attempt <= 2 { return 3 }
     "blank" => {

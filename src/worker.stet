@@ -1,4 +1,6 @@
 // The event loop. It carries out the plan, and tells it about each save and each run that ends.
+import exec
+import file_details
 import io
 import system
 import tasks
@@ -40,6 +42,13 @@ type Worker {
 pub fn run(options: Options) {
   // However it ends, short of a panic, it waits for the engravers to go.
   claim after Engravers.start(_, _, _) returned _ { Engravers.stop_all called }
+
+  // The output folder's name may come to mean another folder, or none. So after it has been opened,
+  // files are changed only through that open folder.
+  claim never uses files except [
+    files.read, Shelf.open, exec.start, file_details.make_symlink_below, io.Folder.make_folders,
+    io.Folder.save, io.Folder.sync_tree, io.Folder.rename, io.Folder.remove, io.Folder.remove_tree,
+  ]
 
   // The claims below are about these functions, so nothing may go around them.
   claim never uses Shelf.publish except [Worker.publish_if_ready]

@@ -5,6 +5,7 @@ import exec
 import io
 import tasks
 import ./plan { Run, RunId }
+import ./shelf { Shelf }
 
 // How long an engraver has to clean up, between SIGTERM and SIGKILL.
 pub const grace = 2s
@@ -18,46 +19,43 @@ pub data Failure { reason: LogLine }
 
 pub type Engravers {
   options: Options,
-  work: Path,
   // This keeps the folders apart from those of a killed rebuilder, whose engravers may take a
   // moment longer to die.
   session: Int,
   running: children.Children<RunId>,
 }
 
-pub fn Engravers.new(options: Options, work: Path) -> Engravers {
-  Engravers {
-    options,
-    work,
-    session: Random.below(1 << 48),
-    running: children.Children<RunId>.new(0),
-  }
+pub fn Engravers.new(options: Options) -> Engravers {
+  Engravers { options, session: Random.below(1 << 48), running: children.Children<RunId>.new(0) }
 }
 
-fn Engravers.folder(self, id: RunId) -> Path { "{@work}/run-{@session.hex(12)}-{Int(id)}" }
-fn Engravers.input(self, id: RunId, part: Str) -> Path { "{@folder(id)}/{part}.txt" }
-fn Engravers.output(self, id: RunId, part: Str) -> Path { "{@folder(id)}/{part}.pdf" }
-fn Engravers.log(self, id: RunId) -> Path { "{@folder(id)}/log" }
+// These are relative to the output folder.
+fn Engravers.folder(self, id: RunId) -> Text { "work/run-{@session.hex(12)}-{Int(id)}" }
+fn Engravers.input(self, id: RunId, part: Str) -> Text { "{@folder(id)}/{part}.txt" }
+fn Engravers.output(self, id: RunId, part: Str) -> Text { "{@folder(id)}/{part}.pdf" }
+fn Engravers.log(self, id: RunId) -> Text { "{@folder(id)}/log" }
 
 fn text_of(run: Run) -> Text { run.source.material.join("") }
 
 // Fails if the input can't be written. An engraver that won't start is reported as having ended.
-pub fn Engravers.start(edit self, id: RunId, run: Run) {
+pub fn Engravers.start(edit self, id: RunId, run: Run, out: Shelf) {
   // The engraver is started only once the run's own material is in the run's own folder.
   claim before exec.start(_, _) {
-    last io.save(path, data, _) returned _
+    last io.Folder.save(_, path, data, _, _) returned _
       and path == old @input(id, run.part)
       and data == text_of(run).bytes
   }
 
-  input = @input(id, run.part)
-  io.make_folders(@folder(id), durable: false)
-  io.save(input, text_of(run), durable: false)
+  out.top.make_folders(@folder(id), durable: false)
+  out.top.save(@input(id, run.part), text_of(run), durable: false)
+
+  input = out.path_of(@input(id, run.part))
+  output = out.path_of(@output(id, run.part))
+  log = out.path_of(@log(id))
 
   // In a tree, whatever the engraver starts ends with it, even if this program is killed. A helper
   // such as `tee` gets a second to finish.
-  start = exec.Start { group: :tree(1s), output: :file(@log(id), :append), error: :same_as_output }
-  output = @output(id, run.part)
+  start = exec.Start { group: :tree(1s), output: :file(log, :append), error: :same_as_output }
   started =
     exec.start("{@options.program} {exec.any_argument(input)} {exec.any_argument(output)}", start)
   if not @running.add(id, started, @options.time_limit, exec.StopOptions { grace }) {
@@ -97,22 +95,29 @@ fn fault_in(ending: exec.RunResult) -> LogLine? {
 }
 
 // Returns the pages of a run that has ended.
-pub fn Engravers.collect(self, id: RunId, part: Str, ending: exec.RunResult) -> List<u8> {
+pub fn Engravers.collect(
+  self,
+  id: RunId,
+  part: Str,
+  ending: exec.RunResult,
+  out: Shelf,
+) -> List<u8> {
   // Whatever a run that failed, timed out or was cut short left behind, it's never used.
   claim if succeeds {
     ending.status == :exited(0) and ending.complete and result.size > 0
   }
 
   // The pages are what was read from this run's folder, and no other's.
-  claim before io.Folder.open_to_read(folder) { folder == @folder(id) }
   claim if succeeds {
-    any io.Folder.read(_, name, _) returned pages { name == "{part}.pdf" and pages == result }
+    any io.Folder.read(_, name, _) returned pages {
+      name == "{@folder(id)}/{part}.pdf" and pages == result
+    }
   }
 
   if fault_in(ending) is some(reason) { fail Failure { reason } }
 
   // Unlike a read by path, this refuses a pipe, which could block forever.
-  pages = io.Folder.open_to_read(@folder(id)).read("{part}.pdf") catch e {
+  pages = out.top.read(@output(id, part)) catch e {
     fail Failure { reason: "the engraver's output can't be read: {e.reason}" }
   }
 
@@ -120,14 +125,16 @@ pub fn Engravers.collect(self, id: RunId, part: Str, ending: exec.RunResult) -> 
   pages
 }
 
-// Moves what a run printed to PART.log in the folder. A run that never started has no log.
-pub fn Engravers.keep_log(self, id: RunId, part: Str, folder: Path) {
-  io.make_folders(folder, durable: false)
-  io.rename(
+// Moves what a run printed to logs/PART.log. A run that never started has no log.
+pub fn Engravers.keep_log(self, id: RunId, part: Str, out: Shelf) {
+  out.top.make_folders("logs", durable: false)
+  out.top.rename(
     @log(id),
-    "{folder}/{part}.log",
+    "logs/{part}.log",
     durable: false,
   ) catch io.Error { reason: :missing, .. } {}
 }
 
-pub fn Engravers.remove_files(self, id: RunId) { io.remove_tree(@folder(id), durable: false) }
+pub fn Engravers.remove_files(self, id: RunId, out: Shelf) {
+  out.top.remove_tree(@folder(id), durable: false)
+}

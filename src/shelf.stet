@@ -5,8 +5,9 @@ import file_details
 import io
 import ./plan { CompleteSet, Count }
 
-// The system releases the lock however this process ends, so it's never left stale.
-pub type Shelf { top: Path, lock: io.Lock, lock_file: io.Stat }
+// `top` stays the same folder, whatever becomes of its `path`. The system releases the lock however
+// this process ends, so it's never left stale.
+pub type Shelf { path: Path, pub readonly top: io.Folder, lock: io.Lock, lock_file: io.Stat }
 
 pub table Refusal | message: LogLine {
   in_use          | "another rebuilder is using it"
@@ -16,18 +17,20 @@ pub table Refusal | message: LogLine {
 }
 
 // Takes over the folder, and clears away whatever an earlier run left unfinished.
-pub fn Shelf.open(top: Path) -> Shelf {
+pub fn Shelf.open(path: Path) -> Shelf {
   // Things are removed from this folder, so it mustn't be anybody else's.
   file_changes.claim_folder(
-    top,
+    path,
     ".rebuild-parts",
     "Made by rebuild-parts",
   ) catch io.Error { reason: :not_empty, .. } {
     fail Refusal.has_other_files
   }
 
-  lock = io.lock("{top}/.lock", 0s) catch io.Error { reason: :busy, .. } { fail Refusal.in_use }
-  shelf = Shelf { top, lock, lock_file: io.stat("{top}/.lock") else fail Refusal.taken_away }
+  top = io.Folder.open_to_edit(path)
+  lock = io.lock("{path}/.lock", 0s) catch io.Error { reason: :busy, .. } { fail Refusal.in_use }
+  lock_file = top.stat(".lock") else fail Refusal.taken_away
+  shelf = Shelf { path, top, lock, lock_file }
   shelf.clear_work()
   shelf
 }
@@ -35,13 +38,16 @@ pub fn Shelf.open(top: Path) -> Shelf {
 // Returns true if the folder has gone, so that the lock no longer keeps other rebuilders out. A
 // disk that can't answer just now doesn't count.
 pub fn Shelf.is_lost(self) -> Bool {
-  found = io.stat("{@top}/.lock") catch _ { return false }
+  found = io.stat("{@path}/.lock") catch _ { return false }
   not (found is some(file) and file.is_same_file(@lock_file))
 }
 
-pub fn Shelf.logs(self) -> Path { "{@top}/logs" }
-pub fn Shelf.work(self) -> Path { "{@top}/work" }
-pub fn Shelf.clear_work(self) { io.remove_tree(@work(), durable: false) }
+// How another program can reach a file in the folder.
+pub fn Shelf.path_of(self, file: Str) -> Path {
+  @path.inside(file) else panic("the program's own names are all valid")
+}
+
+pub fn Shelf.clear_work(self) { @top.remove_tree("work", durable: false) }
 
 // Returns none for a name that this program wouldn't have given a set.
 fn number_in(name: Str) -> Int? {
@@ -51,21 +57,29 @@ fn number_in(name: Str) -> Int? {
 
 // Lists the numbers of the sets, oldest first.
 fn Shelf.set_numbers(self) -> List<Int> {
-  io.list_names("{@top}/sets").filter_map(name => number_in(name)).sorted()
+  @top.list_names("sets").filter_map(name => number_in(name)).sorted()
+}
+
+// Returns the number of the set that a link leads to, or none if there's no such link.
+fn Shelf.linked_set(self, link: Str) -> Int? {
+  if @top.stat(link)?.kind != :link { return none }
+  target = file_details.link_target_in(@top, link).utf8_lossy()
+  number_in(try target.trim_suffix("/").split('/').last())
 }
 
 // The names that README.md gives, for the claims. The code spells them out for itself.
-fn score_file(folder: Path) -> Path { "{folder}/score.txt" }
-fn pages_file(folder: Path, part: Str) -> Path { "{folder}/{part}.pdf" }
-fn Shelf.current_link(self) -> Path { "{@top}/current" }
-fn Shelf.set_folder(self, number: Int) -> Path { "{@top}/sets/{number}" }
+fn score_file(folder: Str) -> Text { "{folder}/score.txt" }
+fn pages_file(folder: Str, part: Str) -> Text { "{folder}/{part}.pdf" }
+fn set_folder(number: Int) -> Text { "sets/{number}" }
 
-spec fn was_saved(file: Path, contents: [u8]) -> Bool {
-  any io.save(path, data, _) returned _ { path == file and data == contents }
+spec fn was_saved(file: Str, contents: [u8]) -> Bool {
+  any io.Folder.save(_, path, data, _, _) returned _ { path == file and data == contents }
 }
 
-fn write_set(folder: Path, set: CompleteSet) {
-  claim if succeeds { io.sync_tree(folder) returned _ and io.save never failed }
+fn Shelf.write_set(self, folder: Str, set: CompleteSet) {
+  claim if succeeds {
+    io.Folder.sync_tree(_, folder) returned _ and io.Folder.save never failed
+  }
 
   // Every part's pages are written under that part's name, and so is the score.
   claim if succeeds {
@@ -75,66 +89,72 @@ fn write_set(folder: Path, set: CompleteSet) {
   }
 
   // Nothing else is: the folder starts empty, and the sync comes after the last write.
-  claim never uses files except [io.remove_tree, io.make_folders, io.save, io.sync_tree]
-  claim before io.remove_tree(_, _) { io.save never called }
-  claim before io.save(path, data, _) {
-    io.remove_tree(folder) returned _
-      and io.sync_tree never called
+  claim never uses files except [
+    io.Folder.remove_tree,
+    io.Folder.make_folders,
+    io.Folder.save,
+    io.Folder.sync_tree,
+  ]
+  claim before io.Folder.remove_tree(_, _, _) { io.Folder.save never called }
+  claim before io.Folder.save(_, path, data, _, _) {
+    io.Folder.remove_tree(_, folder) returned _
+      and io.Folder.sync_tree never called
       and ((path == score_file(folder) and data == set.score) or any part, engraving in set.parts {
         path == pages_file(folder, part) and data == engraving.pages
       })
   }
 
-  io.remove_tree(folder, durable: false)
-  io.make_folders(folder)
-  io.save("{folder}/score.txt", set.score, durable: false)
+  @top.remove_tree(folder, durable: false)
+  @top.make_folders(folder)
+  @top.save("{folder}/score.txt", set.score, durable: false)
   for part, engraving in set.parts {
-    io.save("{folder}/{part}.pdf", engraving.pages, durable: false)
+    @top.save("{folder}/{part}.pdf", engraving.pages, durable: false)
   }
 
-  io.sync_tree(folder)
+  @top.sync_tree(folder)
 }
 
 fn Shelf.point_current_at(self, number: Int) {
   // The switch is one durable rename of a finished link, so there's never a moment with no set.
-  claim before io.rename(_, to, is_durable) {
-    to == @current_link()
+  claim before io.Folder.rename(_, _, to, is_durable, _) {
+    to == "current"
       and is_durable
       and any file_details.make_symlink_below(_, _, target) returned _ { target == "sets/{number}" }
   }
 
-  claim if succeeds { io.rename returned _ }
+  claim if succeeds { io.Folder.rename returned _ }
 
-  io.remove("{@top}/.next", durable: false)
-  file_details.make_symlink_below(io.Folder.open_to_edit(@top), ".next", "sets/{number}")
-  io.rename("{@top}/.next", "{@top}/current")
+  @top.remove(".next", durable: false)
+  file_details.make_symlink_below(@top, ".next", "sets/{number}")
+  @top.rename(".next", "current")
 }
 
 // Publishes a set, and returns its number. If this fails, `current` is the old set or the new one.
 pub fn Shelf.publish(self, set: CompleteSet) -> Int {
   // Nothing is moved into view until the whole set has been written and synced.
-  claim before io.rename(_, _, _) { write_set returned _ }
-  claim before write_set(_, written) { identical(written, set) }
+  claim before io.Folder.rename(_, _, _, _, _) { Shelf.write_set returned _ }
+  claim before Shelf.write_set(_, _, written) { identical(written, set) }
 
   // The link is only pointed at the folder that this set was written in.
   claim before Shelf.point_current_at(_, number) {
-    any write_set(draft, _) returned _ {
-      any io.rename(from, to, _) returned _ { from == draft and to == @set_folder(number) }
+    any Shelf.write_set(_, draft, _) returned _ {
+      any io.Folder.rename(_, from, to, _, _) returned _ {
+        from == draft and to == set_folder(number)
+      }
     }
   }
 
   claim if succeeds { Shelf.point_current_at(_, result) returned _ }
 
   // A link can't replace a folder. This says so before a whole set is written in vain.
-  current: Path = "{@top}/current"
-  if io.stat_no_follow(current)?.kind == :folder { fail io.error(current, :is_folder) }
+  if @top.stat("current")?.kind == :folder { fail @top.error("current", :is_folder) }
 
-  io.make_folders("{@top}/sets")
+  @top.make_folders("sets")
   number = (@set_numbers().last() else 0) + 1
-  draft: Path = "{@work()}/draft"
-  write_set(draft, set)
+  draft = "work/draft"
+  @write_set(draft, set)
   {
-    io.rename(draft, "{@top}/sets/{number}")
+    @top.rename(draft, "sets/{number}")
     @point_current_at(number)
   } catch e {
     @withdraw(number) catch _ {}  // The first failure is the one to report.
@@ -148,12 +168,11 @@ pub fn Shelf.publish(self, set: CompleteSet) -> Int {
 fn Shelf.withdraw(self, number: Int) {
   // A rename can fail after it has happened, and then the set has to stay.
   claim before Shelf.remove_set(_, removed) {
-    removed == number and any io.is_same_file(link, folder) returned false {
-      link == @current_link() and folder == @set_folder(number)
-    }
+    removed == number
+      and any Shelf.linked_set(_, link) returned current { link == "current" and current != number }
   }
 
-  if not io.is_same_file("{@top}/current", "{@top}/sets/{number}") { @remove_set(number) }
+  if @linked_set("current") != number { @remove_set(number) }
 }
 
 // Removes all but the `keep` sets that end with the current one. The others are kept for a while so
@@ -168,8 +187,8 @@ pub fn Shelf.remove_old_sets(self, current: Int, keep: Count) {
 
 // Moves the set out of view first, so that a crash can't leave half of it in sets/.
 fn Shelf.remove_set(self, number: Int) {
-  discarded: Path = "{@work()}/discarded"
-  io.remove_tree(discarded, durable: false)
-  io.rename("{@top}/sets/{number}", discarded)
-  io.remove_tree(discarded, durable: false)
+  discarded = "work/discarded"
+  @top.remove_tree(discarded, durable: false)
+  @top.rename("sets/{number}", discarded)
+  @top.remove_tree(discarded, durable: false)
 }

@@ -41,13 +41,21 @@ type Worker {
 // Rebuilds the parts at each save, until the task is canceled.
 pub fn run(options: Options) {
   // However it ends, short of a panic, it waits for the engravers to go.
-  claim after Engravers.start(_, _, _) returned _ { Engravers.stop_all called }
+  claim after Engravers.start(_, _, _, _) returned _ { Engravers.stop_all called }
 
   // The output folder's name may come to mean another folder, or none. So after it has been opened,
   // files are changed only through that open folder.
   claim never uses files except [
-    files.read, Shelf.open, exec.start, file_details.make_symlink_below, io.Folder.make_folders,
-    io.Folder.save, io.Folder.sync_tree, io.Folder.rename, io.Folder.remove, io.Folder.remove_tree,
+    files.read,
+    Shelf.open,
+    exec.start,
+    file_details.make_symlink_below,
+    io.Folder.make_folders,
+    io.Folder.save,
+    io.Folder.sync_tree,
+    io.Folder.rename,
+    io.Folder.remove,
+    io.Folder.remove_tree,
   ]
 
   // The claims below are about these functions, so nothing may go around them.
@@ -62,12 +70,11 @@ pub fn run(options: Options) {
     fail shelf.Refusal.has_score
   }
 
-  out = Shelf.open(options.out)
   var worker = Worker {
     watcher,
     plan: Plan.new(options.policy),
-    engravers: Engravers.new(options.engraver, out.work()),
-    shelf: out,
+    engravers: Engravers.new(options.engraver),
+    shelf: Shelf.open(options.out),
     kept_sets: options.kept_sets,
   }
 
@@ -84,21 +91,21 @@ spec fn has_found_files_settled() -> Bool {
 
 fn Worker.take_turn(edit self) {
   // Nothing is started or published unless this turn's look at the files found them settled.
-  claim before Engravers.start(_, _, _) { has_found_files_settled() }
+  claim before Engravers.start(_, _, _, _) { has_found_files_settled() }
   claim before Shelf.publish(_, _) { has_found_files_settled() }
 
   // Each engraver is started with the id and the material that the plan has just given out.
-  claim before Engravers.start(_, id, next) {
+  claim before Engravers.start(_, id, next, _) {
     last Plan.start_next returned started and started == (id, next)
   }
 
   // A run's pages are collected by how that run ended, and the plan gets them under the same id.
-  claim before Engravers.collect(_, id, _, ending) {
+  claim before Engravers.collect(_, id, _, ending, _) {
     last Engravers.wait returned ended and ended.has((id, ending))
   }
 
   claim before Plan.finish(_, id, pages, _) {
-    if pages is some(made) { last Engravers.collect(_, id, _, _) returned made }
+    if pages is some(made) { last Engravers.collect(_, id, _, _, _) returned made }
   }
 
   if @watcher.poll() is some(reading) { @notice(reading) }
@@ -111,7 +118,7 @@ fn Worker.take_turn(edit self) {
 
   for (id, ending) in @engravers.wait(saves.poll_interval) {
     part = copy (@plan.run(id) else panic("every engraver is in the plan")).part
-    pages = @engravers.collect(id, part, ending) catch failure {
+    pages = @engravers.collect(id, part, ending, @shelf) catch failure {
       @end_run(id, part, :failed(failure.reason))
       continue
     }
@@ -193,7 +200,9 @@ fn Worker.adopt(edit self, save: Save) {
 
 fn Worker.start_runs(edit self) {
   while not tasks.is_canceled() and @plan.start_next(Clock.monotonic()) is some((id, next)) {
-    @engravers.start(id, next) catch e { @end_run(id, next.part, :failed("can't write {e}")) }
+    @engravers.start(id, next, @shelf) catch e {
+      @end_run(id, next.part, :failed("can't write {e}"))
+    }
   }
 }
 
@@ -215,10 +224,10 @@ fn Worker.end_run(edit self, id: RunId, part: Str, take outcome: Outcome) {
   }
 
   if verdict is not :discarded {
-    @engravers.keep_log(id, part, @shelf.logs()) catch e { warn("can't keep the log {e}") }
+    @engravers.keep_log(id, part, @shelf) catch e { warn("can't keep the log {e}") }
   }
 
-  @engravers.remove_files(id) catch e { warn("can't remove {e}") }
+  @engravers.remove_files(id, @shelf) catch e { warn("can't remove {e}") }
 }
 
 fn Worker.publish_if_ready(edit self) {

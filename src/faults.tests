@@ -1,7 +1,9 @@
 // These tests run the real main while the machine fails under it, and while the composer saves at
 // awkward moments.
+import file_details
 import io
 import sim
+import unix
 import server/scenarios {
   becomes_true, consistently, holds, read_file, set_disk_fault, wait, write_file,
 }
@@ -164,6 +166,30 @@ test "whenever its folder is moved away, it leaves alone whatever takes that fol
     left = interruption else return
     expect rebuilder.wait_for_exit(3s) == 1 and everything_in_out() == left
     expect score_in("elsewhere/current") is not none
+  })
+}
+
+test "a publish that's stopped by a signal doesn't push the last set out early" {
+  set_time_limit(120s)
+  operation = each(1..=max_rebuild_operations)
+  signal = each<unix.SignalKind>(:term, :kill)
+  with_studio(main.main, "horn:instant", () => {
+    rebuilder = start_rebuilder("--keep 2")
+    wait(450ms)
+    save("shared:adagio horn:instant")
+    (_, some(_)) = sim.pause_at_file_operation(
+      operation,
+      1s,
+      () => wait(500ms),
+      _ => rebuilder.signal(signal),
+    ) else return
+    expect rebuilder.wait_for_exit(3s) is not none
+    being_printed = file_details.link_target("out/current").utf8_lossy()
+
+    save("horn:a")
+    _ = start_rebuilder("--keep 2")
+    wait(2s)
+    expect current_score() == "horn:a" and io.Folder.open_to_read("out").exists(being_printed)
   })
 }
 

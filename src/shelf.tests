@@ -111,6 +111,44 @@ test "only the newest sets are kept" {
   expect io.list_names("out/sets") == ["11"] and score_in("out/current") == "horn"
 }
 
+// What goes wrong with one try, and after how many changes to the disk.
+type Trouble = no_trouble | one_error | errors_from_then_on | power_cut(seed: u8)
+type Changes = Int where 0 <= it <= max_changes
+data Try { trouble: Trouble, changes: Changes }
+type Tries = List<Try> where it.size <= 3
+
+fn Try.publish(self, score: Str, keep: Count) {
+  shelf = Shelf.open("out")
+  match @trouble {
+    :no_trouble => {}
+    :one_error => Fs.failing_changes = [@changes]
+    :errors_from_then_on => Fs.failing_changes = [Int(@changes)] + List.filled(max_changes, 0)
+    :power_cut(_) => Disk.power_loss_after = @changes
+  }
+
+  shelf.remove_old_sets(shelf.publish_score(score), keep) catch _ {}
+  Fs.failing_changes = []
+  if @trouble is :power_cut(seed) { Disk.restart(Int(seed)) }
+}
+
+test "however tries fail, the sets that are kept are the last ones that were current" (
+  trouble: Trouble,
+  later_tries: Tries,
+) {
+  set_time_limit(120s)
+  keep = 3
+  untroubled = Try { trouble: :no_trouble, changes: 0 }
+  tries = [untroubled, Try { trouble, changes: each(0..=max_changes) }] + later_tries + [untroubled]
+  var published = List<Text>()
+  for draft, attempt in tries {
+    attempt.publish("horn-{draft}", keep)
+    published.push_unique(score_in("out/current"))
+  }
+
+  kept = Shelf.open("out").set_numbers().map(number => score_in("out/sets/{number}"))
+  expect published.last() == "horn-{tries.size - 1}" and kept == published.last_items(keep)
+}
+
 test "a folder that somebody else put among the sets is left alone" {
   name: Text = each("01", "+1", "0", "-1", "concert")
   shelf = Shelf.open("out")

@@ -39,7 +39,7 @@
 - A run fails if a process that the engraver started is still there a second after it exits, since
   the pages may be unfinished. That process is killed.
 - If a set can't be published, as on a full disk, it's tried again every 5 s. A try that fails takes
-  its set back out of sets/. One that's cut short by a shutdown or a crash may leave a whole set
-  there that was never current, and that counts toward `--keep`.
+  its set back out of sets/. If a shutdown or a crash prevents that, the next try does it first, so
+  only sets that have been current count toward `--keep`.
 - The output folder has to be new, empty or made by this program, and mustn't hold the score. Only one
   rebuilder can use it at a time, and that one exits with 1 if the folder is removed or moved.

@@ -114,65 +114,87 @@ fn Shelf.write_set(self, folder: Str, set: CompleteSet) {
   @top.sync_tree(folder)
 }
 
-fn Shelf.point_current_at(self, number: Int) {
-  // The switch is one durable rename of a finished link, so there's never a moment with no set.
-  claim before io.Folder.rename(_, _, to, is_durable, _) {
-    to == "current"
-      and is_durable
-      and any file_details.make_symlink_below(_, _, target) returned _ { target == "sets/{number}" }
-  }
-
-  claim if succeeds { io.Folder.rename returned _ }
-
-  @top.remove(".next", durable: false)
-  file_details.make_symlink_below(@top, ".next", "sets/{number}")
-  @top.rename(".next", "current")
-}
-
-// Publishes a set, and returns its number. If this fails, `current` is the old set or the new one.
-pub fn Shelf.publish(self, set: CompleteSet) -> Int {
+fn Shelf.add_set(self, set: CompleteSet) -> Int {
   // Nothing is moved into view until the whole set has been written and synced.
   claim before io.Folder.rename(_, _, _, _, _) { Shelf.write_set returned _ }
   claim before Shelf.write_set(_, _, written) { identical(written, set) }
 
-  // The link is only pointed at the folder that this set was written in.
-  claim before Shelf.point_current_at(_, number) {
-    any Shelf.write_set(_, draft, _) returned _ {
-      any io.Folder.rename(_, from, to, _, _) returned _ {
-        from == draft and to == set_folder(number)
+  // The switch is one durable rename of a finished link, which leads to the folder that this set
+  // was written in.
+  claim before io.Folder.rename(_, link, to, is_durable, _) {
+    if to == "current" {
+      is_durable and any file_details.make_symlink_below(_, at, target) returned _ {
+        io.Folder.rename(_, at, link) returned _
+          and any Shelf.write_set(_, draft, _) returned _ {
+            io.Folder.rename(_, draft, target) returned _
+          }
       }
     }
   }
 
-  claim if succeeds { Shelf.point_current_at(_, result) returned _ }
+  claim if succeeds {
+    (any io.Folder.rename(_, _, to, _, _) returned _ { to == "current" })
+      and any file_details.make_symlink_below(_, _, target) returned _ {
+        target == set_folder(result)
+      }
+  }
 
-  // A link can't replace a folder. This says so before a whole set is written in vain.
-  if @top.stat("current")?.kind == :folder { fail @top.error("current", :is_folder) }
+  // The old link isn't removed first, so there's never a moment with no set.
+  claim never uses files except [
+    files.read,
+    Shelf.write_set,
+    file_details.make_symlink_below,
+    io.Folder.make_folders,
+    io.Folder.rename,
+  ]
 
   @top.make_folders("sets")
   number = (@set_numbers().last() else 0) + 1
   draft = "work/draft"
   @write_set(draft, set)
-  {
-    @top.rename(draft, "sets/{number}")
-    @point_current_at(number)
-  } catch e {
-    @withdraw(number) catch _ {}  // The first failure is the one to report.
-    fail e
-  }
 
+  // Each rename is durable, so until the last one, even after a crash, .next marks the set as
+  // unpublished.
+  file_details.make_symlink_below(@top, "work/link", "sets/{number}")
+  @top.rename("work/link", ".next")
+  @top.rename(draft, "sets/{number}")
+  @top.rename(".next", "current")
   number
 }
 
-// Removes a set that didn't become current, or else each failed try would leave one more behind.
-fn Shelf.withdraw(self, number: Int) {
-  // A rename can fail after it has happened, and then the set has to stay.
+// Publishes a set, and returns its number. If this fails, `current` is the old set or the new one.
+pub fn Shelf.publish(self, set: CompleteSet) -> Int {
+  claim before Shelf.add_set(_, added) { identical(added, set) and Shelf.withdraw returned _ }
+  claim if succeeds { Shelf.add_set returned result }
+  claim never uses files except [files.read, Shelf.add_set, Shelf.withdraw]
+
+  // A link can't replace a folder. This says so before a whole set is written in vain.
+  if @top.stat("current")?.kind == :folder { fail @top.error("current", :is_folder) }
+
+  @withdraw()
+  @add_set(set) catch e {
+    @withdraw() catch _ {}  // The first failure is the one to report.
+    fail e
+  }
+}
+
+// Removes the set that the last try left unpublished, if any, so that it isn't counted as one to
+// keep.
+fn Shelf.withdraw(self) {
+  // Only the marked set is removed, and not if `current` has come to lead to it.
   claim before Shelf.remove_set(_, removed) {
-    removed == number
-      and any Shelf.linked_set(_, link) returned current { link == "current" and current != number }
+    (any Shelf.linked_set(_, link) returned marked { link == ".next" and marked == removed })
+      and any Shelf.linked_set(_, link) returned current {
+        link == "current" and current != removed
+      }
   }
 
-  if @linked_set("current") != number { @remove_set(number) }
+  if @linked_set(".next") is some(number) and @linked_set("current") != number {
+    if @top.exists("sets/{number}") { @remove_set(number) }
+  }
+
+  @top.remove(".next", durable: false)
+  @top.remove("work/link", durable: false)
 }
 
 // Removes all but the `keep` sets that end with the current one. The others are kept for a while so
@@ -189,6 +211,7 @@ pub fn Shelf.remove_old_sets(self, current: Int, keep: Count) {
 fn Shelf.remove_set(self, number: Int) {
   discarded = "work/discarded"
   @top.remove_tree(discarded, durable: false)
+  @top.make_folders("work", durable: false)
   @top.rename("sets/{number}", discarded)
   @top.remove_tree(discarded, durable: false)
 }

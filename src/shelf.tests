@@ -96,6 +96,15 @@ test "a try that fails leaves no set behind, to fill the disk or push a publishe
   expect io.list_names("out/sets") == published
 }
 
+test "a set that was left unpublished stays if somebody has pointed the link at it" {
+  shelf = Shelf.open("out")
+  _ = shelf.publish_score("horn")
+  file_details.make_symlink_below(shelf.top, ".next", "sets/1")
+  io.remove("out/current")
+  file_details.make_symlink(each<Path>("sets/1", "sets/1/", "/here/out/sets/1"), "out/current")
+  expect shelf.publish_score("oboe") == 2 and score_in("out/sets/1") == "horn"
+}
+
 test "sets don't pile up on a disk that can't make the link" {
   shelf = Shelf.open("out")
   Fs.supports_links = false

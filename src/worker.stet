@@ -61,6 +61,7 @@ pub fn run(options: Options) {
   // The claims below are about these functions, so nothing may go around them.
   claim never uses Shelf.publish except [Worker.publish_if_ready]
   claim never uses Plan.revise except [Worker.adopt]
+  claim never uses Engravers.cancel except [Worker.adopt]
   claim never uses Plan.finish except [Worker.take_turn]
   claim never uses Engravers.start except [Worker.take_turn]
   claim never uses Worker.publish_if_ready except [Worker.take_turn]

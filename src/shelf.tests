@@ -126,7 +126,8 @@ type Changes = Int where 0 <= it <= max_changes
 data Try { trouble: Trouble, changes: Changes }
 type Tries = List<Try> where it.size <= 3
 
-fn Try.publish(self, score: Str, keep: Count) {
+// Returns true if the set was reported as published.
+fn Try.publish(self, score: Str, keep: Count) -> Bool {
   shelf = Shelf.open("out")
   match @trouble {
     :no_trouble => {}
@@ -135,9 +136,37 @@ fn Try.publish(self, score: Str, keep: Count) {
     :power_cut(_) => Disk.power_loss_after = @changes
   }
 
-  shelf.remove_old_sets(shelf.publish_score(score), keep) catch _ {}
+  number = some(shelf.publish_score(score)) catch _ { none }
+  if number is some(current) {
+    shelf.remove_old_sets(current, keep) catch _ {}
+  }
+
   Fs.failing_changes = []
   if @trouble is :power_cut(seed) { Disk.restart(Int(seed)) }
+  number is not none
+}
+
+// Makes these tries between two that succeed, and checks which sets are left.
+fn check_sets_kept_after(troubled: List<Try>) {
+  keep = 3
+  untroubled = Try { trouble: :no_trouble, changes: 0 }
+  tries = [untroubled] + troubled + [untroubled]
+  var were_current = List<Text>(), reported = Set<Text>()
+  for draft, attempt in tries {
+    if attempt.publish("horn-{draft}", keep) { reported.add("horn-{draft}") }
+    current = score_in("out/current")
+    were_current.push_unique(current)
+
+    // A power cut can undo a switch whose sync failed, and then nothing shows that it was made.
+    if were_current.last() != current {
+      undone = were_current.pop() else panic("it has the current one")
+      expect attempt.trouble is :power_cut(_) and not reported.has(undone)
+      expect were_current.last() == current
+    }
+  }
+
+  kept = Shelf.open("out").set_numbers().map(number => score_in("out/sets/{number}"))
+  expect were_current.last() == "horn-{tries.size - 1}" and kept == were_current.last_items(keep)
 }
 
 test "however tries fail, the sets that are kept are the last ones that were current" (
@@ -145,17 +174,14 @@ test "however tries fail, the sets that are kept are the last ones that were cur
   later_tries: Tries,
 ) {
   set_time_limit(120s)
-  keep = 3
-  untroubled = Try { trouble: :no_trouble, changes: 0 }
-  tries = [untroubled, Try { trouble, changes: each(0..=max_changes) }] + later_tries + [untroubled]
-  var published = List<Text>()
-  for draft, attempt in tries {
-    attempt.publish("horn-{draft}", keep)
-    published.push_unique(score_in("out/current"))
-  }
+  check_sets_kept_after([Try { trouble, changes: each(0..=max_changes) }] + later_tries)
+}
 
-  kept = Shelf.open("out").set_numbers().map(number => score_in("out/sets/{number}"))
-  expect published.last() == "horn-{tries.size - 1}" and kept == published.last_items(keep)
+test "a set is taken back if a power cut undoes its failed switch" {
+  check_sets_kept_after([
+    Try { trouble: :one_error, changes: each(0..=max_changes) },
+    Try { trouble: :power_cut(0), changes: 0 },
+  ])
 }
 
 test "a folder that somebody else put among the sets is left alone" {

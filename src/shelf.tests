@@ -184,6 +184,14 @@ test "a set is taken back if a power cut undoes its failed switch" {
   ])
 }
 
+test "a set that can't be taken back at first doesn't return half removed" {
+  check_sets_kept_after([
+    Try { trouble: :power_cut(0), changes: each(0..=max_changes) },
+    Try { trouble: :errors_from_then_on, changes: each(0..8) },
+    Try { trouble: :power_cut(255), changes: 1 },
+  ])
+}
+
 test "a folder that somebody else put among the sets is left alone" {
   name: Text = each("01", "+1", "0", "-1", "concert")
   shelf = Shelf.open("out")
@@ -200,4 +208,18 @@ test "whenever the power fails, an old set is whole or gone" {
   Disk.restart(each(0..8))
   for name in io.list_names("out/sets") { _ = score_in("out/sets/{name}") }
   expect score_in("out/current") == "horn tuba"
+}
+
+test "an old set whose removal failed is whole or gone after a restart and a power cut" {
+  {
+    shelf = Shelf.open("out")
+    for score in ["horn oboe", "horn tuba"] { _ = shelf.publish_score(score) }
+    Fs.failing_changes = [each(0..15)]
+    shelf.remove_old_sets(2, 1) catch _ {}
+    Fs.failing_changes = []
+  }
+
+  _ = Shelf.open("out")
+  Disk.restart(each(0..64))
+  for name in io.list_names("out/sets") { _ = score_in("out/sets/{name}") }
 }

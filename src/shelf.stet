@@ -47,7 +47,17 @@ pub fn Shelf.path_of(self, file: Str) -> Path {
   @path.inside(file) else panic("the program's own names are all valid")
 }
 
-pub fn Shelf.clear_work(self) { @top.remove_tree("work", durable: false) }
+// A set's move out of sets/ may have been left unsynced by a failure or a kill. Until this returns,
+// a power cut could bring that set back, so neither its files nor its mark may be removed.
+fn Shelf.sync_removals(self) {
+  @top.sync("work")
+  @top.sync("sets")
+}
+
+pub fn Shelf.clear_work(self) {
+  @sync_removals()
+  @top.remove_tree("work", durable: false)
+}
 
 // Returns none for a name that this program wouldn't have given a set.
 fn number_in(name: Str) -> Int? {
@@ -193,6 +203,7 @@ fn Shelf.withdraw(self) {
     if @top.exists("sets/{number}") { @remove_set(number) }
   }
 
+  @sync_removals()
   @top.remove(".next", durable: false)
   @top.remove("work/link", durable: false)
 }
@@ -210,8 +221,9 @@ pub fn Shelf.remove_old_sets(self, current: Int, keep: Count) {
 // Moves the set out of view first, so that a crash can't leave half of it in sets/.
 fn Shelf.remove_set(self, number: Int) {
   discarded = "work/discarded"
+  @sync_removals()
   @top.remove_tree(discarded, durable: false)
-  @top.make_folders("work", durable: false)
+  @top.make_folders("work")
   @top.rename("sets/{number}", discarded)
   @top.remove_tree(discarded, durable: false)
 }

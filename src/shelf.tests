@@ -112,6 +112,16 @@ test "sets don't pile up on a disk that can't make the link" {
   expect io.list_names("out/sets").is_empty()
 }
 
+test "sets are published and removed on a disk that can't sync folders" {
+  Fs.can_sync_folders = false
+  for _ in 0..3 {
+    shelf = Shelf.open("out")
+    shelf.remove_old_sets(shelf.publish_score("horn"), 1)
+  }
+
+  expect io.list_names("out/sets") == ["3"] and score_in("out/current") == "horn"
+}
+
 test "only the newest sets are kept" {
   shelf = Shelf.open("out")
   for _ in 0..11 { shelf.remove_old_sets(shelf.publish_score("horn"), 3) }

@@ -52,6 +52,7 @@ pub fn run(options: Options) {
     file_details.make_symlink_below,
     io.Folder.make_folders,
     io.Folder.save,
+    io.Folder.sync,
     io.Folder.sync_tree,
     io.Folder.rename,
     io.Folder.remove,

@@ -8,7 +8,18 @@
   last readable revision is still finished and published.
 - Does rule 7 have to hold for an editor that overwrites the score without emptying it first, and
   stalls halfway for over 200 ms? The old `[end]` is still there, so today that half is taken for a
-  save. Telling them apart would need something like a checksum in the score.
+  save, and a set that mixes two drafts is published until the save ends. We could wait while any
+  program has the score open for writing. Linux can tell that only for your own files on a local
+  disk, and an editor that keeps the score open would hold back every set. Or the score could have
+  a checksum.
+- Should a heading that's hidden by an invisible character be refused? Joining files with `cat` can
+  put a byte-order mark before `[part oboe]`, or a lone CR in place of a line ending. Today that line
+  is music, so the set has no oboe, and the part before it gets the oboe's notes, with no warning.
+- Should a set that's deleted by hand be published again? Today, after `rm -r parts/*`, there's no
+  `current` and no warning until the score's text changes or you restart. It could be put back.
+- Should it start if work/ can't be cleared, as when an engraver has left a read-only folder there?
+  Today it exits with 1 until you remove that yourself. It could warn and go on.
+- Should other users be able to read the logs? Today they can read the sets, but not logs/NAME.log.
 
 ## Rules that must always hold
 1. A published set appears all at once, and has every part of one revision of the score.
@@ -36,10 +47,13 @@
   why `--engraver` needs a path. After changing its fonts or helpers, touch that file or restart.
 - An engraver that's canceled or too slow gets SIGTERM, and SIGKILL 2 s later. It counts toward
   `--jobs` until it has gone.
+- Time limits aren't enforced while the rebuilder is suspended, or nobody reads its messages from a
+  full pipe. A run that finishes by itself meanwhile is used, even if it was late.
 - A run fails if a process that the engraver started is still there a second after it exits, since
   the pages may be unfinished. That process is killed.
 - If a set can't be published, as on a full disk, it's tried again every 5 s. A try that fails takes
-  its set back out of sets/. If a shutdown or a crash prevents that, the next try does it first, so
-  only sets that have been current count toward `--keep`.
+  its set back out of sets/. If a shutdown or a crash prevents that, the next try does it first,
+  so only sets that have been current count toward `--keep`.
 - The output folder has to be new, empty or made by this program, and mustn't hold the score. Only one
   rebuilder can use it at a time, and that one exits with 1 if the folder is removed or moved.
+  The folder may be a link, but sets/, logs/ and work/ inside it may not.

@@ -90,9 +90,10 @@ those calls do what they say, and most say nothing about a run that panics.
   exactly the runs for which either has changed. Just those engravers are told to stop, and no later
   save brings a canceled run back.
 - An engraver is started only after its run's material has been written to that run's input file.
-  Joining the sections, the command line, and that no two runs share a folder are only tested.
-- Pages are kept only from a run that was never canceled, whose engraver exited with 0, in time, and
-  wrote something. They're the bytes that were read from that run's folder.
+  Joining the sections, the program and its arguments, and that no two runs share a folder are
+  only tested.
+- Pages are kept only from a run that was never canceled or stopped for taking too long, and whose
+  engraver exited with 0 and wrote something. They're the bytes read from that run's folder.
 - The plan never has more runs than its limit, or two live runs for one part. If there's room, it
   offers a run for a part that's due.
 - A failed part waits 1, 2, 4, 8, 16 and from then on 30 s, and is given up at its last attempt.
@@ -105,10 +106,13 @@ those calls do what they say, and most say nothing about a run that panics.
   until a set has been.
 - A set's folder is emptied, and then gets the score and every part's pages under that part's name,
   and no other file. It's renamed into view only if every write succeeded and it was then synced.
-- `current` is switched by a durable rename, after a link to that folder has been made. That this is
-  the link that's renamed is only tested.
+- `current` is switched by a durable rename of a link to that folder.
 - The removal of old sets picks only numbers below the one that was just published. A set that
-  failed to publish is removed only after a check that `current` doesn't lead to it.
+  failed to publish is picked only after a check that `current` doesn't lead to it. That the set
+  which is picked is the one that goes, and that the others never change, is only tested.
+- After the start, the rebuilder changes files only through a folder that it has open, apart from
+  starting an engraver. That it leaves alone whatever takes a moved output folder's place is only
+  tested.
 
 ## What's only tested
 
@@ -119,5 +123,5 @@ the whole program on a simulated machine, with misbehaving engravers, saves in t
 kills, power cuts and a failing disk. The scripts in test/ use real processes and signals, and a
 score with 200 parts.
 
-Two things are checked as it runs, and end the program if they fail: that each engraver which ends is
-in the plan, and that no two have the same id.
+Three things are checked as it runs, and end the program if they fail: that each engraver which ends
+is in the plan, that no two have the same id, and that their files are inside the output folder.

@@ -73,6 +73,21 @@ test "a name has to be safe as a file's name" {
   expect parse("[part {"a".repeat(98)}-2]\n[end]").part_names().size == 1
 }
 
+test "a heading is found after a byte-order mark or a lone CR" {
+  score = parse(
+    "[part flute]\nc d e\n\u{feff}# second file\n\u{feff}[part oboe]\nf g a\r"
+      + "[shared]\rtempo Presto\r\n[end]\n"
+  )
+  expect score.part_names() == ["flute", "oboe"]
+  expect score.material_for("flute").join("") == "[part flute]\nc d e\n[shared]\ntempo Presto\n"
+  expect score.material_for("oboe").join("") == "[part oboe]\nf g a\n[shared]\ntempo Presto\n"
+}
+
+test "a heading in a line of music is a mistake" {
+  line = each(" [part oboe]", "f g[part oboe]", "\t[shared]", "a [shared flute] b")
+  expect parse("[part flute]\nc d e\n{line}\n[end]\n") fails _
+}
+
 test "a score that's cut off anywhere is refused" {
   expect parse(trio.bytes[..each(0..trio.size)]) fails _
 }

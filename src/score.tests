@@ -100,6 +100,49 @@ test "a damaged score is read or refused, without a panic" (position: u8, byte: 
     .all(name => score.material_for(name).join("").contains("[part {name}]\n"))
 }
 
+table LineEnd | text: Str {
+  lf          | "\n"
+  cr_lf       | "\r\n"
+  cr          | "\r"
+}
+
+// What may come to share a line with a heading.
+table Scrap       | text: Str {
+  byte_order_mark | "\u{feff}"
+  space           | " "
+  tab             | "\t"
+  no_break_space  | "\u{a0}"
+  notes           | "f g"
+  hash            | "#"
+  opening         | "["
+  closing         | "]"
+  chord           | "[c e g]"
+}
+
+type Scraps = List<Scrap> where it.size <= 3
+
+fn text_of(scraps: [Scrap]) -> Text { scraps.map(scrap => "{scrap.text}").join("") }
+
+test "a heading opens its section or is reported, unless it's in a comment" (
+  before: Scraps,
+  after: Scraps,
+  ends: [LineEnd; 3],
+) {
+  heading = each("[part oboe]", "[ part\toboe-2 ]", "[shared]", "[shared flute flute]")
+  line = "{text_of(before)}{heading}{text_of(after)}"
+  score = "[part flute]{ends[0].text}c{ends[1].text}{line}{ends[2].text}[end]"
+
+  lead = before.first_where(scrap => scrap is not :byte_order_mark)
+  if lead == :hash {
+    expect parse(score).sections.map(section => section.text) == ["[part flute]\nc\n"]
+  } else if lead is none and after.all(scrap => scrap is :space | :tab) {
+    expect parse(score).sections.map(section => section.line_number) == [1, 3]
+  } else {
+    outcome: Text = "{parse(score).sections}" catch mistake { "{mistake}" }
+    expect outcome.starts_with("line 3")
+  }
+}
+
 type Player = horn | oboe | viola
 type Line = music(u8) | comment | blank
 type Body = List<Line> where it.size <= 3
@@ -109,10 +152,15 @@ data Passage { players: List<Player>, body: Body }
 data Block { shared_before: Passage?, own: Body, shared_after: Passage? }
 
 // Writes a score, and beside it what each player should be given, without reading the score back.
-type Copyist { line_end: Text, score: Text = "", parts: Map<Player, Text> = Map() }
+type Copyist {
+  line_start: Text,
+  line_end: Text,
+  score: Text = "",
+  parts: Map<Player, Text> = Map(),
+}
 
 fn Copyist.write(edit self, heading: Str, heading_in_part: Str, readers: [Player], body: Body) {
-  @score.add("{heading}{@line_end}")
+  @score.add("{@line_start}{heading}{@line_end}")
   var kept = "{heading_in_part}\n"
   for line in body {
     text: Text = match line {
@@ -121,7 +169,7 @@ fn Copyist.write(edit self, heading: Str, heading_in_part: Str, readers: [Player
       :blank => ""
     }
 
-    @score.add("{text}{@line_end}")
+    @score.add("{@line_start}{text}{@line_end}")
     if line is :music(_) { kept.add("{text}\n") }
   }
 
@@ -138,9 +186,15 @@ fn Copyist.share(edit self, passage: Passage?) {
 
 test "each player gets exactly the lines that were written for them" (
   blocks: [Block; 3],
-  is_windows: Bool,
+  has_marks: Bool,
+  has_spaces: Bool,
+  end: LineEnd,
 ) {
-  var copyist = Copyist { line_end: if is_windows { " \r\n" } else { "\n" } }
+  var copyist = Copyist {
+    line_start: if has_marks { "\u{feff}" } else { "" },
+    line_end: "{if has_spaces { " " } else { "" }}{end.text}",
+  }
+
   for position, player in Player.all {
     copyist.share(blocks[position].shared_before)
     copyist.write("[part {player.name}]", "[part {player.name}]", [player], blocks[position].own)
@@ -148,7 +202,7 @@ test "each player gets exactly the lines that were written for them" (
   }
 
   expect parse(copyist.score) fails :no_end
-  score = parse("{copyist.score}[end]{copyist.line_end}")
+  score = parse("{copyist.score}{copyist.line_start}[end]{copyist.line_end}")
   expect score.part_names() == ["horn", "oboe", "viola"]
   for player, material in copyist.parts {
     expect score.material_for(player.name).join("") == material

@@ -12,9 +12,6 @@
   program has the score open for writing. Linux can tell that only for your own files on a local
   disk, and an editor that keeps the score open would hold back every set. Or the score could have
   a checksum.
-- Should a heading that's hidden by an invisible character be refused? Joining files with `cat` can
-  put a byte-order mark before `[part oboe]`, or a lone CR in place of a line ending. Today that line
-  is music, so the set has no oboe, and the part before it gets the oboe's notes, with no warning.
 - Should a set that's deleted by hand be published again? Today, after `rm -r parts/*`, there's no
   `current` and no warning until the score's text changes or you restart. It could be put back.
 - Should it start if work/ can't be cleared, as when an engraver has left a read-only folder there?
@@ -29,6 +26,7 @@
 5. No engraver is left running, and no more run at once than I asked for.
 6. Once I stop saving, my last save is published, or I'm told why not.
 7. A score that's only half saved is never engraved.
+8. No heading is silently taken for music.
 
 ## Other rules
 - A save counts once the score has been still for 200 ms, so a burst of saves counts as its last.
@@ -38,6 +36,8 @@
 - A save that comes while a set is being written doesn't stop that set. Its own set follows.
 - A score that's missing, unreadable or has a mistake is reported once, and waited for. At the start,
   the score and the engraver both have to exist.
+- A heading in a line of music is known by its form alone, so ` [shared tuba]` is a mistake even if
+  there's no tuba. ` [part Oboe]` is music, since that isn't a good name.
 - Comments, blank lines, line endings and spaces at the end of a line don't reach the engraver. A
   save that changes only those publishes a new set of the same pages.
 - Saving the same text again publishes nothing new, but gives failed parts their attempts back.

@@ -47,6 +47,12 @@ material for just those parts. A name is up to 100 of a-z, 0-9 and inner hyphens
 begins with `[` is a heading, so indent music that begins with `[` or `#`. The score has to finish
 with `[end]`, which is how a half-written save is recognized.
 
+A line ends with LF, CRLF or a lone CR, and a byte-order mark at its start is ignored. Music can't
+have a good `[part ...]` or `[shared ...]` heading anywhere in it, even `[shared]`: a line such as
+`c d e[part oboe]` is reported as a mistake. Other brackets, as in `[c e g]`, are music. A comment
+may hold anything, so if you join a file onto a comment that has no line ending, its first line
+becomes part of that comment, even if it's a heading.
+
 ## The engraver
 
 It's run as `PROGRAM INPUT OUTPUT`. INPUT has the part's own section and the shared ones that are for
@@ -73,7 +79,8 @@ those calls do what they say, and most say nothing about a run that panics.
 
 **The score**
 - A part's material is exactly its own section and the shared ones that are for it, each once and in
-  the score's order. Splitting the text into sections, and checking the names, is only tested.
+  the score's order. Splitting the text into lines and sections, finding a heading in a line of
+  music, and checking the names, are only tested.
 - A score that doesn't finish with `[end]`, or has no parts, is refused. That a good score is
   accepted is only tested.
 

@@ -181,6 +181,30 @@ test "a half-written save is ignored, and the one before it is still published" 
   })
 }
 
+test "a save with a heading in its music is ignored, but not one with other brackets" {
+  (line, is_mistake) = each(
+    (" [part oboe]", true),
+    ("f g[part oboe]", true),
+    ("\t[shared]", true),
+    ("a [shared flute] b", true),
+    (" [c e g]", false),
+    (" [partial 4]", false),
+    ("# [part oboe]", false),
+  )
+  with_studio(main, "flute:a", () => {
+    rebuilder = start_rebuilder("")
+    wait(2s)
+    text = "[part flute]\nc d e\n{line}\n[end]\n"
+    write_file("score.txt", text)
+    wait(2s)
+    if is_mistake {
+      expect current_score() == "flute:a" and rebuilder.stderr().contains("ignored a save: line 3 ")
+    } else {
+      expect io.read_text("out/current/score.txt") == text
+    }
+  })
+}
+
 test "removing a part needs no engraver, and saving the same score publishes nothing" {
   with_studio(main, "horn:a oboe:a", () => {
     _ = start_rebuilder("")

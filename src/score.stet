@@ -16,6 +16,7 @@ pub type Mistake =
   | not_utf8
   | outside_section(line_number: Int)
   | bad_heading(line_number: Int)
+  | hidden_heading(line_number: Int)
   | bad_name(line_number: Int)
   | repeated_part(line_number: Int, name: Text)
   | unknown_part(line_number: Int, name: Text)
@@ -29,6 +30,7 @@ pub Mistake is Shown {
       :not_utf8 => "it isn't UTF-8 text"
       :outside_section(line) => "line {line} comes before the first heading"
       :bad_heading(line) => "line {line} should be [part NAME], [shared], [shared NAME...] or [end]"
+      :hidden_heading(line) => "line {line} has a heading in it, which needs a line of its own"
       :bad_name(line) =>
         "line {line}: a name is up to {max_name_size} of a-z, 0-9 and inner hyphens"
       :repeated_part(line, name) => "line {line}: there's already a part called {name}"
@@ -63,6 +65,27 @@ fn open_section(heading: Str, line_number: Int) -> Section {
   Section { audience, text, line_number }
 }
 
+// Returns true if any stretch of the line would be a good heading by itself. Such a stretch has no
+// brackets inside it, so it runs from a `[` to the next `]`.
+fn has_heading_in(line: Str) -> Bool {
+  line.split('[').list()[1..].any(rest => {
+    (inside, some(_)) = rest.cut(']') else return false
+    _ = open_section("[{inside}]", 0) catch _ { return false }
+    true
+  })
+}
+
+fn without_byte_order_marks(line: Str) -> Str {
+  var rest = line
+  while rest.strip_prefix("\u{feff}") is some(shorter) { rest = shorter }
+  rest
+}
+
+// A line ends with LF, CR LF or a lone CR. Any line may be the first of a file that was joined on.
+pub fn lines_of(text: Str) -> List<Str> {
+  text.lines().flat_map(line => line.split('\r').list()).map(line => without_byte_order_marks(line))
+}
+
 // The last line that's neither blank nor a comment is [end].
 pub spec fn finishes_with_end(lines: [Str]) -> Bool {
   if lines.is_empty() { return false }
@@ -75,11 +98,11 @@ pub spec fn finishes_with_end(lines: [Str]) -> Bool {
 }
 
 fn read_sections(text: Str) -> List<Section> {
-  claim if succeeds { finishes_with_end(text.lines()) }
+  claim if succeeds { finishes_with_end(lines_of(text)) }
 
   var sections = List<Section>(), has_ended = false
-  for index, whole_line in text.lines() {
-    invariant has_ended == finishes_with_end(text.lines()[..index])
+  for index, whole_line in lines_of(text) {
+    invariant has_ended == finishes_with_end(lines_of(text)[..index])
 
     line = whole_line.trim_end()
     line_number = index + 1
@@ -90,6 +113,8 @@ fn read_sections(text: Str) -> List<Section> {
       has_ended = true
     } else if line.starts_with("[") {
       sections.push(open_section(line, line_number))
+    } else if has_heading_in(line) {
+      fail Mistake.hidden_heading(line_number)
     } else {
       edit section = sections.last() else fail Mistake.outside_section(line_number)
       section.text.add("{line}\n")
@@ -122,7 +147,7 @@ fn check_names(sections: [Section]) {
 pub fn parse(saved: [u8]) -> Score {
   // A save that stops short of its end is never taken for a score.
   claim if succeeds {
-    saved.utf8() is some(text) and finishes_with_end(text.lines())
+    saved.utf8() is some(text) and finishes_with_end(lines_of(text))
   }
 
   // A score with no parts could never be published, and nobody would be told why.

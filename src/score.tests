@@ -85,7 +85,13 @@ test "a heading is found after a byte-order mark or a lone CR" {
 
 test "a heading in a line of music is a mistake" {
   line = each(" [part oboe]", "f g[part oboe]", "\t[shared]", "a [shared flute] b")
-  expect parse("[part flute]\nc d e\n{line}\n[end]\n") fails _
+  expect parse("[part flute]\nc d e\n{line}\n[end]\n") fails :hidden_heading(3)
+}
+
+test "other brackets are still music" {
+  line =
+    each(" [c e g]", " [partial 4]", " [part Oboe]", " [part a b]", " [part a", "shared] [end]")
+  expect parse("[part flute]\n{line}\n[end]").material_for("flute") == ["[part flute]\n{line}\n"]
 }
 
 test "a score that's cut off anywhere is refused" {

@@ -42,11 +42,20 @@ wait_for published oboe adagio
 test "$(sort starts | xargs)" = "horn horn horn oboe oboe"
 cmp score.txt parts/current/score.txt
 
+# Two files are joined, and the second has byte-order marks and lone CRs.
+printf '[part flute]\nc d e\n\357\273\277# second file\n\357\273\277[part oboe]\nf g a\r' > new.txt
+printf '[shared]\rtempo Presto\r\n[end]\n' >> new.txt
+mv new.txt score.txt
+wait_for published oboe 'tempo Presto'
+printf '[part flute]\nc d e\n[shared]\ntempo Presto\n' | cmp - parts/current/flute.pdf
+printf '[part oboe]\nf g a\n[shared]\ntempo Presto\n' | cmp - parts/current/oboe.pdf
+cmp score.txt parts/current/score.txt
+
 # A part that can't be engraved holds back the whole set, and its log says why.
 score presto wrong > score.txt
 wait_for grep -q 'horn: the engraver exited with code 3; giving up' log
 test "$(xargs < parts/logs/horn.log)" = "engraving no such note"
-published oboe adagio
+published oboe 'tempo Presto'
 
 kill -TERM $rebuilder
 status=0

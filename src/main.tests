@@ -329,6 +329,38 @@ test "old sets are removed" {
   })
 }
 
+test "a set that's deleted, or loses a part, is reported once and published again" {
+  with_studio(main, "flute:a oboe:a", () => {
+    rebuilder = start_rebuilder("")
+    wait(2s)
+    for name in ["current", "logs", "sets", "work"] { io.remove_tree("out/{name}") }
+    wait(5s)
+    expect current_score() == "flute:a oboe:a" and io.list_names("out/sets") == ["2"]
+
+    io.remove("out/current/oboe.pdf")
+    wait(20s)
+    expect current_score() == "flute:a oboe:a" and Studio.take_starts() == "flute oboe"
+    expect rebuilder.stderr().cut_text("published set 1\n").1 == """
+      "out/current" has gone missing, so a new set will follow
+      published set 2
+      "out/sets/2/oboe.pdf" has gone missing, so a new set will follow
+      published set 3
+
+      """
+  })
+}
+
+test "a set's number isn't used again after the sets are deleted" {
+  with_studio(main, "horn:a", () => {
+    _ = start_rebuilder("")
+    wait(2s)
+    io.remove_tree("out/sets")
+    save("horn:b")
+    wait(5s)
+    expect current_score() == "horn:b" and not io.exists("out/sets/1")
+  })
+}
+
 test "a score inside the output folder is refused" {
   with_studio(main, "horn:a", () => {
     rebuilder = start_rebuilder("")

@@ -12,8 +12,8 @@
   program has the score open for writing. Linux can tell that only for your own files on a local
   disk, and an editor that keeps the score open would hold back every set. Or the score could have
   a checksum.
-- Should a set that's deleted by hand be published again? Today, after `rm -r parts/*`, there's no
-  `current` and no warning until the score's text changes or you restart. It could be put back.
+- Should a set that has lost a file be removed once it has been replaced? Today it stays in sets/,
+  short of that file, and counts toward `--keep`, since somebody may be printing from it.
 - Should it start if work/ can't be cleared, as when an engraver has left a read-only folder there?
   Today it exits with 1 until you remove that yourself. It could warn and go on.
 - Should other users be able to read the logs? Today they can read the sets, but not logs/NAME.log.
@@ -27,6 +27,7 @@
 6. Once I stop saving, my last save is published, or I'm told why not.
 7. A score that's only half saved is never engraved.
 8. No heading is silently taken for music.
+9. If the current set goes missing, I'm told, and it's replaced by a whole set of one revision.
 
 ## Other rules
 - A save counts once the score has been still for 200 ms, so a burst of saves counts as its last.
@@ -54,6 +55,11 @@
 - If a set can't be published, as on a full disk, it's tried again every 5 s. A try that fails takes
   its set back out of sets/. If a shutdown or a crash prevents that, the next try does it first,
   so only sets that have been current count toward `--keep`.
+- The last set is checked every second, and before each new one. A file that's changed, and not
+  missing, isn't noticed. Until its first set, a rebuilder watches only `current` and its folder.
+- Pointing `current` back at an older set by hand isn't a loss, unless that set's folder then goes.
+- A run whose folder in work/ is deleted under it fails, and is retried like any other.
+- A number may be skipped after a publish that fails. A restart goes on from the highest in sets/.
 - The output folder has to be new, empty or made by this program, and mustn't hold the score. Only one
   rebuilder can use it at a time, and that one exits with 1 if the folder is removed or moved.
   The folder may be a link, but sets/, logs/ and work/ inside it may not.

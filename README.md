@@ -70,7 +70,11 @@ it, in the score's order. The engraver has to write a file that isn't empty at O
 
 `current` may switch between two of your reads. To print or copy a whole set, follow the link once,
 as in `cd -P parts/current`. That set never changes, and stays until there are `--keep` newer ones.
-Finished parts are also held in memory, so allow for the size of one set.
+
+If `current`, or a file of the set that the rebuilder published last, is deleted, it says so once,
+within 5 s, and publishes the last good save as a new set. While it runs, each set has a higher
+number than the last. Finished parts are also held in memory, so they aren't engraved again. Allow
+for the size of one set.
 
 ## What's proved
 
@@ -114,6 +118,9 @@ those calls do what they say, and most say nothing about a run that panics.
 - A set's folder is emptied, and then gets the score and every part's pages under that part's name,
   and no other file. It's renamed into view only if every write succeeded and it was then synced.
 - `current` is switched by a durable rename of a link to that folder.
+- Each set that a rebuilder publishes has a higher number than its last.
+- A loss that the regular check finds makes a set owed again, and leaves the finished parts alone.
+  Finding it, and that you're told once, are only tested.
 - The removal of old sets picks only numbers below the one that was just published. A set that
   failed to publish is picked only after a check that `current` doesn't lead to it. That the set
   which is picked is the one that goes, and that the others never change, is only tested.

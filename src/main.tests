@@ -350,6 +350,54 @@ test "a set that's deleted, or loses a part, is reported once and published agai
   })
 }
 
+test "a loss is reported while a part is slow, even after a restart, and the set waits for it" {
+  is_restarted = each(false, true)
+  with_studio(main, "horn:a oboe:a", () => {
+    var rebuilder = start_rebuilder("")
+    wait(2s)
+    save("horn:slow oboe:a")
+    if is_restarted {
+      rebuilder.signal(:term)
+      _ = rebuilder.wait_for_exit(1s)
+      rebuilder = start_rebuilder("")
+    }
+
+    wait(2s)
+    _ = Studio.take_starts()
+    io.remove("out/current")
+    expect consistently(5s, () => current_score() is none)
+    expect rebuilder.stderr().count("has gone missing") == 1
+
+    wait(5s)
+    expect current_score() == "horn:slow oboe:a" and Studio.take_starts() == ""
+    expect rebuilder.stderr().count("has gone missing") == 1
+  })
+}
+
+test "a loss is reported even while the saves never settle" {
+  with_studio(main, "horn:a", () => {
+    rebuilder = start_rebuilder("")
+    wait(2s)
+    io.remove("out/current")
+    keep_saving("horn:a")
+    expect rebuilder.stderr().count("has gone missing") == 1 and current_score() is none
+  })
+}
+
+test "a deletion that takes a moment is one loss" {
+  with_studio(main, "horn:a", () => {
+    rebuilder = start_rebuilder("")
+    wait(2s + each(0..12) * 100ms)
+    for name in ["current", "logs", "sets", "work"] {
+      io.remove_tree("out/{name}")
+      wait(50ms)
+    }
+
+    wait(5s)
+    expect rebuilder.stderr().count("has gone missing") == 1 and current_score() == "horn:a"
+  })
+}
+
 test "a set's number isn't used again after the sets are deleted" {
   with_studio(main, "horn:a", () => {
     _ = start_rebuilder("")

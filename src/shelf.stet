@@ -7,7 +7,18 @@ import ./plan { CompleteSet, Count }
 
 // `top` stays the same folder, whatever becomes of its `path`. The system releases the lock however
 // this process ends, so it's never left stale.
-pub type Shelf { path: Path, pub readonly top: io.Folder, lock: io.Lock, lock_file: io.Stat }
+pub type Shelf {
+  path: Path,
+  pub readonly top: io.Folder,
+  lock: io.Lock,
+  lock_file: io.Stat,
+  // The highest number that this rebuilder may have made current. sets/ can't be relied on for
+  // that, since anybody can empty it.
+  last_number: Int = 0,
+  // The files of the set that this rebuilder published last. It's empty for a set that was current
+  // at the start, and none if there's no set to lose, or its loss has been reported.
+  watched_files: List<Text>? = none,
+}
 
 pub table Refusal | message: LogLine {
   in_use          | "another rebuilder is using it"
@@ -30,8 +41,9 @@ pub fn Shelf.open(path: Path) -> Shelf {
   top = io.Folder.open_to_edit(path)
   lock = io.lock("{path}/.lock", 0s) catch io.Error { reason: :busy, .. } { fail Refusal.in_use }
   lock_file = top.stat(".lock") else fail Refusal.taken_away
-  shelf = Shelf { path, top, lock, lock_file }
+  var shelf = Shelf { path, top, lock, lock_file }
   shelf.clear_work()
+  if shelf.linked_set("current") is not none { shelf.watched_files = [] }
   shelf
 }
 
@@ -75,6 +87,24 @@ fn Shelf.linked_set(self, link: Str) -> Int? {
   if @top.stat(link)?.kind != :link { return none }
   target = file_details.link_target_in(@top, link).utf8_lossy()
   number_in(try target.trim_suffix("/").split('/').last())
+}
+
+// Somebody may have pointed `current` back at an older set, so this looks at both.
+fn Shelf.first_missing(self, files: [Text]) -> Text? {
+  if @top.stat("current")?.kind != :link { return "current" }
+  if @linked_set("current") is some(number) and not @top.exists("sets/{number}") {
+    return "sets/{number}"
+  }
+
+  files.first_where(file => not @top.exists(file))
+}
+
+// Returns the name of something that has gone from the current set, or the last that was published,
+// but only once for each set. A disk that can't answer just now doesn't count.
+pub fn Shelf.notice_loss(edit self) -> Text? {
+  missing = try (@first_missing(try @watched_files) catch _ { none })
+  @watched_files = none
+  @top.name_of(missing)
 }
 
 // The names that README.md gives, for the claims. The code spells them out for itself.
@@ -124,7 +154,7 @@ fn Shelf.write_set(self, folder: Str, set: CompleteSet) {
   @top.sync_tree(folder)
 }
 
-fn Shelf.add_set(self, set: CompleteSet) -> Int {
+fn Shelf.add_set(edit self, set: CompleteSet) -> Int {
   // Nothing is moved into view until the whole set has been written and synced.
   claim before io.Folder.rename(_, _, _, _, _) { Shelf.write_set returned _ }
   claim before Shelf.write_set(_, _, written) { identical(written, set) }
@@ -159,7 +189,7 @@ fn Shelf.add_set(self, set: CompleteSet) -> Int {
   ]
 
   @top.make_folders("sets")
-  number = (@set_numbers().last() else 0) + 1
+  number = max(@set_numbers().last() else 0, @last_number) + 1
   draft = "work/draft"
   @write_set(draft, set)
 
@@ -168,12 +198,19 @@ fn Shelf.add_set(self, set: CompleteSet) -> Int {
   file_details.make_symlink_below(@top, "work/link", "sets/{number}")
   @top.rename("work/link", ".next")
   @top.rename(draft, "sets/{number}")
+  @last_number = number  // The switch may be made even if it fails.
   @top.rename(".next", "current")
+  @watched_files =
+    set.parts.map((part, _) => "sets/{number}/{part}.pdf") + ["sets/{number}/score.txt"]
   number
 }
 
 // Publishes a set, and returns its number. If this fails, `current` is the old set or the new one.
-pub fn Shelf.publish(self, set: CompleteSet) -> Int {
+pub fn Shelf.publish(edit self, set: CompleteSet) -> Int {
+  // Each set has a higher number than the last, whatever is left on the disk.
+  claim @last_number >= old @last_number
+  claim if succeeds { result > old @last_number and @last_number == result }
+
   claim before Shelf.add_set(_, added) { identical(added, set) and Shelf.withdraw returned _ }
   claim if succeeds { Shelf.add_set returned result }
   claim never uses files except [files.read, Shelf.add_set, Shelf.withdraw]

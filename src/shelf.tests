@@ -4,7 +4,7 @@ import ./plan { Plan, Policy, Revision, Source }
 with Fs, Disk, FileInfo, FileControl = FakeDisk.new()
 
 // Publishes a set with a part for each word of the score. Every file's text is the whole score.
-fn Shelf.publish_score(self, score: Str) -> Int {
+fn Shelf.publish_score(edit self, score: Str) -> Int {
   var parts = Map<Text, Source>(), work = Plan.new(Policy { max_running: 1, max_attempts: 1 })
   for name in score.words() { parts[name] = Source { engraver: "", material: [] } }
   _ = work.revise(Revision { score: score.bytes, parts })
@@ -23,7 +23,7 @@ fn score_in(folder: Path) -> Text {
 }
 
 test "each set replaces the whole of the last, which stays as it was" {
-  shelf = Shelf.open("out")
+  var shelf = Shelf.open("out")
   expect shelf.publish_score("horn oboe") == 1 and score_in("out/current") == "horn oboe"
   expect shelf.publish_score("horn tuba") == 2 and score_in("out/current") == "horn tuba"
   expect score_in("out/sets/1") == "horn oboe"
@@ -32,7 +32,7 @@ test "each set replaces the whole of the last, which stays as it was" {
 test "the next run goes on from the highest number, and clears unfinished work" {
   _ = Shelf.open("out").publish_score("horn")
   for path in ["sets/9/x", "sets/10/x", "sets/notes", "work/run/x"] { Fs.files["out/{path}"] = [] }
-  shelf = Shelf.open("out")
+  var shelf = Shelf.open("out")
   expect not io.exists("out/work") and score_in("out/current") == "horn"
   expect shelf.publish_score("oboe") == 11
 }
@@ -46,7 +46,7 @@ test "a folder that's in use or somebody else's is refused" {
 }
 
 test "a folder in the place of the link is left alone" {
-  shelf = Shelf.open("out")
+  var shelf = Shelf.open("out")
   Fs.files["out/current/notes"] = []
   expect shelf.publish_score("horn") fails io.Error { reason: :is_folder, .. }
   expect io.exists("out/current/notes") and not io.exists("out/sets")
@@ -71,7 +71,7 @@ test "whenever the power fails, the current set is the old one or the new one" {
 
 test "whichever change to the disk fails, a whole set is current and the next try works" {
   changes = each(0..=max_changes)
-  shelf = Shelf.open("out")
+  var shelf = Shelf.open("out")
   _ = shelf.publish_score("horn oboe")
   Fs.failing_changes = [changes]
   was_published = { shelf.publish_score("horn tuba") == 2 } catch _ { false }
@@ -86,7 +86,7 @@ test "whichever change to the disk fails, a whole set is current and the next tr
 }
 
 test "a try that fails leaves no set behind, to fill the disk or push a published one out" {
-  shelf = Shelf.open("out")
+  var shelf = Shelf.open("out")
   _ = shelf.publish_score("horn oboe")
   Fs.failing_changes = [each(0..=max_changes)]
   _ = shelf.publish_score("horn tuba") catch _ {}
@@ -96,8 +96,42 @@ test "a try that fails leaves no set behind, to fill the disk or push a publishe
   expect io.list_names("out/sets") == published
 }
 
+test "a number that was current isn't used again, even if its switch was reported as failed" {
+  var shelf = Shelf.open("out")
+  _ = shelf.publish_score("horn")
+  Fs.failing_changes = [each(0..=max_changes)]
+  _ = shelf.publish_score("oboe") catch _ {}
+  Fs.failing_changes = []
+
+  last = shelf.linked_set("current") else panic("a set is current")
+  io.remove_tree("out/sets")
+  expect shelf.publish_score("tuba") > last
+}
+
+test "a link that's pointed back at an older set is a loss only once that set goes" {
+  var shelf = Shelf.open("out")
+  for score in ["horn", "oboe"] { _ = shelf.publish_score(score) }
+  io.remove("out/current")
+  file_details.make_symlink("sets/1", "out/current")
+  expect shelf.notice_loss() is none
+
+  io.remove_tree("out/sets/1")
+  expect shelf.notice_loss() == "out/sets/1" and shelf.notice_loss() is none
+}
+
+test "a disk that can't answer isn't taken for a loss, and doesn't hide one" {
+  var shelf = Shelf.open("out")
+  _ = shelf.publish_score("horn")
+  Fs.failing_calls = [each(0..30)]
+  expect shelf.notice_loss() is none
+
+  Fs.failing_calls = []
+  io.remove("out/current/horn.pdf")
+  expect shelf.notice_loss() == "out/sets/1/horn.pdf"
+}
+
 test "a set that was left unpublished stays if somebody has pointed the link at it" {
-  shelf = Shelf.open("out")
+  var shelf = Shelf.open("out")
   _ = shelf.publish_score("horn")
   file_details.make_symlink_below(shelf.top, ".next", "sets/1")
   io.remove("out/current")
@@ -106,7 +140,7 @@ test "a set that was left unpublished stays if somebody has pointed the link at 
 }
 
 test "sets don't pile up on a disk that can't make the link" {
-  shelf = Shelf.open("out")
+  var shelf = Shelf.open("out")
   Fs.supports_links = false
   for _ in 0..3 { expect shelf.publish_score("horn") fails io.Error { .. } }
   expect io.list_names("out/sets").is_empty()
@@ -115,7 +149,7 @@ test "sets don't pile up on a disk that can't make the link" {
 test "sets are published and removed on a disk that can't sync folders" {
   Fs.can_sync_folders = false
   for _ in 0..3 {
-    shelf = Shelf.open("out")
+    var shelf = Shelf.open("out")
     shelf.remove_old_sets(shelf.publish_score("horn"), 1)
   }
 
@@ -123,7 +157,7 @@ test "sets are published and removed on a disk that can't sync folders" {
 }
 
 test "only the newest sets are kept" {
-  shelf = Shelf.open("out")
+  var shelf = Shelf.open("out")
   for _ in 0..11 { shelf.remove_old_sets(shelf.publish_score("horn"), 3) }
   expect io.list_names("out/sets") == ["10", "11", "9"]
   shelf.remove_old_sets(11, 1)
@@ -138,7 +172,7 @@ type Tries = List<Try> where it.size <= 3
 
 // Returns true if the set was reported as published.
 fn Try.publish(self, score: Str, keep: Count) -> Bool {
-  shelf = Shelf.open("out")
+  var shelf = Shelf.open("out")
   match @trouble {
     :no_trouble => {}
     :one_error => Fs.failing_changes = [@changes]
@@ -204,14 +238,14 @@ test "a set that can't be taken back at first doesn't return half removed" {
 
 test "a folder that somebody else put among the sets is left alone" {
   name: Text = each("01", "+1", "0", "-1", "concert")
-  shelf = Shelf.open("out")
+  var shelf = Shelf.open("out")
   Fs.files["out/sets/{name}/notes"] = []
   for _ in 0..3 { shelf.remove_old_sets(shelf.publish_score("horn"), 1) }
   expect io.list_names("out/sets") == [name, "3"].sorted()
 }
 
 test "whenever the power fails, an old set is whole or gone" {
-  shelf = Shelf.open("out")
+  var shelf = Shelf.open("out")
   for score in ["horn oboe", "horn tuba"] { _ = shelf.publish_score(score) }
   Disk.power_loss_after = each(0..15)
   shelf.remove_old_sets(2, 1) catch _ {}
@@ -222,7 +256,7 @@ test "whenever the power fails, an old set is whole or gone" {
 
 test "an old set whose removal failed is whole or gone after a restart and a power cut" {
   {
-    shelf = Shelf.open("out")
+    var shelf = Shelf.open("out")
     for score in ["horn oboe", "horn tuba"] { _ = shelf.publish_score(score) }
     Fs.failing_changes = [each(0..15)]
     shelf.remove_old_sets(2, 1) catch _ {}

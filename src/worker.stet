@@ -21,6 +21,12 @@ pub data Options {
 // How long to wait after a set couldn't be published, as on a full disk.
 const publish_retry_delay = 5s
 
+// How often to check that the last set is still there.
+const loss_check_interval = 1s
+
+// How long an `rm -r` has to finish, so that it doesn't take the new set too.
+const republish_delay = 200ms
+
 type Worker {
   watcher: Watcher,
   plan: Plan,
@@ -31,6 +37,7 @@ type Worker {
   save: Save? = none,
   // The earliest time to publish its set, or none once that has been done.
   publish_at: MonotonicTime? = none,
+  check_for_loss_at: MonotonicTime,
 }
   claim if @save is some(save) {
     is_revision_of(@plan.revision, save)
@@ -78,6 +85,7 @@ pub fn run(options: Options) {
     engravers: Engravers.new(options.engraver),
     shelf: Shelf.open(options.out),
     kept_sets: options.kept_sets,
+    check_for_loss_at: Clock.monotonic(),
   }
 
   while not tasks.is_canceled() and not worker.shelf.is_lost() { worker.take_turn() }
@@ -111,6 +119,7 @@ fn Worker.take_turn(edit self) {
   }
 
   if @watcher.poll() is some(reading) { @notice(reading) }
+  if Clock.monotonic() >= @check_for_loss_at { @check_for_loss() }
 
   // While a save is settling, anything that was started or published might be obsolete already.
   if not @watcher.is_settling {
@@ -232,6 +241,28 @@ fn Worker.end_run(edit self, id: RunId, part: Str, take outcome: Outcome) {
   @engravers.remove_files(id, @shelf) catch e { warn("can't remove {e}") }
 }
 
+// Returns true if something has gone from the last set since the last call.
+fn report_loss(edit out: Shelf) -> Bool {
+  missing = out.notice_loss() else return false
+  warn("{missing} has gone missing, so a new set will follow")
+  true
+}
+
+fn Worker.check_for_loss(edit self) {
+  // A loss makes a set owed again, and nothing else here does.
+  claim if report_loss returned true {
+    @publish_at is not none
+  } else {
+    @publish_at == old @publish_at
+  }
+
+  // The finished parts are kept for that set.
+  claim identical(@plan, old @plan)
+
+  if report_loss(edit @shelf) { @publish_at = Clock.monotonic() + republish_delay }
+  @check_for_loss_at = Clock.monotonic() + loss_check_interval
+}
+
 fn Worker.publish_if_ready(edit self) {
   // What's published is the adopted save: all its parts, each made from its own sections.
   claim before Shelf.publish(_, set) {
@@ -253,6 +284,7 @@ fn Worker.publish_if_ready(edit self) {
 
   if Clock.monotonic() < (@publish_at else return) { return }
   set = @plan.complete_set() else return
+  _ = report_loss(edit @shelf)  // The new set would hide a loss since the last check.
   number = @shelf.publish(set) catch e {
     @publish_at = Clock.monotonic() + publish_retry_delay
     return warn("can't publish: {e}; trying again in {publish_retry_delay}")

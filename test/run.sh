@@ -51,6 +51,19 @@ printf '[part flute]\nc d e\n[shared]\ntempo Presto\n' | cmp - parts/current/flu
 printf '[part oboe]\nf g a\n[shared]\ntempo Presto\n' | cmp - parts/current/oboe.pdf
 cmp score.txt parts/current/score.txt
 
+# A set that's deleted, or loses a part, comes back without the engraver.
+last=$(basename "$(readlink parts/current)")
+cp -r parts/current/ before
+rm -r starts parts/*
+wait_for test -e parts/current
+test "$(readlink parts/current)" = "sets/$((last + 1))"
+rm parts/current/oboe.pdf
+wait_for test -e parts/current/oboe.pdf
+test "$(readlink parts/current)" = "sets/$((last + 2))"
+diff -r before parts/current
+test "$(grep -c 'has gone missing' log)" = 2
+test ! -e starts
+
 # A part that can't be engraved holds back the whole set, and its log says why.
 score presto wrong > score.txt
 wait_for grep -q 'horn: the engraver exited with code 3; giving up' log

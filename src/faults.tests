@@ -193,6 +193,29 @@ test "a publish that's stopped by a signal doesn't push the last set out early" 
   })
 }
 
+test "whenever a file is deleted from a set that's being written, no part is left out" {
+  set_time_limit(120s)
+  operation = each(1..=max_rebuild_operations)
+  file = each("score.txt", "horn.pdf")
+  with_studio(main.main, "horn:instant", () => {
+    _ = start_rebuilder("")
+    wait(450ms)
+    save("shared:adagio horn:instant")
+    (_, some(_)) = sim.pause_at_file_operation(
+      operation,
+      1s,
+      () => wait(500ms),
+      _ => for name in io.list_names("out/work") {
+        if name.starts_with("draft") { io.remove("out/work/{name}/{file}") }
+      },
+    ) else return
+
+    wait(6s)
+    expect current_score() == "shared:adagio horn:instant"
+    check_every_set()
+  })
+}
+
 table Music | text: Str {
   quick     | "quick"
   other     | "other"

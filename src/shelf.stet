@@ -198,10 +198,16 @@ fn Shelf.add_set(edit self, set: CompleteSet) -> Int {
   file_details.make_symlink_below(@top, "work/link", "sets/{number}")
   @top.rename("work/link", ".next")
   @top.rename(draft, "sets/{number}")
+
+  // Somebody may have been emptying the folder as the set was written.
+  files = set.parts.map((part, _) => "sets/{number}/{part}.pdf") + ["sets/{number}/score.txt"]
+  for file in files {
+    if not @top.exists(file) { fail @top.error(file, :missing) }
+  }
+
   @last_number = number  // The switch may be made even if it fails.
   @top.rename(".next", "current")
-  @watched_files =
-    set.parts.map((part, _) => "sets/{number}/{part}.pdf") + ["sets/{number}/score.txt"]
+  @watched_files = files
   number
 }
 

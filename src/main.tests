@@ -409,6 +409,46 @@ test "a set's number isn't used again after the sets are deleted" {
   })
 }
 
+test "it warns and starts again after an engraver has left a read-only folder" {
+  with_studio(main, "horn:untidy", () => {
+    first = start_rebuilder("")
+    wait(2s)
+    first.signal(:term)
+    _ = first.wait_for_exit(1s)
+
+    save("horn:a")
+    second = start_rebuilder("")
+    wait(2s)
+    expect current_score() == "horn:a" and second.stderr() == """
+      can't remove "out/work": access is denied
+      read a score with 1 part
+      horn: engraved
+      published set 2
+
+      """
+  })
+}
+
+fn everything_here() -> List<(Text, io.Stat)> {
+  io.walk(".", _ => true).map(entry => (entry.name, entry.stat))
+}
+
+test "a folder that isn't its own, or a missing engraver, is refused and nothing is touched" {
+  (engraver, file, complaint): (Text, Text, Text) = each(
+    ("./engrave", "parts/work/sketch.txt", "other"),
+    ("./engrave", "parts/sets/1/flute.pdf", "other"),
+    ("./engrave", "parts", "folder"),
+    ("bin/engrave", "notes.txt", "bin/engrave"),
+  )
+  with_studio(main, "flute:a oboe:a", () => {
+    write_file(file, "second movement\n")
+    before = everything_here()
+    refused = run_command("score.txt --engraver {engraver} --out parts")
+    expect refused.exit_code == 1 and refused.stdout == "" and refused.stderr.contains(complaint)
+    expect everything_here() == before
+  })
+}
+
 test "a score inside the output folder is refused" {
   with_studio(main, "horn:a", () => {
     rebuilder = start_rebuilder("")

@@ -71,6 +71,12 @@ fn engrave(input: Path, output: Path) -> u8 {
       return 0
     }
     "instant" => {}
+    // It leaves a folder that can't be removed, beside its output.
+    "untidy" => {
+      io.make_folders("{output}.cache")
+      io.save("{output}.cache/fonts", "left over")
+      file_details.chmod("{output}.cache", 0o555)
+    }
     "broken" => return 3
     "flaky" => if attempt <= 2 { return 3 }
     "blank" => {

@@ -193,6 +193,39 @@ test "a publish that's stopped by a signal doesn't push the last set out early" 
   })
 }
 
+test "whatever is stuck in work/, the next start publishes and removes sets as usual" {
+  set_time_limit(120s)
+  operation = each(1..=max_rebuild_operations)
+  with_studio(main.main, "horn:instant", () => {
+    killed = start_rebuilder("--keep 1")
+    wait(450ms)
+    save("shared:adagio horn:instant")
+    (_, some(_)) = sim.pause_at_file_operation(
+      operation,
+      1s,
+      () => wait(500ms),
+      _ => killed.signal(:kill),
+    ) else return
+    _ = killed.wait_for_exit(3s)
+    wait(2s)
+
+    // Every folder that it was working in gets a part that can't be removed.
+    io.make_folders("out/work/cache")
+    stuck = io.list("out/work").filter(entry => entry.stat.kind is :folder).map(entry => entry.name)
+    for name in stuck {
+      write_file("out/work/{name}/tuba.pdf", "left over")
+      file_details.chmod("out/work/{name}", 0o555)
+    }
+
+    for name in ["a", "z"] { write_file("out/work/{name}/tuba.pdf", "left over") }
+    save("oboe:instant")
+    rebuilder = start_rebuilder("--keep 1")
+    wait(1s)
+    expect current_score() == "oboe:instant" and io.list_names("out/sets").size == 1
+    expect rebuilder.stderr().count("can't") == 1 and io.list_names("out/work") == stuck
+  })
+}
+
 test "whenever a file is deleted from a set that's being written, no part is left out" {
   set_time_limit(120s)
   operation = each(1..=max_rebuild_operations)

@@ -14,8 +14,6 @@
   a checksum.
 - Should a set that has lost a file be removed once it has been replaced? Today it stays in sets/,
   short of that file, and counts toward `--keep`, since somebody may be printing from it.
-- Should it start if work/ can't be cleared, as when an engraver has left a read-only folder there?
-  Today it exits with 1 until you remove that yourself. It could warn and go on.
 - Should other users be able to read the logs? Today they can read the sets, but not logs/NAME.log.
 
 ## Rules that must always hold
@@ -60,6 +58,8 @@
 - Pointing `current` back at an older set by hand isn't a loss, unless that set's folder then goes.
 - A run whose folder in work/ is deleted under it fails, and is retried like any other.
 - A number may be skipped after a publish that fails. A restart goes on from the highest in sets/.
+- Whatever can't be removed from work/, such as an engraver's read-only folder, is left there with a
+  warning, after that run and at each start and stop. It's never used again.
 - The output folder has to be new, empty or made by this program, and mustn't hold the score. Only one
   rebuilder can use it at a time, and that one exits with 1 if the folder is removed or moved.
   The folder may be a link, but sets/, logs/ and work/ inside it may not.

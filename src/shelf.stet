@@ -12,6 +12,8 @@ pub type Shelf {
   pub readonly top: io.Folder,
   lock: io.Lock,
   lock_file: io.Stat,
+  // This keeps its names in work/ apart from whatever an earlier run left that can't be removed.
+  session: Int,
   // The highest number that this rebuilder may have made current. sets/ can't be relied on for
   // that, since anybody can empty it.
   last_number: Int = 0,
@@ -27,7 +29,7 @@ pub table Refusal | message: LogLine {
   taken_away      | "it was removed or moved"
 }
 
-// Takes over the folder, and clears away whatever an earlier run left unfinished.
+// Takes over the folder, and clears away what it can of an earlier run's unfinished work.
 pub fn Shelf.open(path: Path) -> Shelf {
   // Things are removed from this folder, so it mustn't be anybody else's.
   file_changes.claim_folder(
@@ -41,7 +43,7 @@ pub fn Shelf.open(path: Path) -> Shelf {
   top = io.Folder.open_to_edit(path)
   lock = io.lock("{path}/.lock", 0s) catch io.Error { reason: :busy, .. } { fail Refusal.in_use }
   lock_file = top.stat(".lock") else fail Refusal.taken_away
-  var shelf = Shelf { path, top, lock, lock_file }
+  var shelf = Shelf { path, top, lock, lock_file, session: Random.below(1 << 48) }
   shelf.clear_work()
   if shelf.linked_set("current") is not none { shelf.watched_files = [] }
   shelf
@@ -66,9 +68,12 @@ fn Shelf.sync_removals(self) {
   @top.sync("sets")
 }
 
+fn Shelf.work_name(self, purpose: Str) -> Text { "work/{purpose}-{@session.hex(12)}" }
+
+// Warns if something can't be removed, such as a read-only folder that an engraver left.
 pub fn Shelf.clear_work(self) {
   @sync_removals()
-  @top.remove_tree("work", durable: false)
+  @top.remove_tree("work", durable: false) catch e { Log.line("can't remove {e}") }
 }
 
 // Returns none for a name that this program wouldn't have given a set.
@@ -190,13 +195,13 @@ fn Shelf.add_set(edit self, set: CompleteSet) -> Int {
 
   @top.make_folders("sets")
   number = max(@set_numbers().last() else 0, @last_number) + 1
-  draft = "work/draft"
+  draft = @work_name("draft")
   @write_set(draft, set)
 
   // Each rename is durable, so until the last one, even after a crash, .next marks the set as
   // unpublished.
-  file_details.make_symlink_below(@top, "work/link", "sets/{number}")
-  @top.rename("work/link", ".next")
+  file_details.make_symlink_below(@top, @work_name("link"), "sets/{number}")
+  @top.rename(@work_name("link"), ".next")
   @top.rename(draft, "sets/{number}")
 
   // Somebody may have been emptying the folder as the set was written.
@@ -248,7 +253,7 @@ fn Shelf.withdraw(self) {
 
   @sync_removals()
   @top.remove(".next", durable: false)
-  @top.remove("work/link", durable: false)
+  @top.remove(@work_name("link"), durable: false)
 }
 
 // Removes all but the `keep` sets that end with the current one. The others are kept for a while so
@@ -263,7 +268,7 @@ pub fn Shelf.remove_old_sets(self, current: Int, keep: Count) {
 
 // Moves the set out of view first, so that a crash can't leave half of it in sets/.
 fn Shelf.remove_set(self, number: Int) {
-  discarded = "work/discarded"
+  discarded = @work_name("discarded")
   @sync_removals()
   @top.remove_tree(discarded, durable: false)
   @top.make_folders("work")

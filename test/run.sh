@@ -1,6 +1,7 @@
 #!/bin/sh
 # Tests the built program, $PROGRAM, with real files and processes. It runs in an empty folder.
 set -eu
+umask 022
 
 # wait_for TEST...: waits up to 30 seconds for the test to pass.
 wait_for() {
@@ -68,6 +69,7 @@ test ! -e starts
 score presto wrong > score.txt
 wait_for grep -q 'horn: the engraver exited with code 3; giving up' log
 test "$(xargs < parts/logs/horn.log)" = "engraving no such note"
+test "$(stat -c %a parts/logs/horn.log)" = "$(stat -c %a parts/current/oboe.pdf)"
 published oboe 'tempo Presto'
 
 kill -TERM $rebuilder

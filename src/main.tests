@@ -1,7 +1,7 @@
 // These tests run the real main on a simulated machine, with the engraver in studio.tests.
 import file_details
 import server/scenarios {
-  CommandResult, HostProcess, consistently, run_command, start_command, wait, write_file,
+  CommandResult, HostProcess, consistently, main_host, run_command, start_command, wait, write_file,
 }
 import ./studio {
   Journal, Studio, current_score, engravers_running, save, start_rebuilder, with_studio,
@@ -558,6 +558,27 @@ test "a part's log is that of its last run that wasn't canceled" {
     save("horn:broken")
     wait(1s)
     expect io.read_text("out/logs/horn.log") == "engraving broken\n"
+  })
+}
+
+test "the umask alone decides who can read the sets and the logs" {
+  umask = each(0o022, 0o027, 0o002, 0o077)
+  music = each("a", "broken", "stuck")
+  with_studio(main, "horn:a oboe:a", () => {
+    main_host().edit_disk(disk => { disk.default_umask = umask })
+    _ = start_rebuilder("--timeout 2s")
+    wait(2s)
+    save("horn:{music} oboe:a")
+    wait(6s)
+    expect io.list_names("out/logs") == ["horn.log", "oboe.log"]
+
+    out = io.Folder.open_to_read("out")
+    for entry in out.walk("", _ => true) {
+      if not entry.name.starts_with("sets") and not entry.name.starts_with("logs") { continue }
+      widest = if entry.stat.kind is :folder { 0o777 } else { 0o666 }
+      mode = file_details.metadata_in(out, entry.name)?.mode
+      expect (entry.name, mode) == (entry.name, some(widest & ~umask))
+    }
   })
 }
 

@@ -14,7 +14,6 @@
   a checksum.
 - Should a set that has lost a file be removed once it has been replaced? Today it stays in sets/,
   short of that file, and counts toward `--keep`, since somebody may be printing from it.
-- Should other users be able to read the logs? Today they can read the sets, but not logs/NAME.log.
 
 ## Rules that must always hold
 1. A published set appears all at once, and has every part of one revision of the score.

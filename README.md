@@ -65,7 +65,7 @@ it, in the score's order. The engraver has to write a file that isn't empty at O
 |-|-|
 | current | A link to the newest set |
 | sets/NUMBER | NAME.pdf for each part, and score.txt, the revision that they all match |
-| logs/NAME.log | What the engraver last printed for that part |
+| logs/NAME.log | What the engraver last printed for that part, with the same permissions as the parts |
 | work | Unfinished work |
 
 `current` may switch between two of your reads. To print or copy a whole set, follow the link once,

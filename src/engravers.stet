@@ -37,17 +37,25 @@ fn Engravers.log(self, id: RunId) -> Text { "{@folder(id)}/log" }
 
 fn text_of(run: Run) -> Text { run.source.material.join("") }
 
-// Fails if the input can't be written. An engraver that won't start is reported as having ended.
+// Fails if its files can't be written. An engraver that won't start is reported as having ended.
 pub fn Engravers.start(edit self, id: RunId, run: Run, out: Shelf) {
   // The engraver is started only once the run's own material is in the run's own folder.
   claim before exec.start(_, _) {
-    last io.Folder.save(_, path, data, _, _) returned _
-      and path == old @input(id, run.part)
-      and data == text_of(run).bytes
+    any io.Folder.save(_, path, data, _, _) returned _ {
+      path == old @input(id, run.part) and data == text_of(run).bytes
+    }
+  }
+
+  // No other write replaces that material.
+  claim before io.Folder.save(_, path, data, _, _) {
+    if path == old @input(id, run.part) { data == text_of(run).bytes }
   }
 
   out.top.make_folders(@folder(id), durable: false)
   out.top.save(@input(id, run.part), text_of(run), durable: false)
+
+  // This gives the log the same permissions as a part. One that `exec.start` made would be private.
+  out.top.save(@log(id), "", durable: false)
 
   input = out.path_of(@input(id, run.part))
   output = out.path_of(@output(id, run.part))

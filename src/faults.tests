@@ -42,6 +42,7 @@ test "a part whose input doesn't fit on the disk is reported, and tried again" {
     set_disk_fault(:full)
     wait(2s)
     expect current_score() == "horn:a" and rebuilder.stderr().count("horn: can't write") == 2
+    expect io.read_text("out/logs/horn.log") == "engraving a\n"
 
     set_disk_fault(:ok)
     wait(3s)

@@ -165,17 +165,27 @@ test "only the newest sets are kept" {
 }
 
 // What goes wrong with one try, and after how many changes to the disk.
-type Trouble = no_trouble | one_error | errors_from_then_on | power_cut(seed: u8)
+type Trouble =
+  | no_trouble
+  | one_error
+  | two_errors(between: Changes)
+  | errors_from_then_on
+  | power_cut(seed: u8)
+
 type Changes = Int where 0 <= it <= max_changes
-data Try { trouble: Trouble, changes: Changes }
+
+// Opening the folder syncs it, so it matters whether a try is the same rebuilder's as the last.
+data Try { trouble: Trouble, changes: Changes, is_after_restart: Bool = true }
 type Tries = List<Try> where it.size <= 3
 
 // Returns true if the set was reported as published.
-fn Try.publish(self, score: Str, keep: Count) -> Bool {
-  var shelf = Shelf.open("out")
+fn Try.publish(self, edit running: Shelf?, score: Str, keep: Count) -> Bool {
+  if @is_after_restart { running = none }
+  var shelf = running.take() else Shelf.open("out")
   match @trouble {
     :no_trouble => {}
     :one_error => Fs.failing_changes = [@changes]
+    :two_errors(between) => Fs.failing_changes = [@changes, between]
     :errors_from_then_on => Fs.failing_changes = [Int(@changes)] + List.filled(max_changes, 0)
     :power_cut(_) => Disk.power_loss_after = @changes
   }
@@ -186,7 +196,7 @@ fn Try.publish(self, score: Str, keep: Count) -> Bool {
   }
 
   Fs.failing_changes = []
-  if @trouble is :power_cut(seed) { Disk.restart(Int(seed)) }
+  if @trouble is :power_cut(seed) { Disk.restart(Int(seed)) } else { running = shelf }
   number is not none
 }
 
@@ -196,8 +206,10 @@ fn check_sets_kept_after(troubled: List<Try>) {
   untroubled = Try { trouble: :no_trouble, changes: 0 }
   tries = [untroubled] + troubled + [untroubled]
   var were_current = List<Text>(), reported = Set<Text>()
+  var running: Shelf? = none
   for draft, attempt in tries {
-    if attempt.publish("horn-{draft}", keep) { reported.add("horn-{draft}") }
+    if attempt.publish(edit running, "horn-{draft}", keep) { reported.add("horn-{draft}") }
+    for name in io.list_names("out/sets") { _ = score_in("out/sets/{name}") }
     current = score_in("out/current")
     were_current.push_unique(current)
 
@@ -209,6 +221,7 @@ fn check_sets_kept_after(troubled: List<Try>) {
     }
   }
 
+  running = none
   kept = Shelf.open("out").set_numbers().map(number => score_in("out/sets/{number}"))
   expect were_current.last() == "horn-{tries.size - 1}" and kept == were_current.last_items(keep)
 }
@@ -233,6 +246,27 @@ test "a set that can't be taken back at first doesn't return half removed" {
     Try { trouble: :power_cut(0), changes: each(0..=max_changes) },
     Try { trouble: :errors_from_then_on, changes: each(0..8) },
     Try { trouble: :power_cut(255), changes: 1 },
+  ])
+}
+
+// Of the changes that a try makes, these move its set into sets/ and switch the link.
+const first_move = 17
+const changes_per_try = 25
+
+test "a set is moved into sets/ where the next test expects" {
+  var shelf = Shelf.open("out")
+  _ = shelf.publish_score("horn")
+  changes = each(first_move - 1, changes_per_try)
+  Fs.failing_changes = [changes] + List.filled(max_changes, 0)
+  was_published = { shelf.publish_score("oboe") == 2 } catch _ { false }
+  expect was_published == (changes == changes_per_try) and io.exists("out/sets/2") == was_published
+}
+
+test "in one rebuilder, a publish fails, so does taking it back, and then the power is cut" {
+  set_time_limit(300s)
+  check_sets_kept_after([
+    Try { trouble: :two_errors(each(0..12)), changes: each(first_move..changes_per_try) },
+    Try { trouble: :power_cut(each<u8>(0, 255)), changes: each(0..40), is_after_restart: false },
   ])
 }
 
@@ -265,5 +299,18 @@ test "an old set whose removal failed is whole or gone after a restart and a pow
 
   _ = Shelf.open("out")
   Disk.restart(each(0..64))
+  for name in io.list_names("out/sets") { _ = score_in("out/sets/{name}") }
+}
+
+test "an old set is whole or gone if the power fails as one rebuilder retries its removal" {
+  var shelf = Shelf.open("out")
+  for score in ["horn oboe", "horn tuba", "flute"] { _ = shelf.publish_score(score) }
+  Fs.failing_changes = [each(0..15)]
+  shelf.remove_old_sets(3, 1) catch _ {}
+  Fs.failing_changes = []
+
+  Disk.power_loss_after = each(0..15)
+  shelf.remove_old_sets(3, 1) catch _ {}
+  Disk.restart(each(0..8))
   for name in io.list_names("out/sets") { _ = score_in("out/sets/{name}") }
 }

@@ -1,17 +1,6 @@
 # Notes
 
 ## Open questions
-- Should a restart reuse the published parts? The spec allows reuse, and doesn't require it. Today a
-  restart engraves everything again, because an engraver's fonts and helper programs may have
-  changed unseen.
-- Should a save with a mistake in it cancel the work on the save before it? Today it doesn't, so the
-  last readable revision is still finished and published.
-- Does rule 7 have to hold for an editor that overwrites the score without emptying it first, and
-  stalls halfway for over 200 ms? The old `[end]` is still there, so today that half is taken for a
-  save, and a set that mixes two drafts is published until the save ends. We could wait while any
-  program has the score open for writing. Linux can tell that only for your own files on a local
-  disk, and an editor that keeps the score open would hold back every set. Or the score could have
-  a checksum.
 - Should a set that has lost a file be removed once it has been replaced? Today it stays in sets/,
   short of that file, and counts toward `--keep`, since somebody may be printing from it.
 
@@ -22,9 +11,13 @@
 4. After a failure, a shutdown or a power cut, the last good set is still intact.
 5. No engraver is left running, and no more run at once than I asked for.
 6. Once I stop saving, my last save is published, or I'm told why not.
-7. A score that's only half saved is never engraved.
+7. A score that's only half saved is never engraved, if that half doesn't finish with `[end]`, or the
+   editor doesn't stall for 200 ms. One that overwrites the old text in place and stalls isn't
+   covered. There's to be no checksum, and no waiting for the editor to close the score.
 8. No heading is silently taken for music.
 9. If the current set goes missing, I'm told, and it's replaced by a whole set of one revision.
+10. A set in sets/ is whole or gone, unless somebody deletes from it, and only sets that were current
+    count toward `--keep`.
 
 ## Other rules
 - A save counts once the score has been still for 200 ms, so a burst of saves counts as its last.
@@ -34,6 +27,8 @@
 - A save that comes while a set is being written doesn't stop that set. Its own set follows.
 - A score that's missing, unreadable or has a mistake is reported once, and waited for. At the start,
   the score and the engraver both have to exist.
+- A save with a mistake cancels nothing, so the last good one is still finished and published.
+- A restart engraves everything, since an engraver's fonts and helpers may have changed unseen.
 - A heading in a line of music is known by its form alone, so ` [shared tuba]` is a mistake even if
   there's no tuba. ` [part Oboe]` is music, since that isn't a good name.
 - Comments, blank lines, line endings and spaces at the end of a line don't reach the engraver. A
@@ -50,8 +45,7 @@
 - A run fails if a process that the engraver started is still there a second after it exits, since
   the pages may be unfinished. That process is killed.
 - If a set can't be published, as on a full disk, it's tried again every 5 s. A try that fails takes
-  its set back out of sets/. If a shutdown or a crash prevents that, the next try does it first,
-  so only sets that have been current count toward `--keep`.
+  its set back out of sets/. If a shutdown or a crash prevents that, the next try does it first.
 - The last set is checked every second, and before each new one. A file that's changed, and not
   missing, isn't noticed. Until its first set, a rebuilder watches only `current` and its folder.
 - Pointing `current` back at an older set by hand isn't a loss, unless that set's folder then goes.
@@ -62,3 +56,5 @@
 - The output folder has to be new, empty or made by this program, and mustn't hold the score. Only one
   rebuilder can use it at a time, and that one exits with 1 if the folder is removed or moved.
   The folder may be a link, but sets/, logs/ and work/ inside it may not.
+- After the start, files are changed only through the open output folder. The claim on `run` that
+  says so may keep its exception for a sync.

@@ -45,7 +45,9 @@ command line, and with 1 if it can't use the files that you named.
 `[part NAME]` begins one player's music, `[shared]` material for every part, and `[shared NAME...]`
 material for just those parts. A name is up to 100 of a-z, 0-9 and inner hyphens. Any line that
 begins with `[` is a heading, so indent music that begins with `[` or `#`. The score has to finish
-with `[end]`, which is how a half-written save is recognized.
+with `[end]`, which is how a half-written save is recognized. That misses an editor which overwrites
+the score in place, without emptying it first, and stalls for 200 ms or more. The old `[end]` is still
+there, so a set that mixes two drafts can be current until that save ends.
 
 A line ends with LF, CRLF or a lone CR, and a byte-order mark at its start is ignored. Music can't
 have a good `[part ...]` or `[shared ...]` heading anywhere in it, even `[shared]`: a line such as
@@ -131,11 +133,12 @@ those calls do what they say, and most say nothing about a run that panics.
 ## What's only tested
 
 Besides the jobs that are named above: that the last save is published in the end or you're told
-why not, timeouts, the options and their defaults, the logs, the lock on the output folder, how many
-sets are kept, and that the last good set survives a failure. src/main.tests and src/faults.tests run
-the whole program on a simulated machine, with misbehaving engravers, saves in the middle of a read,
-kills, power cuts and a failing disk. The scripts in test/ use real processes and signals, and a
-score with 200 parts.
+why not, timeouts, the options and their defaults, the logs and who can read them, the lock on the
+output folder, going on past leftovers in work/, how many sets are kept, that each is whole or gone,
+and that the last good set survives a failure. src/main.tests and src/faults.tests run the whole
+program on a simulated machine, with misbehaving engravers, saves in the middle of a read, deleted
+files, kills, power cuts and a failing disk. The scripts in test/ use real processes and signals, and
+a score with 200 parts.
 
 Three things are checked as it runs, and end the program if they fail: that each engraver which ends
 is in the plan, that no two have the same id, and that their files are inside the output folder.

@@ -21,6 +21,7 @@ pub type Shelf {
   // at the start, and none if there's no set to lose, or its loss has been reported.
   watched_files: List<Text>? = none,
 }
+  claim every method { @last_number >= old @last_number }
 
 pub table Refusal | message: LogLine {
   in_use          | "another rebuilder is using it"
@@ -219,7 +220,6 @@ fn Shelf.add_set(edit self, set: CompleteSet) -> Int {
 // Publishes a set, and returns its number. If this fails, `current` is the old set or the new one.
 pub fn Shelf.publish(edit self, set: CompleteSet) -> Int {
   // Each set has a higher number than the last, whatever is left on the disk.
-  claim @last_number >= old @last_number
   claim if succeeds { result > old @last_number and @last_number == result }
 
   claim before Shelf.add_set(_, added) { identical(added, set) and Shelf.withdraw returned _ }

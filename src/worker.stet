@@ -250,7 +250,7 @@ fn report_loss(edit out: Shelf) -> Bool {
 
 fn Worker.check_for_loss(edit self) {
   // A loss makes a set owed again, and nothing else here does.
-  claim if report_loss returned true {
+  claim if (any Shelf.notice_loss(_) returned missing { missing is not none }) {
     @publish_at is not none
   } else {
     @publish_at == old @publish_at

@@ -1,8 +1,10 @@
 # Notes
 
 ## Open questions
-- Should a set that has lost a file be removed once it has been replaced? Today it stays in sets/,
-  short of that file, and counts toward `--keep`, since somebody may be printing from it.
+- Does "removes no set", while the record of the stands is unreadable, cover a set that failed to
+  publish? Today that one is still taken back, since rule 10 needs it and `issue` refuses such a set.
+- Should `reprint` warn if `current` has been pointed back at an older set by hand, or the rebuilder
+  is suspended? Neither is among the ticket's reasons, so today it doesn't.
 
 ## Rules that must always hold
 1. A published set appears all at once, and has every part of one revision of the score.
@@ -18,6 +20,11 @@
 9. If the current set goes missing, I'm told, and it's replaced by a whole set of one revision.
 10. A set in sets/ is whole or gone, unless somebody deletes from it, and only sets that were current
     count toward `--keep`.
+11. A part that `reprint` doesn't list has the same music on its stand as in that set.
+12. The rebuilder never removes a set that has a part on the stands.
+13. An `issue` takes effect whole or not at all, and once reported it survives a power cut. Two at
+    once take effect one after the other. One that's refused changes nothing, and nor does `reprint`.
+14. Neither `issue` nor `reprint` stops a rebuilder, or keeps one from starting.
 
 ## Other rules
 - A save counts once the score has been still for 200 ms, so a burst of saves counts as its last.
@@ -50,7 +57,19 @@
   missing, isn't noticed. Until its first set, a rebuilder watches only `current` and its folder.
 - Pointing `current` back at an older set by hand isn't a loss, unless that set's folder then goes.
 - A run whose folder in work/ is deleted under it fails, and is retried like any other.
-- A number may be skipped after a publish that fails. A restart goes on from the highest in sets/.
+- A number may be skipped after a publish that fails. A restart goes on from the highest in sets/ or
+  on the stands. While their record is unreadable, only sets/ can count.
+- A set that has lost a file stays, and counts toward `--keep`.
+- Old sets are removed only just after a publish. If an `issue` is under way then, they wait for the
+  next one. An `issue` waits for another, or for a removal, however long that takes.
+- An unreadable record of the stands is reported at each publish.
+- Naming a part in `issue` records it as from that set, even if its music is the same as before.
+- A NUMBER that isn't a whole number from 1 up is a wrong command line.
+- A set whose score.txt has a mistake in it is refused, like one that has lost a file.
+- `reprint` with a NUMBER never warns. Without one, it's refused if there's no `current`.
+- A warning gives every reason that applies, except that "parts are still being engraved" is given
+  only if there's no other. That one also covers a save that's settling, and a set that's being
+  written. An engraver that has gone missing is a reason too, since no save is read without it.
 - Whatever can't be removed from work/, such as an engraver's read-only folder, is left there with a
   warning, after that run and at each start and stop. It's never used again.
 - The output folder has to be new, empty or made by this program, and mustn't hold the score. Only one

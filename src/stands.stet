@@ -1,5 +1,6 @@
 // What's on the players' stands, how an issue changes that, and how it differs from a set.
 import codec
+import json { Json }
 import sha256
 
 pub type SetNumber = Int where 1 <= it < Int.max_value()
@@ -14,6 +15,7 @@ pub data Edition { number: SetNumber, parts: Map<Text, Text> }
 pub data Issued { set: SetNumber, fingerprint: Text }
 
 pub data Stands { parts: Map<Text, Issued> }
+pub Stands is Json { is_saved = true }
 
 pub fn Stands.empty() -> Stands { Stands { parts: Map() } }
 

@@ -4,6 +4,7 @@ import file_changes
 import file_details
 import io
 import ./plan { CompleteSet, Count }
+import ./record
 
 // `top` stays the same folder, whatever becomes of its `path`. The system releases the lock however
 // this process ends, so it's never left stale.
@@ -93,6 +94,11 @@ fn Shelf.linked_set(self, link: Str) -> Int? {
   if @top.stat(link)?.kind != :link { return none }
   target = file_details.link_target_in(@top, link).utf8_lossy()
   number_in(try target.trim_suffix("/").split('/').last())
+}
+
+// Publishing goes on even if the record is unreadable. `remove_old_sets` reports that.
+fn Shelf.sets_known_to_be_issued(self) -> List<Int> {
+  record.load(@top).set_numbers() catch _ { [] }
 }
 
 // Somebody may have pointed `current` back at an older set, so this looks at both.
@@ -194,8 +200,16 @@ fn Shelf.add_set(edit self, set: CompleteSet) -> Int {
     io.Folder.rename,
   ]
 
+  // A set that's on the stands keeps its number, even if it has been deleted.
+  claim if succeeds {
+    record.load called and every record.load(_) returned stands {
+      every _, issued in stands.parts { result > issued.set }
+    }
+  }
+
   @top.make_folders("sets")
-  number = max(@set_numbers().last() else 0, @last_number) + 1
+  taken = @set_numbers() + @sets_known_to_be_issued()
+  number = max(taken.max() else 0, @last_number) + 1
   draft = @work_name("draft")
   @write_set(draft, set)
 
@@ -247,8 +261,17 @@ fn Shelf.withdraw(self) {
       }
   }
 
+  // Nor if it was issued at a time when `current` did.
+  claim before Shelf.remove_set(_, removed) {
+    record.load called and every record.load(_) returned stands {
+      every _, issued in stands.parts { issued.set != removed }
+    }
+  }
+
   if @linked_set(".next") is some(number) and @linked_set("current") != number {
-    if @top.exists("sets/{number}") { @remove_set(number) }
+    if @top.exists("sets/{number}") and not @sets_known_to_be_issued().has(number) {
+      @remove_set(number)
+    }
   }
 
   @sync_removals()
@@ -256,14 +279,29 @@ fn Shelf.withdraw(self) {
   @top.remove(@work_name("link"), durable: false)
 }
 
-// Removes all but the `keep` sets that end with the current one. The others are kept for a while so
-// that someone who is printing one can finish.
+// Removes all but the `keep` sets that end with the current one, and those that are on the stands.
+// The former are kept for a while so that someone who is printing one can finish.
 pub fn Shelf.remove_old_sets(self, current: Int, keep: Count) {
   // The current set is never removed.
   claim before Shelf.remove_set(_, number) { number < current }
 
+  // Nor is one that has a part on the stands, or any at all if their record is unreadable.
+  claim before Shelf.remove_set(_, number) {
+    last record.load returned stands and every _, issued in stands.parts { issued.set != number }
+  }
+
+  claim before record.load(_) { io.Folder.lock(_, _, false) returned _ }
+
+  // An issue holds this lock while it works. One that has stalled mustn't hold up the rebuilder.
+  _lock = @top.lock(0s) catch io.Error { reason: :busy, .. } { return }
+  issued = record.load(@top).set_numbers()
   older = @set_numbers().filter(number => number < current)
-  for number in older.first_items(max(older.size - (keep - 1), 0)) { @remove_set(number) }
+  unwanted =
+    older.first_items(max(older.size - (keep - 1), 0)).filter(number => not issued.has(number))
+
+  // If an issue was killed before its last sync, a power cut could bring the old record back.
+  if not unwanted.is_empty() { @top.sync() }
+  for number in unwanted { @remove_set(number) }
 }
 
 // Moves the set out of view first, so that a crash can't leave half of it in sets/.

@@ -1,5 +1,6 @@
 import system { FakeDisk }
 import ./plan { Plan, Policy, Revision, Source }
+import ./stands { Issued, SetNumber, Stands }
 
 with Fs, Disk, FileInfo, FileControl = FakeDisk.new()
 
@@ -313,4 +314,84 @@ test "an old set is whole or gone if the power fails as one rebuilder retries it
   shelf.remove_old_sets(3, 1) catch _ {}
   Disk.restart(each(0..8))
   for name in io.list_names("out/sets") { _ = score_in("out/sets/{name}") }
+}
+
+// Records that a part from each of these sets is on the stands.
+fn Shelf.put_on_stands(self, numbers: [SetNumber]) {
+  parts = Map.of(numbers, set => ("horn-{set}", Issued { set, fingerprint: "" }))
+  record.save(@top, Stands { parts }, "no-model")
+}
+
+test "a set with a part on the stands is kept as well as the newest, until it has none there" {
+  var shelf = Shelf.open("out")
+  for _ in 0..6 { _ = shelf.publish_score("horn") }
+  shelf.put_on_stands([1, 3, 6])
+  shelf.remove_old_sets(6, 2)
+  expect shelf.set_numbers() == [1, 3, 5, 6] and score_in("out/sets/1") == "horn"
+
+  shelf.put_on_stands([3])
+  shelf.remove_old_sets(shelf.publish_score("horn"), 2)
+  expect shelf.set_numbers() == [3, 6, 7]
+}
+
+test "a set that has lost a file stays, and counts as one that's kept" {
+  var shelf = Shelf.open("out")
+  for _ in 0..2 { _ = shelf.publish_score("horn") }
+  io.remove("out/sets/2/horn.pdf")
+  shelf.remove_old_sets(shelf.publish_score("horn"), 2)
+  expect shelf.set_numbers() == [2, 3]
+}
+
+test "no new set takes the number of a deleted one that's on the stands, even after a restart" {
+  {
+    var shelf = Shelf.open("out")
+    for _ in 0..3 { _ = shelf.publish_score("horn") }
+    shelf.put_on_stands([3, 1])
+  }
+
+  io.remove_tree("out/sets")
+  expect Shelf.open("out").publish_score("oboe") == 4
+}
+
+test "while the record is unreadable, sets are published and none is removed" {
+  var shelf = Shelf.open("out")
+  io.save("out/.stands", each("", `{"parts":{`))
+  for _ in 0..3 {
+    expect shelf.remove_old_sets(shelf.publish_score("horn"), 1) fails record.Unreadable { .. }
+  }
+
+  expect shelf.set_numbers() == [1, 2, 3]
+}
+
+test "while an issue holds the lock, sets are published and their removal is put off" {
+  var shelf = Shelf.open("out")
+  {
+    _lock = io.lock("out/")
+    for _ in 0..2 { shelf.remove_old_sets(shelf.publish_score("horn"), 1) }
+    expect shelf.set_numbers() == [1, 2]
+  }
+
+  shelf.remove_old_sets(shelf.publish_score("horn"), 1)
+  expect shelf.set_numbers() == [3]
+}
+
+test "a set that's marked as unpublished stays if it's on the stands" {
+  var shelf = Shelf.open("out")
+  for score in ["horn", "oboe"] { _ = shelf.publish_score(score) }
+  file_details.make_symlink_below(shelf.top, ".next", "sets/1")
+  shelf.put_on_stands([1])
+  expect shelf.publish_score("tuba") == 3 and score_in("out/sets/1") == "horn"
+}
+
+test "a record that wasn't synced can't be undone by a power cut once its old set has gone" {
+  var shelf = Shelf.open("out")
+  for score in ["horn", "oboe"] { _ = shelf.publish_score(score) }
+  shelf.put_on_stands([1])
+  shelf.top.save("draft", `{"parts":{}}`)
+  shelf.top.rename("draft", ".stands", durable: false)
+  shelf.remove_old_sets(2, 1)
+  expect shelf.set_numbers() == [2]
+
+  Disk.restart(each(0..16))
+  expect record.load(io.Folder.open_to_read("out")).parts.is_empty()
 }

@@ -36,6 +36,18 @@ pub fn Stands.of(edition: Edition) -> Stands {
   Stands { parts }
 }
 
+// The number of each set that has a part on the stands.
+pub fn Stands.set_numbers(self) -> List<Int> {
+  claim every _, issued in @parts { result.has(issued.set) }
+  claim every number in result {
+    any _, issued in @parts { issued.set == number }
+  }
+
+  var numbers = List<Int>()
+  for _, issued in @parts { numbers.push_unique(issued.set) }
+  numbers
+}
+
 pub data UnknownPart { name: Text }
 
 // The stands once the named parts have been issued. One that the set doesn't have is taken off.

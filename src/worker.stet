@@ -6,6 +6,7 @@ import system
 import tasks
 import ./engravers { Engravers }
 import ./plan { Plan, Revision, RunId, Source }
+import ./record
 import ./saves { Save, Watcher }
 import ./score
 import ./shelf { Shelf }
@@ -57,6 +58,7 @@ pub fn run(options: Options) {
     Shelf.open,
     exec.start,
     file_details.make_symlink_below,
+    io.Folder.lock,
     io.Folder.make_folders,
     io.Folder.save,
     io.Folder.sync,
@@ -292,5 +294,10 @@ fn Worker.publish_if_ready(edit self) {
 
   Log.line("published set {number}")
   @publish_at = none
-  @shelf.remove_old_sets(number, @kept_sets) catch e { warn("can't remove {e}") }
+  @shelf.remove_old_sets(number, @kept_sets) catch e {
+    match e {
+      record.Unreadable(cause) => warn("removing no sets, since {cause}")
+      io.Error(cause) => warn("can't remove {cause}")
+    }
+  }
 }

@@ -5,6 +5,7 @@ import exec
 import io
 import tasks
 import ./plan { Run, RunId }
+import ./score
 import ./shelf { Shelf }
 
 // How long an engraver has to clean up, between SIGTERM and SIGKILL.
@@ -35,7 +36,7 @@ fn Engravers.input(self, id: RunId, part: Str) -> Text { "{@folder(id)}/{part}.t
 fn Engravers.output(self, id: RunId, part: Str) -> Text { "{@folder(id)}/{part}.pdf" }
 fn Engravers.log(self, id: RunId) -> Text { "{@folder(id)}/log" }
 
-fn text_of(run: Run) -> Text { run.source.material.join("") }
+fn text_of(run: Run) -> Text { score.music_of(run.source.material) }
 
 // Fails if its files can't be written. An engraver that won't start is reported as having ended.
 pub fn Engravers.start(edit self, id: RunId, run: Run, out: Shelf) {

@@ -222,3 +222,6 @@ pub fn Score.material_for(self, part: Str) -> List<Text> {
 
   @sections.filter(section => section.is_for(part)).map(section => section.text)
 }
+
+// A part's music: the text that the engraver is given.
+pub fn music_of(material: [Text]) -> Text { material.join("") }

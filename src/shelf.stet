@@ -5,6 +5,7 @@ import file_details
 import io
 import ./plan { CompleteSet, Count }
 import ./record
+import ./stands { SetNumber }
 
 // `top` stays the same folder, whatever becomes of its `path`. The system releases the lock however
 // this process ends, so it's never left stale.
@@ -31,13 +32,24 @@ pub table Refusal | message: LogLine {
   taken_away      | "it was removed or moved"
 }
 
+const marker_name = ".rebuild-parts"
+const marker_text = "Made by rebuild-parts"
+
+// Returns true if a rebuilder has made this folder its own.
+pub fn is_claimed(top: io.Folder) -> Bool {
+  marker = top.stat(marker_name) else return false
+  if marker.kind != :file or marker.size != marker_text.size { return false }
+
+  // Only the rebuilder's user can read the marker, so anybody else has to go by its size.
+  text = top.read(marker_name) catch io.Error { reason: :denied, .. } { return true }
+  text == marker_text.bytes
+}
+
 // Takes over the folder, and clears away what it can of an earlier run's unfinished work.
 pub fn Shelf.open(path: Path) -> Shelf {
   // Things are removed from this folder, so it mustn't be anybody else's.
   file_changes.claim_folder(
-    path,
-    ".rebuild-parts",
-    "Made by rebuild-parts",
+    path, marker_name, marker_text,
   ) catch io.Error { reason: :not_empty, .. } {
     fail Refusal.has_other_files
   }
@@ -79,22 +91,27 @@ pub fn Shelf.clear_work(self) {
 }
 
 // Returns none for a name that this program wouldn't have given a set.
-fn number_in(name: Str) -> Int? {
-  number = try name.to_int()
-  if 1 <= number < Int.max_value() and name == "{number}" { number } else { none }
+fn number_in(name: Str) -> SetNumber? {
+  number = try SetNumber.of(try name.to_int())
+  if name == "{number}" { number } else { none }
 }
 
 // Lists the numbers of the sets, oldest first.
 fn Shelf.set_numbers(self) -> List<Int> {
-  @top.list_names("sets").filter_map(name => number_in(name)).sorted()
+  @top.list_names("sets").filter_map(name => Int(try number_in(name))).sorted()
 }
 
 // Returns the number of the set that a link leads to, or none if there's no such link.
-fn Shelf.linked_set(self, link: Str) -> Int? {
-  if @top.stat(link)?.kind != :link { return none }
-  target = file_details.link_target_in(@top, link).utf8_lossy()
-  number_in(try target.trim_suffix("/").split('/').last())
+pub fn set_linked_by(top: io.Folder, link: Str) -> SetNumber? {
+  if top.stat(link)?.kind != :link { return none }
+  target = file_details.link_target_in(top, link) catch io.Error { reason: :missing, .. } {
+    return none  // A publish has just renamed it.
+  }
+
+  number_in(try target.utf8_lossy().trim_suffix("/").split('/').last())
 }
+
+fn Shelf.linked_set(self, link: Str) -> Int? { set_linked_by(@top, link) }
 
 // Publishing goes on even if the record is unreadable. `remove_old_sets` reports that.
 fn Shelf.sets_known_to_be_issued(self) -> List<Int> {

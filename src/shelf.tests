@@ -1,6 +1,6 @@
 import system { FakeDisk }
 import ./plan { Plan, Policy, Revision, Source }
-import ./stands { Issued, SetNumber, Stands }
+import ./stands { Issued, Stands }
 
 with Fs, Disk, FileInfo, FileControl = FakeDisk.new()
 

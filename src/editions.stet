@@ -1,0 +1,66 @@
+// Reads a published set, while a rebuilder may be publishing and removing others.
+import io
+import ./score { Score }
+import ./shelf
+import ./stands { Edition, SetNumber }
+
+pub type Unusable =
+  | missing(SetNumber)
+  | never_current(SetNumber)
+  | lost_file(SetNumber, name: Text)
+  | bad_score(SetNumber, score.Mistake)
+
+pub Unusable is Shown {
+  fn text(self) -> LogLine {
+    match self {
+      :missing(number) => "there's no set {number}"
+      :never_current(number) => "set {number} was never current"
+      :lost_file(number, name) => "set {number} has lost {name}"
+      :bad_score(number, mistake) => "the score of set {number} has a mistake: {mistake}"
+    }
+  }
+}
+
+fn edition_of(number: SetNumber, parsed: Score) -> Edition {
+  // It has just the score's parts, and each fingerprint is of all the sections meant for that part.
+  claim result.number == number
+  claim every part: Text { result.parts.has(part) == parsed.has_part(part) }
+  claim every part, fingerprint in result.parts {
+    fingerprint == stands.fingerprint(score.music_of(parsed.material_for(part)))
+  }
+
+  parts = Map.of(
+    parsed.part_names(),
+    name => (name, stands.fingerprint(score.music_of(parsed.material_for(name)))),
+  )
+  Edition { number, parts }
+}
+
+pub fn load(top: io.Folder, number: SetNumber) -> Edition {
+  path = "sets/{number}"
+  folder = top.subfolder(path) catch io.Error { reason: :missing, .. } {
+    fail Unusable.missing(number)
+  }
+
+  files = Set.of(folder.list().filter(entry => entry.stat.kind is :file).map(entry => entry.name))
+  saved = some(folder.read("score.txt")) catch io.Error { reason: :missing, .. } { none }
+  if shelf.set_linked_by(top, ".next") == number and shelf.set_linked_by(top, "current") != number {
+    fail Unusable.never_current(number)
+  }
+
+  // A set leaves sets/ before its files or its mark are removed, so what was seen above counts only
+  // if it's still there. The slow work comes after this, so that quick publishes can't outrun it.
+  if not (top.stat(path) is some(found)
+      and folder.stat() is some(opened)
+      and found.is_same_file(opened)) {
+    fail Unusable.missing(number)
+  }
+
+  text = saved else fail Unusable.lost_file(number, "score.txt")
+  parsed = score.parse(text) catch mistake { fail Unusable.bad_score(number, mistake) }
+  for part in parsed.part_names() {
+    if not files.has("{part}.pdf") { fail Unusable.lost_file(number, "{part}.pdf") }
+  }
+
+  edition_of(number, parsed)
+}

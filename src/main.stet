@@ -1,19 +1,24 @@
-// rebuild-parts SCORE --engraver PROGRAM --out FOLDER
-//
-// Watches SCORE, engraves the parts that each save affects, and publishes whole sets in FOLDER.
+// Watches a score, engraves the parts that each save affects, and publishes whole sets in a folder.
+// Its commands keep track of which of those parts are on the stands.
 import cli
 import io
 import sockets
 import ./engravers
+import ./librarian
 import ./plan
 import ./shelf
+import ./stands { SetNumber }
 import ./worker
 
-// Keeps a complete set of orchestral parts up to date while a score is revised.
+// The commands aren't declared as subcommands, since FOLDER would then be the first operand, and
+// the limits that let it be edited would let the score be edited too.
 data Arguments {
-  score: cli.File,
-  engraver: cli.File,        // the path of the program to run, as PROGRAM INPUT OUTPUT
-  out: cli.File,             // where to publish; the newest set is FOLDER/current
+  score_or_command: cli.File?,
+  folder: cli.File?,
+  number: SetNumber?,
+  parts: List<Text>,
+  engraver: cli.File?,       // the path of the program to run, as PROGRAM INPUT OUTPUT
+  out: cli.File?,            // where to publish; the newest set is FOLDER/current
   jobs: plan.Count = 4,      // how many engravers to run at once
   attempts: plan.Count = 3,  // how many times to try a part after each save
   timeout: Timeout = 2m,     // the time limit for each run
@@ -21,7 +26,10 @@ data Arguments {
 }
 
 Arguments is cli.Cli {
-  score as "SCORE"
+  score_or_command as "SCORE"
+  folder as "FOLDER"
+  number as "NUMBER"
+  parts as "PART"
   engraver as "--engraver PROGRAM"
   out as "--out FOLDER"
   timeout as "--timeout DURATION"
@@ -41,21 +49,69 @@ fn serve(options: worker.Options) -> u8 {
   0
 }
 
+const usage = """
+  usage: rebuild-parts SCORE --engraver PROGRAM --out FOLDER [options]
+         rebuild-parts issue FOLDER NUMBER [PART...]
+  The first keeps a complete set of orchestral parts up to date while a score is revised.
+  issue records that set NUMBER, or just the named parts of it, went on the stands.
+  A score with a command's name needs ./ before it. The options are for watching a score:
+  """
+
+fn print_help(request: cli.Error) -> u8 {
+  Console.print(usage)
+  for line in request.help {
+    if line.unquoted().trim_start().starts_with("-") { Console.line(line) }
+  }
+
+  0
+}
+
+fn refuse_usage(message: LogLine) -> u8 { cli.report(cli.invalid("rebuild-parts", message)) }
+
+fn issue(folder: Path, number: SetNumber, parts: [Text]) -> u8 {
+  count = librarian.issue(folder, number, Set.of(parts)) catch e {
+    return io.report(1, "rebuild-parts: can't issue from {folder.display()}: {e}")
+  }
+
+  Console.print("issued {count} {if count == 1 { "part" } else { "parts" }} from set {number}")
+  0
+}
+
+// `Arguments` can't tell an option that was left out from one that was given its default.
+fn has_options() -> Bool {
+  Env.args().first_where(word => word.starts_with("--")) is some(first) and first != "--"
+}
+
 fn main() -> u8 {
-  arguments = cli.read<Arguments>("rebuild-parts") catch e { return cli.report(e) }
+  arguments = cli.read<Arguments>("rebuild-parts", prints_help: false) catch e {
+    return if e.reason is :help { print_help(e) } else { cli.report(e) }
+  }
+
+  first = arguments.score_or_command else return refuse_usage("a score or a command is needed")
+  if first.text() != "issue" { return watch(first.path(), arguments) }
+  if has_options() {
+    return refuse_usage("the options are only for watching a score")
+  }
+
+  folder = arguments.folder else return refuse_usage("FOLDER is needed")
+  number = arguments.number else return refuse_usage("NUMBER is needed")
+  issue(folder.path(), number, arguments.parts)
+}
+
+fn watch(score: Path, arguments: Arguments) -> u8 {
+  if arguments.folder is not none { return refuse_usage("expected one score, or else a command") }
+  engraver = arguments.engraver else return refuse_usage("--engraver is needed")
+  out = arguments.out else return refuse_usage("--out is needed")
 
   // The engraver's file is watched too, so there must be no doubt about which one is meant.
-  if not arguments.engraver.text().has('/') {
-    return cli.report(cli.invalid("rebuild-parts", "--engraver needs a path, such as ./engrave"))
+  if not engraver.text().has('/') {
+    return refuse_usage("--engraver needs a path, such as ./engrave")
   }
 
   options = worker.Options {
-    score: arguments.score.path(),
-    out: arguments.out.path(),
-    engraver: engravers.Options {
-      program: arguments.engraver.setting(),
-      time_limit: arguments.timeout,
-    },
+    score,
+    out: out.path(),
+    engraver: engravers.Options { program: engraver.setting(), time_limit: arguments.timeout },
     policy: plan.Policy { max_running: arguments.jobs, max_attempts: arguments.attempts },
     kept_sets: arguments.keep,
   }

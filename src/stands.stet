@@ -20,7 +20,7 @@ pub Stands is Json { is_saved = true }
 pub fn Stands.empty() -> Stands { Stands { parts: Map() } }
 
 // What a part's stand holds once that part has been issued from this set.
-spec fn issued_from(edition: Edition, part: Text) -> Issued? {
+pub spec fn issued_from(edition: Edition, part: Text) -> Issued? {
   Issued { set: edition.number, fingerprint: try edition.parts.get(part) }
 }
 
@@ -49,6 +49,10 @@ pub fn Stands.set_numbers(self) -> List<Int> {
 }
 
 pub data UnknownPart { name: Text }
+
+pub UnknownPart is Shown {
+  fn text(self) -> LogLine { "{@name} is neither in that set nor on the stands" }
+}
 
 // The stands once the named parts have been issued. One that the set doesn't have is taken off.
 pub fn Stands.after_issuing(self, edition: Edition, names: Set<Text>) -> Stands {

@@ -1,0 +1,53 @@
+// The librarian's commands. Neither touches the rebuilder's own lock, so they work beside one.
+import io
+import ./editions
+import ./record
+import ./shelf
+import ./stands { SetNumber, Stands }
+
+pub data NotAnOutputFolder {}
+
+pub NotAnOutputFolder is Shown {
+  fn text(self) -> LogLine { "it isn't a rebuilder's output folder" }
+}
+
+// Records that the named parts of a set are on the stands, or with no names, that just that set is.
+// Returns how many parts were issued.
+pub fn issue(folder: Path, number: SetNumber, names: Set<Text>) -> Int {
+  // Nothing is read that another issue or a removal could change, until they've been locked out.
+  claim before editions.load(_, _) { io.Folder.lock(_, _, false) returned _ }
+  claim before record.load(_) { io.Folder.lock(_, _, false) returned _ }
+
+  // The record is saved once, and a refusal comes before that.
+  claim never uses files except [files.read, io.Folder.open_to_edit, io.Folder.lock, record.save]
+  claim record.save.calls.size <= 1
+  claim if succeeds { record.save returned _ }
+
+  // What's saved is this set, or else the stands that were read with just the named parts changed.
+  claim before record.save(_, saved, _) {
+    any editions.load(_, loaded) returned edition {
+      loaded == number and every part: Text {
+        if names.is_empty() or names.has(part) {
+          saved.parts.get(part) == stands.issued_from(edition, part)
+        } else {
+          last record.load returned before and saved.parts.get(part) == before.parts.get(part)
+        }
+      }
+    }
+  }
+
+  top = io.Folder.open_to_edit(folder)
+  if not shelf.is_claimed(top) { fail NotAnOutputFolder {} }
+
+  _lock = top.lock()
+  edition = editions.load(top, number)
+  after = if names.is_empty() {
+    Stands.of(edition)
+  } else {
+    record.load(top).after_issuing(edition, names)
+  }
+
+  // Anyone who can read the parts has to be able to read the record.
+  record.save(top, after, model: "sets/{number}/score.txt")
+  if names.is_empty() { edition.parts.size } else { names.count(name => edition.parts.has(name)) }
+}

@@ -1,0 +1,156 @@
+// These tests run the real main on a simulated machine, in a folder that no rebuilder is using.
+import file_details
+import server/scenarios {
+  CommandResult, check_all_or_nothing, check_concurrent, main_host, run_command, write_file,
+}
+import ./main
+
+with scenarios
+
+const scores: List<(Int, Text)> = [
+  (
+    3,
+    "[shared]\ntempo Allegro\n[shared violin viola]\ncon sordino\n[part violin]\ng a b c\n"
+      + "[part viola]\nc d e f\n[part horn]\nf f g g\n[part tuba]\nc c\n[end]\n",
+  ),
+  (
+    7,
+    "[shared]\ntempo Allegro\n[shared violin viola]\nsenza sordino\n[part violin]\ng a b c\n"
+      + "[part viola]\nc d e f\n[part horn]\n# check the range\nf f g g\n[part harp]\ne g b\n[end]\n",
+  ),
+  (
+    8,
+    "[shared]\ntempo Allegro\n[shared violin viola harp]\ncon sordino\n[part violin]\ng a b c\n"
+      + "[part viola]\nc d e f\n[part horn]\nf f g g\n[part harp]\ne g b\n[end]\n",
+  ),
+  (
+    10,
+    "# tidied\r\n[shared]\r\ntempo Allegro  \r\n\r\n[shared harp viola violin]\r\ncon sordino\r\n"
+      + "[part harp]\r\ne g b\r\n[part horn]\r\nf f g g\r\n[part viola]\r\nc d e f\r\n"
+      + "[part violin]\r\ng a b c\r\n[end]\r\n",
+  ),
+]
+
+// The folder has those four sets, and no `current`.
+fn with_sets(scene: fn()) {
+  scenarios.run(main.main, autostart: false, () => {
+    write_file("parts/.rebuild-parts", "Made by rebuild-parts")
+    for (number, score) in scores {
+      write_file("parts/sets/{number}/score.txt", score)
+      for part in ["violin", "viola", "horn", if number == 3 { "tuba" } else { "harp" }] {
+        write_file("parts/sets/{number}/{part}.pdf", "pages for {part}, stamped {number}\n")
+      }
+    }
+
+    scene()
+  })
+}
+
+fn everything_in(folder: Path) -> List<(Text, io.Stat)> {
+  io.walk(folder, _ => true).map(entry => (entry.name, entry.stat))
+}
+
+fn check_prints(command: Str, output: Str) {
+  expect run_command(command) == CommandResult { exit_code: 0, stdout: output }
+}
+
+fn check_refused(command: Str, reason: Str) {
+  before = everything_in(".")
+  refused = run_command(command)
+  expect refused.exit_code == 1 and refused.stdout == "" and refused.stderr.lines().size == 1
+  expect refused.stderr.contains(reason)
+  expect everything_in(".") == before
+}
+
+// Lists each part with its set, as in "horn:3 tuba:3".
+fn on_stands() -> Text {
+  record.load(io.Folder.open_to_read("parts")).parts
+    .map((part, issued) => "{part}:{issued.set}")
+    .sorted()
+    .join(" ")
+}
+
+test "a whole set replaces the stands, even an older one, and named parts change only themselves" {
+  with_sets(() => {
+    check_prints("issue parts 8 horn", "issued 1 part from set 8\n")
+    check_prints("issue parts 3", "issued 4 parts from set 3\n")
+    check_prints("issue parts 7 harp violin harp", "issued 2 parts from set 7\n")
+    expect on_stands() == "harp:7 horn:3 tuba:3 viola:3 violin:7"
+
+    check_prints("issue parts 7 tuba tuba", "issued 0 parts from set 7\n")
+    expect on_stands() == "harp:7 horn:3 viola:3 violin:7"
+    check_refused("issue parts 7 horn tuba", "tuba")
+
+    check_prints("issue parts 3", "issued 4 parts from set 3\n")
+    expect on_stands() == "horn:3 tuba:3 viola:3 violin:3"
+  })
+}
+
+test "a folder that's missing or isn't the rebuilder's own is refused" {
+  command = "issue"
+  with_sets(() => {
+    check_refused("{command} typo 3", "no such file or folder")
+    io.make_folders("empty")
+    check_refused("{command} empty 3", "isn't a rebuilder's")
+    write_file("parts/.rebuild-parts", each("Made by somebody else", "Made by"))
+    check_refused("{command} parts 3", "isn't a rebuilder's")
+    io.remove("parts/.rebuild-parts")
+    check_refused("{command} parts 3", "isn't a rebuilder's")
+  })
+}
+
+test "a set that's missing, was never current or has lost a file is refused" {
+  command = "issue"
+  with_sets(() => {
+    file_details.make_symlink("sets/10", "parts/.next")
+    for file in ["7/harp.pdf", "8/score.txt"] { io.Folder.open_to_edit("parts/sets").remove(file) }
+    check_refused("{command} parts 4", "there's no set 4")
+    check_refused("{command} parts 7", "set 7 has lost harp.pdf")
+    check_refused("{command} parts 8", "set 8 has lost score.txt")
+    check_refused("{command} parts 10", "set 10 was never current")
+  })
+}
+
+test "a wrong command line exits with 2" {
+  command = each(
+    "",
+    "issue",
+    "issue parts",
+    "issue parts three",
+    "issue parts 0",
+    "issue parts 3 --keep 10",
+    "--out parts issue parts 3",
+    "issue --engraver ./engrave --out parts",
+    "score.txt --engraver ./engrave",
+    "score.txt --out parts",
+    "score.txt another.txt --engraver ./engrave --out parts",
+    "--engraver ./engrave --out parts",
+  )
+  with_sets(() => {
+    before = everything_in(".")
+    refused = run_command(command)
+    expect refused.exit_code == 2 and refused.stdout == "" and everything_in(".") == before
+  })
+}
+
+test "a record that's cut short refuses all but the issue of a whole set, which mends it" {
+  with_sets(() => {
+    _ = run_command("issue parts 3")
+    whole = io.read("parts/.stands")
+    write_file("parts/.stands", whole[..each(0, 40, whole.size - 1)])
+    check_refused("issue parts 7 horn", "the record of the stands is unreadable")
+
+    check_prints("issue parts 7", "issued 4 parts from set 7\n")
+    expect on_stands() == "harp:7 horn:7 viola:7 violin:7"
+  })
+}
+
+test "an issue that doesn't fit on the disk leaves nothing behind" {
+  with_sets(() => {
+    _ = run_command("issue parts 3")
+    main_host().edit_disk(disk => { disk.free_bytes = 0 })
+    expect run_command("issue parts 7").exit_code == 1
+    expect on_stands() == "horn:3 tuba:3 viola:3 violin:3"
+    expect io.list_names("parts") == [".rebuild-parts", ".stands", "sets"]
+  })
+}

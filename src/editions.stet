@@ -5,6 +5,7 @@ import ./shelf
 import ./stands { Edition, SetNumber }
 
 pub type Unusable =
+  | no_current
   | missing(SetNumber)
   | never_current(SetNumber)
   | lost_file(SetNumber, name: Text)
@@ -13,6 +14,7 @@ pub type Unusable =
 pub Unusable is Shown {
   fn text(self) -> LogLine {
     match self {
+      :no_current => "there's no current set"
       :missing(number) => "there's no set {number}"
       :never_current(number) => "set {number} was never current"
       :lost_file(number, name) => "set {number} has lost {name}"
@@ -63,4 +65,15 @@ pub fn load(top: io.Folder, number: SetNumber) -> Edition {
   }
 
   edition_of(number, parsed)
+}
+
+pub fn load_current(top: io.Folder) -> Edition {
+  loop {
+    number = shelf.set_linked_by(top, "current") else fail Unusable.no_current
+    return load(top, number) catch e {
+      // A publish may have replaced that set and removed it.
+      if shelf.set_linked_by(top, "current") != number { continue }
+      fail e
+    }
+  }
 }

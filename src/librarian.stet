@@ -3,7 +3,7 @@ import io
 import ./editions
 import ./record
 import ./shelf
-import ./stands { SetNumber, Stands }
+import ./stands { Difference, SetNumber, Stands }
 
 pub data NotAnOutputFolder {}
 
@@ -50,4 +50,48 @@ pub fn issue(folder: Path, number: SetNumber, names: Set<Text>) -> Int {
   // Anyone who can read the parts has to be able to read the record.
   record.save(top, after, model: "sets/{number}/score.txt")
   if names.is_empty() { edition.parts.size } else { names.count(name => edition.parts.has(name)) }
+}
+
+pub data Comparison { set: SetNumber, differences: List<(Text, Difference)> }
+
+// Compares the stands with a set, or else with the current one.
+pub fn compare(folder: Path, number: SetNumber?) -> Comparison {
+  claim never uses files except [files.read]
+
+  // A part that isn't listed has the same music on its stand as in the set, or is in neither.
+  claim if succeeds {
+    any record.load(_) returned on_stands {
+      any editions.load(_, loaded) returned edition {
+        loaded == result.set and (number is none or number == loaded) and every part: Text {
+          result.differences.any(listed => listed.0 == part)
+            == (on_stands.parts.get(part)?.fingerprint != edition.parts.get(part))
+        }
+      }
+    }
+  }
+
+  top = io.Folder.open_to_read(folder)
+  if not shelf.is_claimed(top) { fail NotAnOutputFolder {} }
+
+  edition = if number is some(wanted) {
+    editions.load(top, wanted)
+  } else {
+    editions.load_current(top)
+  }
+
+  Comparison { set: edition.number, differences: record.load(top).differences(edition) }
+}
+
+pub fn Comparison.lines(self) -> List<Text> {
+  var lines: List<Text> = ["set {@set}"]
+  for (part, difference) in @differences {
+    lines.push(match difference {
+      :new => "new {part}"
+      :changed(set) => "changed {part}, issued from set {set}"
+      :withdraw(set) => "withdraw {part}, issued from set {set}"
+    })
+  }
+
+  if @differences.is_empty() { lines.push("nothing to reprint") }
+  lines
 }

@@ -70,6 +70,37 @@ fn on_stands() -> Text {
     .join(" ")
 }
 
+fn check_reprint(operands: Str, output: Str) {
+  before = everything_in(".")
+  check_prints("reprint {operands}", output)
+  expect everything_in(".") == before
+}
+
+test "the ticket's eight cases" {
+  with_sets(() => {
+    sets = everything_in("parts/sets")
+    check_reprint("parts 3", "set 3\nnew horn\nnew tuba\nnew viola\nnew violin\n")
+    check_prints("issue parts 3", "issued 4 parts from set 3\n")
+    check_reprint(
+      "parts 7",
+      """
+        set 7
+        new harp
+        withdraw tuba, issued from set 3
+        changed viola, issued from set 3
+        changed violin, issued from set 3
+
+        """,
+    )
+    check_prints("issue parts 7 violin tuba violin", "issued 1 part from set 7\n")
+    check_refused("issue parts 8 harp oboe", "oboe")
+    check_reprint("parts 8", "set 8\nnew harp\nchanged violin, issued from set 7\n")
+    check_prints("issue parts 8", "issued 4 parts from set 8\n")
+    check_reprint("parts 10", "set 10\nnothing to reprint\n")
+    expect everything_in("parts/sets") == sets
+  })
+}
+
 test "a whole set replaces the stands, even an older one, and named parts change only themselves" {
   with_sets(() => {
     check_prints("issue parts 8 horn", "issued 1 part from set 8\n")
@@ -87,7 +118,7 @@ test "a whole set replaces the stands, even an older one, and named parts change
 }
 
 test "a folder that's missing or isn't the rebuilder's own is refused" {
-  command = "issue"
+  command = each("issue", "reprint")
   with_sets(() => {
     check_refused("{command} typo 3", "no such file or folder")
     io.make_folders("empty")
@@ -100,7 +131,7 @@ test "a folder that's missing or isn't the rebuilder's own is refused" {
 }
 
 test "a set that's missing, was never current or has lost a file is refused" {
-  command = "issue"
+  command = each("issue", "reprint")
   with_sets(() => {
     file_details.make_symlink("sets/10", "parts/.next")
     for file in ["7/harp.pdf", "8/score.txt"] { io.Folder.open_to_edit("parts/sets").remove(file) }
@@ -121,6 +152,10 @@ test "a wrong command line exits with 2" {
     "issue parts 3 --keep 10",
     "--out parts issue parts 3",
     "issue --engraver ./engrave --out parts",
+    "reprint",
+    "reprint parts current",
+    "reprint parts 3 horn",
+    "reprint --engraver ./engrave --out parts",
     "score.txt --engraver ./engrave",
     "score.txt --out parts",
     "score.txt another.txt --engraver ./engrave --out parts",
@@ -138,7 +173,9 @@ test "a record that's cut short refuses all but the issue of a whole set, which 
     _ = run_command("issue parts 3")
     whole = io.read("parts/.stands")
     write_file("parts/.stands", whole[..each(0, 40, whole.size - 1)])
-    check_refused("issue parts 7 horn", "the record of the stands is unreadable")
+    for command in ["issue parts 7 horn", "reprint parts 7"] {
+      check_refused(command, "the record of the stands is unreadable")
+    }
 
     check_prints("issue parts 7", "issued 4 parts from set 7\n")
     expect on_stands() == "harp:7 horn:7 viola:7 violin:7"
@@ -152,5 +189,71 @@ test "an issue that doesn't fit on the disk leaves nothing behind" {
     expect run_command("issue parts 7").exit_code == 1
     expect on_stands() == "horn:3 tuba:3 viola:3 violin:3"
     expect io.list_names("parts") == [".rebuild-parts", ".stands", "sets"]
+  })
+}
+
+test "with no number, the stands are compared with the current set" {
+  with_sets(() => {
+    _ = run_command("issue parts 8")
+    check_refused("reprint parts", "there's no current set")
+    file_details.make_symlink("sets/10", "parts/current")
+    expect run_command("reprint parts").stdout == "set 10\nnothing to reprint\n"
+
+    io.remove("parts/sets/10/horn.pdf")
+    check_refused("reprint parts", "set 10 has lost horn.pdf")
+  })
+}
+
+test "deleting a set that's on the stands doesn't affect comparisons with the others" {
+  with_sets(() => {
+    _ = run_command("issue parts 3")
+    io.remove_tree("parts/sets/3")
+    check_reprint("parts 8", "set 8\nnew harp\nwithdraw tuba, issued from set 3\n")
+  })
+}
+
+test "reprint needs neither the rebuilder's private files nor the right to change anything" {
+  with_sets(() => {
+    _ = run_command("issue parts 8")
+    file_details.chmod("parts/.rebuild-parts", 0)
+    file_details.chmod("parts/.stands", 0o444)
+    file_details.chmod("parts", 0o555)
+    check_reprint("parts 10", "set 10\nnothing to reprint\n")
+  })
+}
+
+test "an issue takes effect whole or not at all, and survives a power cut once it's reported" {
+  set_time_limit(120s)
+  command = each("issue parts 7", "issue parts 7 harp viola")
+  is_first = each(false, true)
+  with_sets(() => {
+    io.sync_tree(".")
+    if not is_first { _ = run_command("issue parts 3") }
+    check_all_or_nothing(command, reads: ["reprint parts 3", "reprint parts 7"])
+  })
+}
+
+test "two commands at once take effect one after the other" {
+  set_time_limit(120s)
+  first = each("issue parts 7 violin tuba", "issue parts 7", "reprint parts 7")
+  second = each("issue parts 8 harp tuba", "issue parts 8")
+  with_sets(() => {
+    _ = run_command("issue parts 3")
+    check_concurrent(first, second, reads: ["reprint parts 3", "reprint parts 7"])
+  })
+}
+
+test "the help gives all three uses" {
+  with_sets(() => {
+    help = run_command(each("--help", "issue --help", "reprint -h"))
+    expect help.exit_code == 0
+    for text in [
+      "rebuild-parts SCORE --engraver PROGRAM --out FOLDER",
+      "rebuild-parts issue FOLDER NUMBER [PART...]",
+      "rebuild-parts reprint FOLDER [NUMBER]",
+      "--keep N",
+    ] {
+      expect help.stdout.contains(text)
+    }
   })
 }

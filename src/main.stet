@@ -52,8 +52,10 @@ fn serve(options: worker.Options) -> u8 {
 const usage = """
   usage: rebuild-parts SCORE --engraver PROGRAM --out FOLDER [options]
          rebuild-parts issue FOLDER NUMBER [PART...]
+         rebuild-parts reprint FOLDER [NUMBER]
   The first keeps a complete set of orchestral parts up to date while a score is revised.
   issue records that set NUMBER, or just the named parts of it, went on the stands.
+  reprint lists how the stands differ from set NUMBER, or else from the current set.
   A score with a command's name needs ./ before it. The options are for watching a score:
   """
 
@@ -77,6 +79,15 @@ fn issue(folder: Path, number: SetNumber, parts: [Text]) -> u8 {
   0
 }
 
+fn reprint(folder: Path, number: SetNumber?) -> u8 {
+  comparison = librarian.compare(folder, number) catch e {
+    return io.report(1, "rebuild-parts: can't use {folder.display()}: {e}")
+  }
+
+  for line in comparison.lines() { Console.print(line) }
+  0
+}
+
 // `Arguments` can't tell an option that was left out from one that was given its default.
 fn has_options() -> Bool {
   Env.args().first_where(word => word.starts_with("--")) is some(first) and first != "--"
@@ -88,14 +99,20 @@ fn main() -> u8 {
   }
 
   first = arguments.score_or_command else return refuse_usage("a score or a command is needed")
-  if first.text() != "issue" { return watch(first.path(), arguments) }
+  if first.text() is not ("issue" | "reprint") { return watch(first.path(), arguments) }
   if has_options() {
     return refuse_usage("the options are only for watching a score")
   }
 
   folder = arguments.folder else return refuse_usage("FOLDER is needed")
-  number = arguments.number else return refuse_usage("NUMBER is needed")
-  issue(folder.path(), number, arguments.parts)
+  if first.text() == "issue" {
+    number = arguments.number else return refuse_usage("NUMBER is needed")
+    issue(folder.path(), number, arguments.parts)
+  } else if arguments.parts.is_empty() {
+    reprint(folder.path(), arguments.number)
+  } else {
+    refuse_usage("reprint takes only FOLDER and NUMBER")
+  }
 }
 
 fn watch(score: Path, arguments: Arguments) -> u8 {

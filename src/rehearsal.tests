@@ -1,0 +1,192 @@
+// These tests run the librarian's commands beside a real rebuilder, on a simulated machine.
+import file_details
+import io
+import sim
+import server/scenarios { CommandResult, HostProcess, run_command, start_command, wait, write_file }
+import ./main
+import ./studio { Journal, Studio, current_score, save, score_in, start_rebuilder, with_studio }
+
+with scenarios, Studio = Journal {}
+
+fn stop(rebuilder: HostProcess) {
+  rebuilder.signal(:term)
+  expect rebuilder.wait_for_exit(3s) is not none
+}
+
+test "after many saves, a new engraver and a restart, only the changed parts are listed" {
+  with_studio(main.main, "horn:a oboe:a tuba:a", () => {
+    rebuilder = start_rebuilder("--keep 2")
+    wait(2s)
+    expect run_command("issue out 1").stdout == "issued 3 parts from set 1\n"
+    for score in ["horn:b oboe:a tuba:a", "horn:b oboe:b tuba:a", "horn:a oboe:b tuba:a"] {
+      save(score)
+      wait(2s)
+    }
+
+    write_file("engrave", "version 2")
+    wait(2s)
+    stop(rebuilder)
+    _ = start_rebuilder("--keep 2")
+    wait(2s)
+    expect run_command("reprint out")
+      == CommandResult { exit_code: 0, stdout: "set 6\nchanged oboe, issued from set 1\n" }
+    expect io.list_names("out/sets") == ["1", "5", "6"]
+
+    _ = run_command("issue out 6")
+    save("horn:a")
+    wait(2s)
+    expect io.list_names("out/sets") == ["6", "7"]
+  })
+}
+
+test "the stands outlast the deletion of every set, and their number isn't used again" {
+  with_studio(main.main, "horn:a oboe:a", () => {
+    rebuilder = start_rebuilder("")
+    wait(2s)
+    _ = run_command("issue out 1")
+    stop(rebuilder)
+    for name in ["current", "logs", "sets"] { io.remove_tree("out/{name}") }
+
+    save("horn:b oboe:a")
+    _ = start_rebuilder("")
+    wait(2s)
+    expect run_command("reprint out").stdout == "set 2\nchanged horn, issued from set 1\n"
+  })
+}
+
+test "the rebuilder warns of an unreadable record, and removes no set until it's mended" {
+  with_studio(main.main, "horn:a", () => {
+    rebuilder = start_rebuilder("--keep 1")
+    wait(2s)
+    write_file("out/.stands", "")
+    save("horn:b")
+    wait(2s)
+    expect current_score() == "horn:b" and io.list_names("out/sets") == ["1", "2"]
+    expect rebuilder.stderr().count("the record of the stands is unreadable") == 1
+
+    expect run_command("issue out 2").exit_code == 0
+    save("horn:c")
+    wait(2s)
+    expect io.list_names("out/sets") == ["2", "3"] and rebuilder.stderr().count("unreadable") == 1
+  })
+}
+
+test "a score with a command's name is watched if it has ./ before it" {
+  name = each("issue", "reprint")
+  with_studio(main.main, "horn:a", () => {
+    io.rename("score.txt", "./{name}")
+    _ = start_command("./{name} --engraver ./engrave --out out")
+    wait(2s)
+    expect current_score() == "horn:a"
+  })
+}
+
+// The tests below check that a command, or a whole rebuild, takes fewer.
+const max_command_operations = 50
+const max_rebuild_operations = 200
+
+// Set 1 was about to be removed.
+fn check_refused_or_kept(issue: HostProcess) {
+  if issue.wait_for_exit(5s) == 0 {
+    expect score_in("out/sets/1") == "horn:instant"
+    expect run_command("reprint out 1").stdout == "set 1\nnothing to reprint\n"
+  } else {
+    expect issue.exit_code() == 1 and issue.stderr().ends_with("there's no set 1\n")
+    expect not io.exists("out/.stands") and not io.exists("out/sets/1")
+  }
+}
+
+test "wherever a rebuild has got to, an issue is refused or keeps its set whole" {
+  set_time_limit(120s)
+  operation = each(1..=max_rebuild_operations)
+  with_studio(main.main, "horn:instant", () => {
+    _ = start_rebuilder("--keep 1")
+    wait(450ms)
+    save("shared:adagio horn:instant")
+    (_, interruption) = sim.pause_at_file_operation(
+      operation,
+      1s,
+      () => wait(500ms),
+      _ => {
+        issue = start_command("issue out 1")
+        _ = issue.wait_for_exit(100ms)
+        issue
+      },
+    )
+    if operation == max_rebuild_operations { expect interruption is none }
+
+    issue = interruption else return
+    wait(1s)
+    expect current_score() == "shared:adagio horn:instant"
+    check_refused_or_kept(issue)
+    if operation == 1 { expect issue.exit_code() == 0 }
+  })
+}
+
+// Stalls a command before one of its file operations, while a rebuilder starts and publishes set 2.
+fn stall_while_set_2_is_published(command: Str, operation: Int) -> HostProcess? {
+  first = start_rebuilder("")
+  wait(1s)
+  stop(first)
+  save("shared:adagio horn:instant")
+  (stalled, interruption) = sim.pause_at_file_operation(
+    operation,
+    5s,
+    () => {
+      process = start_command(command)
+      _ = process.wait_for_exit(5s)
+      process
+    },
+    _ => {
+      rebuilder = start_rebuilder("--keep 1")
+      wait(1s)
+      rebuilder.stderr()
+    },
+  )
+  if operation == 1 { expect interruption is not none }
+  if operation == max_command_operations { expect interruption is none }
+
+  log = try interruption
+  expect log.ends_with("published set 2\n")
+  stalled
+}
+
+test "wherever an issue stalls, a rebuilder starts and publishes, and an issued set stays whole" {
+  set_time_limit(120s)
+  operation = each(1..=max_command_operations)
+  with_studio(main.main, "horn:instant", () => {
+    check_refused_or_kept(stall_while_set_2_is_published("issue out 1", operation) else return)
+  })
+}
+
+test "wherever a reprint stalls, a rebuilder starts and publishes, and that doesn't make it fail" {
+  set_time_limit(120s)
+  operation = each(1..=max_command_operations)
+  with_studio(main.main, "horn:instant", () => {
+    reprint = stall_while_set_2_is_published("reprint out", operation) else return
+    expect reprint.exit_code() == 0 and io.list_names("out/sets") == ["2"]
+    expect reprint.stdout() is "set 1\nnew horn\n" | "set 2\nnew horn\n"
+  })
+}
+
+test "wherever an issue stalls, it refuses an unpublished set that's taken back meanwhile" {
+  set_time_limit(120s)
+  operation = each(1..=max_command_operations)
+  with_studio(main.main, "horn:instant", () => {
+    write_file("out/.rebuild-parts", "Made by rebuild-parts")
+    write_file("out/sets/3/score.txt", "[part tuba]\n[end]\n")
+    write_file("out/sets/3/tuba.pdf", "never current")
+    file_details.make_symlink("sets/3", "out/.next")
+    (issue, _) = sim.pause_at_file_operation(
+      operation,
+      5s,
+      () => run_command("issue out 3"),
+      _ => {
+        _ = start_rebuilder("")
+        wait(1s)
+        expect io.list_names("out/sets") == ["1"]
+      },
+    )
+    expect issue.exit_code == 1 and not io.exists("out/.stands")
+  })
+}

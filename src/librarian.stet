@@ -4,6 +4,7 @@ import ./editions
 import ./record
 import ./shelf
 import ./stands { Difference, SetNumber, Stands }
+import ./status
 
 pub data NotAnOutputFolder {}
 
@@ -52,11 +53,12 @@ pub fn issue(folder: Path, number: SetNumber, names: Set<Text>) -> Int {
   if names.is_empty() { edition.parts.size } else { names.count(name => edition.parts.has(name)) }
 }
 
-pub data Comparison { set: SetNumber, differences: List<(Text, Difference)> }
+// `warning` says why the set may be behind the score.
+pub data Comparison { set: SetNumber, differences: List<(Text, Difference)>, warning: Text? }
 
 // Compares the stands with a set, or else with the current one.
 pub fn compare(folder: Path, number: SetNumber?) -> Comparison {
-  claim never uses files except [files.read]
+  claim never uses files except [files.read, io.File.lock]
 
   // A part that isn't listed has the same music on its stand as in the set, or is in neither.
   claim if succeeds {
@@ -73,13 +75,15 @@ pub fn compare(folder: Path, number: SetNumber?) -> Comparison {
   top = io.Folder.open_to_read(folder)
   if not shelf.is_claimed(top) { fail NotAnOutputFolder {} }
 
+  // This comes first, or a publish in between could leave an outdated set with no warning.
+  warning = if number is none { status.warning(top) } else { none }
   edition = if number is some(wanted) {
     editions.load(top, wanted)
   } else {
     editions.load_current(top)
   }
 
-  Comparison { set: edition.number, differences: record.load(top).differences(edition) }
+  Comparison { set: edition.number, differences: record.load(top).differences(edition), warning }
 }
 
 pub fn Comparison.lines(self) -> List<Text> {

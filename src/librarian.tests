@@ -197,7 +197,14 @@ test "with no number, the stands are compared with the current set" {
     _ = run_command("issue parts 8")
     check_refused("reprint parts", "there's no current set")
     file_details.make_symlink("sets/10", "parts/current")
-    expect run_command("reprint parts").stdout == "set 10\nnothing to reprint\n"
+    before = everything_in(".")
+    expect run_command("reprint parts") == CommandResult {
+      exit_code: 0,
+      stdout: "set 10\nnothing to reprint\n",
+      stderr: "rebuild-parts: set 10 may be behind the score: no rebuilder is running\n",
+    }
+
+    expect everything_in(".") == before
 
     io.remove("parts/sets/10/horn.pdf")
     check_refused("reprint parts", "set 10 has lost horn.pdf")

@@ -3,6 +3,7 @@
 import cli
 import io
 import sockets
+import system
 import ./engravers
 import ./librarian
 import ./plan
@@ -85,6 +86,12 @@ fn reprint(folder: Path, number: SetNumber?) -> u8 {
   }
 
   for line in comparison.lines() { Console.print(line) }
+  if comparison.warning is some(reason) {
+    Log.line(
+      "rebuild-parts: set {comparison.set} may be behind the score: {system.unquoted_line(reason)}"
+    )
+  }
+
   0
 }
 

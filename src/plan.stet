@@ -145,6 +145,15 @@ pub fn Plan.start_next(edit self, now: MonotonicTime) -> (RunId, Run)? {
 
 pub fn Plan.run(self, id: RunId) -> read Run? { @runs.get(id) }
 
+// The parts that have run out of attempts since the last save.
+pub fn Plan.given_up_parts(self) -> List<Text> {
+  claim every part: Text {
+    result.has(part) == (@failures.get(part) is some(past) and past.count >= @policy.max_attempts)
+  }
+
+  @failures.keys().filter(part => @failures[part].count >= @policy.max_attempts)
+}
+
 // What became of a run that has ended.
 pub type Verdict = engraved | discarded | retrying(delay: Duration) | given_up
 

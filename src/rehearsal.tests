@@ -2,7 +2,9 @@
 import file_details
 import io
 import sim
-import server/scenarios { CommandResult, HostProcess, run_command, start_command, wait, write_file }
+import server/scenarios {
+  CommandResult, HostProcess, run_command, set_disk_fault, start_command, wait, write_file,
+}
 import ./main
 import ./studio { Journal, Studio, current_score, save, score_in, start_rebuilder, with_studio }
 
@@ -188,5 +190,132 @@ test "wherever an issue stalls, it refuses an unpublished set that's taken back 
       },
     )
     expect issue.exit_code == 1 and not io.exists("out/.stands")
+  })
+}
+
+// Returns the reason that `reprint` gives for its warning, or none if it doesn't warn.
+fn warning() -> Text? {
+  reprint = run_command("reprint out")
+  expect reprint.exit_code == 0 and reprint.stdout.starts_with("set ")
+  if reprint.stderr.is_empty() { return none }
+  reason = reprint.stderr.cut_text(" may be behind the score: ").1 else panic("it's a warning")
+  copy reason.trim_end()
+}
+
+test "reprint warns if the rebuilder has gone, however it ended" {
+  with_studio(main.main, "horn:a", () => {
+    rebuilder = start_rebuilder("")
+    wait(2s)
+    expect warning() is none
+
+    rebuilder.signal(each(:term, :kill))
+    _ = rebuilder.wait_for_exit(3s)
+    expect warning() == "no rebuilder is running" and run_command("reprint out 1").stderr == ""
+
+    _ = start_rebuilder("")
+    wait(100ms)
+    expect warning() == "parts are still being engraved"
+    wait(2s)
+    expect warning() is none
+  })
+}
+
+test "reprint warns from a save until its set is current, even while the saves never settle" {
+  with_studio(main.main, "horn:a", () => {
+    _ = start_rebuilder("")
+    wait(2s)
+    for draft in 0..60 {
+      save("horn:{draft}")
+      wait(50ms)
+    }
+
+    save("horn:slow")
+    for _ in 0..10 {
+      expect warning() == "parts are still being engraved"
+      wait(1s)
+    }
+
+    wait(1s)
+    expect warning() is none and current_score() == "horn:slow"
+  })
+}
+
+test "reprint names a mistake until it's mended, even if a new engraver makes a set meanwhile" {
+  with_studio(main.main, "horn:a", () => {
+    _ = start_rebuilder("")
+    wait(2s)
+    write_file("score.txt", "[part horn]\n[shared tuba]\n[end]\n")
+    wait(500ms)
+    mistake = "the score has a mistake: line 2: there's no part called tuba"
+    expect warning() == mistake
+
+    write_file("engrave", "version 2")
+    wait(3s)
+    expect warning() == mistake and io.exists("out/sets/2")
+
+    save("horn:a")
+    wait(500ms)
+    expect warning() is none
+  })
+}
+
+test "reprint warns while the score or the engraver is missing" {
+  (file, role) = each(("score.txt", "score"), ("engrave", "engraver"))
+  with_studio(main.main, "horn:a", () => {
+    _ = start_rebuilder("")
+    wait(2s)
+    io.rename("./{file}", "away")
+    wait(500ms)
+    expect warning() is some(reason)
+      and reason.starts_with("the {role} is unreadable: ")
+      and reason.ends_with("{file}\": no such file or folder")
+
+    io.rename("away", "./{file}")
+    wait(2s)
+    expect warning() is none
+  })
+}
+
+test "reprint names the parts that were given up, and not those that will be tried again" {
+  with_studio(main.main, "horn:a", () => {
+    _ = start_rebuilder("--attempts 2")
+    wait(2s)
+    save("tuba:broken horn:a oboe:broken")
+    wait(800ms)
+    expect warning() == "parts are still being engraved"
+    wait(2s)
+    expect warning() == "parts were given up: oboe, tuba"
+
+    save("horn:a")
+    wait(1s)
+    expect warning() is none
+  })
+}
+
+test "reprint warns while the set can't be published, even if the disk is too full to say why" {
+  is_full = each(false, true)
+  with_studio(main.main, "horn:a oboe:a", () => {
+    _ = start_rebuilder("")
+    wait(2s)
+    save("horn:a")
+    if is_full { set_disk_fault(:full) } else { file_details.chmod("out/sets", 0o555) }
+    for _ in 0..12 {
+      wait(1s)
+      expect warning() is some(reason) and reason.starts_with("the set can't be published: ")
+    }
+
+    if is_full { set_disk_fault(:ok) } else { file_details.chmod("out/sets", 0o755) }
+    wait(5s)
+    expect warning() is none and current_score() == "horn:a"
+  })
+}
+
+test "deleting the status file causes a warning for two seconds at most" {
+  with_studio(main.main, "horn:a", () => {
+    _ = start_rebuilder("")
+    wait(2s)
+    io.remove("out/.status")
+    wait(2s)
+    expect warning() is none
   })
 }

@@ -10,6 +10,7 @@ import ./record
 import ./saves { Save, Watcher }
 import ./score
 import ./shelf { Shelf }
+import ./status { Board, Progress, ScoreProblem }
 
 pub data Options {
   score: Path,
@@ -39,6 +40,11 @@ type Worker {
   // The earliest time to publish its set, or none once that has been done.
   publish_at: MonotonicTime? = none,
   check_for_loss_at: MonotonicTime,
+  board: Board,
+  // Why the last reading of the score wasn't adopted.
+  score_problem: ScoreProblem? = none,
+  // Why the last try to publish this save's set failed.
+  publish_failure: io.Error? = none,
 }
   claim if @save is some(save) {
     is_revision_of(@plan.revision, save)
@@ -66,6 +72,10 @@ pub fn run(options: Options) {
     io.Folder.rename,
     io.Folder.remove,
     io.Folder.remove_tree,
+    io.Folder.open_to_write,
+    io.File.lock,
+    io.File.write_at,
+    io.File.resize,
   ]
 
   // The claims below are about these functions, so nothing may go around them.
@@ -88,6 +98,7 @@ pub fn run(options: Options) {
     shelf: Shelf.open(options.out),
     kept_sets: options.kept_sets,
     check_for_loss_at: Clock.monotonic(),
+    board: Board.new(),
   }
 
   while not tasks.is_canceled() and not worker.shelf.is_lost() { worker.take_turn() }
@@ -122,6 +133,7 @@ fn Worker.take_turn(edit self) {
 
   if @watcher.poll() is some(reading) { @notice(reading) }
   if Clock.monotonic() >= @check_for_loss_at { @check_for_loss() }
+  @board.show(@shelf.top, @progress())
 
   // While a save is settling, anything that was started or published might be obsolete already.
   if not @watcher.is_settling {
@@ -137,6 +149,15 @@ fn Worker.take_turn(edit self) {
     }
 
     @end_run(id, part, :made(pages))
+  }
+}
+
+fn Worker.progress(self) -> Progress {
+  Progress {
+    score_problem: @score_problem,
+    given_up: @plan.given_up_parts().sorted(),
+    publish_failure: @publish_failure,
+    has_work_left: @watcher.is_settling or @publish_at is not none,
   }
 }
 
@@ -168,18 +189,22 @@ fn revision_of(save: Save) -> Revision {
 }
 
 fn Worker.notice(edit self, reading: saves.Reading) {
-  match reading {
-    :saved(save) => @adopt(save)
-    :unreadable(e) => warn("waiting for {e}")
+  @score_problem = match reading {
+    :saved(save) => @adopt(save).map(mistake => ScoreProblem.mistake(mistake))
+    :unreadable(e) => {
+      warn("waiting for {e}")
+      if @watcher.engraver_stamp() is none { :no_engraver(e) } else { :unreadable(e) }
+    }
   }
 
   // If that score was no use, work goes on with the last good one. A new engraver still has to
   // start it over, or the set would mix the work of two.
   engraver = @watcher.engraver_stamp() else return
-  if @save is some(last) and last.engraver != engraver { @adopt(Save { ..last, engraver }) }
+  if @save is some(last) and last.engraver != engraver { _ = @adopt(Save { ..last, engraver }) }
 }
 
-fn Worker.adopt(edit self, save: Save) {
+// Returns the save's mistake, if it has one.
+fn Worker.adopt(edit self, save: Save) -> score.Mistake? {
   // Every good save reaches the plan, even one that repeats the last, and a bad one changes
   // nothing.
   claim if score.parse(save.score) succeeds {
@@ -187,6 +212,8 @@ fn Worker.adopt(edit self, save: Save) {
   } else {
     identical(self, old self)
   }
+
+  claim (result is none) == (score.parse(save.score) succeeds)
 
   // A new save is owed a set, and repeating one neither adds to that debt nor clears it.
   claim if @save == old @save { @publish_at == old @publish_at } else { @publish_at is not none }
@@ -200,15 +227,24 @@ fn Worker.adopt(edit self, save: Save) {
     every id in obsolete { Engravers.cancel(_, id) called }
   }
 
-  revision = revision_of(save) catch mistake { return warn("ignored a save: {mistake}") }
+  revision = revision_of(save) catch mistake {
+    warn("ignored a save: {mistake}")
+    return mistake
+  }
+
   Log.line(
     "read a score with {system.unquoted_line(revision.parts.size.with_noun("part", "parts"))}"
   )
   for id in @plan.revise(revision) { @engravers.cancel(id) }
 
   // Saving the same score again gives failed parts another chance, but doesn't repeat a set.
-  if @save != save { @publish_at = Clock.monotonic() }
+  if @save != save {
+    @publish_at = Clock.monotonic()
+    @publish_failure = none
+  }
+
   @save = save
+  none
 }
 
 fn Worker.start_runs(edit self) {
@@ -262,6 +298,7 @@ fn Worker.check_for_loss(edit self) {
   claim identical(@plan, old @plan)
 
   if report_loss(edit @shelf) { @publish_at = Clock.monotonic() + republish_delay }
+  @board.check_for_loss(@shelf.top)
   @check_for_loss_at = Clock.monotonic() + loss_check_interval
 }
 
@@ -289,11 +326,13 @@ fn Worker.publish_if_ready(edit self) {
   _ = report_loss(edit @shelf)  // The new set would hide a loss since the last check.
   number = @shelf.publish(set) catch e {
     @publish_at = Clock.monotonic() + publish_retry_delay
+    @publish_failure = e
     return warn("can't publish: {e}; trying again in {publish_retry_delay}")
   }
 
   Log.line("published set {number}")
   @publish_at = none
+  @publish_failure = none
   @shelf.remove_old_sets(number, @kept_sets) catch e {
     match e {
       record.Unreadable(cause) => warn("removing no sets, since {cause}")

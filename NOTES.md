@@ -63,6 +63,8 @@
 - Old sets are removed only just after a publish. If an `issue` is under way then, they wait for the
   next one. An `issue` waits for another, or for a removal, however long that takes.
 - An unreadable record of the stands is reported at each publish.
+- An `issue` whose very last sync fails exits with 1, though it may have taken effect. Run it again.
+- Somebody who may not read the folder's private marker has it checked by its size alone.
 - Naming a part in `issue` records it as from that set, even if its music is the same as before.
 - A NUMBER that isn't a whole number from 1 up is a wrong command line.
 - A set whose score.txt has a mistake in it is refused, like one that has lost a file.
@@ -70,6 +72,8 @@
 - A warning gives every reason that applies, except that "parts are still being engraved" is given
   only if there's no other. That one also covers a save that's settling, and a set that's being
   written. An engraver that has gone missing is a reason too, since no save is read without it.
+- If the rebuilder can't write its reasons, the warning is that the set can't be published. If it
+  can't even create or empty .status, the warning is that no rebuilder is running.
 - Whatever can't be removed from work/, such as an engraver's read-only folder, is left there with a
   warning, after that run and at each start and stop. It's never used again.
 - The output folder has to be new, empty or made by this program, and mustn't hold the score. Only one

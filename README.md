@@ -2,7 +2,8 @@
 
 Keeps a complete set of orchestral parts up to date while a composer revises the score. At each save
 it engraves the parts that changed, several at once, cancels the runs that the save made obsolete,
-and publishes the whole set in one step. It runs on Linux.
+and publishes the whole set in one step. It also keeps track of what's on the stands, so that the
+librarian knows which parts to reprint. It runs on Linux.
 
 ## Running it
 
@@ -40,6 +41,40 @@ command line, and with 1 if it can't use the files that you named.
 | `--timeout DURATION` | 2m | The time limit for each run |
 | `--keep N` | 10 | How many sets are kept, counting the current one |
 
+## The stands
+
+These two commands end by themselves, and work with or without a running rebuilder. A score called
+`issue` or `reprint` has to be given as `./issue` or `./reprint`.
+
+    tmp/main issue FOLDER NUMBER [PART...]
+
+records that parts of that set are now on the stands. With no PART, the stands become exactly that
+set. Otherwise only the named parts change, and one that's on the stands but not in that set is
+taken off. A name that's in neither is refused.
+
+    tmp/main reprint FOLDER [NUMBER]
+
+compares the stands with that set, or else the current one. It changes nothing, and anyone who can
+read the parts can run it. It prints `nothing to reprint`, or lines like these:
+
+    set 7
+    new harp
+    withdraw tuba, issued from set 3
+    changed viola, issued from set 3
+
+A part has changed if what the engraver is given has, so a comment, a restart, a new engraver or an
+undone edit changes nothing. Without NUMBER, it also warns on standard error if the current set may
+be behind the score: no rebuilder is running, the score is unreadable or has a mistake, parts were
+given up, the set can't be published, or parts are still being engraved. That may lag by 2 s. A
+rebuilder that's suspended goes on showing what it last knew.
+
+Both exit with 1 for a folder that's missing or isn't the rebuilder's, and for a set that's missing,
+was never current or has lost a file. If the record of the stands is unreadable or cut short, the
+rebuilder warns and removes no old sets, and both commands are refused until you issue a whole set.
+
+Issues and removals take turns by a lock on the folder, which on a network drive may not reach other
+machines. So run `issue` on the rebuilder's machine.
+
 ## The score
 
 `[part NAME]` begins one player's music, `[shared]` material for every part, and `[shared NAME...]`
@@ -69,9 +104,13 @@ it, in the score's order. The engraver has to write a file that isn't empty at O
 | sets/NUMBER | NAME.pdf for each part, and score.txt, the revision that they all match |
 | logs/NAME.log | What the engraver last printed for that part, with the same permissions as the parts |
 | work | Unfinished work |
+| .stands | Each part on the stands, with its set and the SHA-256 of its music. It has the permissions of the set that was issued last |
+| .status | Why the running rebuilder is behind the score, for `reprint` |
 
 `current` may switch between two of your reads. To print or copy a whole set, follow the link once,
 as in `cd -P parts/current`. That set never changes, and stays until there are `--keep` newer ones.
+A set with a part on the stands stays too. If you delete it, the stands can still be compared with
+other sets, and no new set takes its number.
 
 If `current`, or a file of the set that the rebuilder published last, is deleted, it says so once,
 within 5 s, and publishes the last good save as a new set. While it runs, each set has a higher
@@ -130,15 +169,33 @@ those calls do what they say, and most say nothing about a run that panics.
   starting an engraver. That it leaves alone whatever takes a moved output folder's place is only
   tested.
 
+**The stands**
+- `reprint` lists exactly the parts whose fingerprint in the record isn't their fingerprint in the
+  set, which includes those that only one of the two has, and each as the right kind, with the set
+  that it was issued from. Their order, and the lines that are printed, are only tested.
+- A part's fingerprint in a set is made from the sections meant for it in that set's parsed score.
+  That different music has a different SHA-256 is taken on trust. Reading the set, and refusing one
+  that's missing, was never current or has lost a file, are only tested.
+- `issue` takes the folder's lock before it reads the set or the record, and then saves the record
+  once at most, with exactly that set or just the named parts changed. That the save is whole and
+  durable, and that the lock is held to the end, are only tested.
+- `reprint` only reads files, and tests a lock.
+- A record that can't be read is never taken for empty stands, except in choosing a new set's number
+  and in taking back a set that failed to publish.
+- The removal of old sets picks a set only after taking that lock, reading the record and finding
+  none of its parts there. Whenever the record can be read, a new set's number is higher than any
+  in it, and a set that's in it isn't taken back.
+
 ## What's only tested
 
 Besides the jobs that are named above: that the last save is published in the end or you're told
 why not, timeouts, the options and their defaults, the logs and who can read them, the lock on the
 output folder, going on past leftovers in work/, how many sets are kept, that each is whole or gone,
-and that the last good set survives a failure. src/main.tests and src/faults.tests run the whole
-program on a simulated machine, with misbehaving engravers, saves in the middle of a read, deleted
-files, kills, power cuts and a failing disk. The scripts in test/ use real processes and signals, and
-a score with 200 parts.
+that the last good set survives a failure, the warnings of `reprint`, who can run it, and that
+neither command holds up a rebuilder. src/main.tests, src/faults.tests, src/librarian.tests and
+src/rehearsal.tests run the whole program on a simulated machine, with misbehaving engravers, saves
+in the middle of a read, commands that stall at each step, deleted files, kills, power cuts and a
+failing disk. The scripts in test/ use real processes and signals, and a score with 200 parts.
 
 Three things are checked as it runs, and end the program if they fail: that each engraver which ends
 is in the plan, that no two have the same id, and that their files are inside the output folder.

@@ -276,6 +276,16 @@ test "reprint warns while the score or the engraver is missing" {
   })
 }
 
+test "reprint blames the score if that and the engraver are both missing" {
+  with_studio(main.main, "horn:a", () => {
+    _ = start_rebuilder("")
+    wait(2s)
+    for file in ["score.txt", "engrave"] { io.remove("./{file}") }
+    wait(500ms)
+    expect warning() == `the score is unreadable: "score.txt": no such file or folder`
+  })
+}
+
 test "reprint names the parts that were given up, and not those that will be tried again" {
   with_studio(main.main, "horn:a", () => {
     _ = start_rebuilder("--attempts 2")

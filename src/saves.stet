@@ -68,6 +68,8 @@ fn Watcher.begin_settling(edit self) {
 // Returns none if the engraver was missing at the last poll.
 pub fn Watcher.engraver_stamp(self) -> Text? { @stamps.1 }
 
+pub fn Watcher.lacks_only_engraver(self) -> Bool { @stamps is (some(_), none) }
+
 fn Watcher.read_files(self) -> Save {
   _ = stamp(@score)  // This refuses a pipe, whose read could block forever.
   Save { engraver: stamp(@engraver), score: io.read(@score) }

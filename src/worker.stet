@@ -193,7 +193,7 @@ fn Worker.notice(edit self, reading: saves.Reading) {
     :saved(save) => @adopt(save).map(mistake => ScoreProblem.mistake(mistake))
     :unreadable(e) => {
       warn("waiting for {e}")
-      if @watcher.engraver_stamp() is none { :no_engraver(e) } else { :unreadable(e) }
+      if @watcher.lacks_only_engraver() { :no_engraver(e) } else { :unreadable(e) }
     }
   }
 

@@ -64,10 +64,13 @@ pub fn compare(folder: Path, number: SetNumber?) -> Comparison {
   claim if succeeds {
     any record.load(_) returned on_stands {
       any editions.load(_, loaded) returned edition {
-        loaded == result.set and (number is none or number == loaded) and every part: Text {
-          result.differences.any(listed => listed.0 == part)
-            == (on_stands.parts.get(part)?.fingerprint != edition.parts.get(part))
-        }
+        result.differences == on_stands.differences(edition)
+          and loaded == result.set
+          and (number is none or number == loaded)
+          and every part: Text {
+            result.differences.any(listed => listed.0 == part)
+              == (on_stands.parts.get(part)?.fingerprint != edition.parts.get(part))
+          }
       }
     }
   }

@@ -1,10 +1,11 @@
 # Notes
 
 ## Open questions
-- Does "removes no set", while the record of the stands is unreadable, cover a set that failed to
-  publish? Today that one is still taken back, since rule 10 needs it and `issue` refuses such a set.
-- Should `reprint` warn if `current` has been pointed back at an older set by hand, or the rebuilder
-  is suspended? Neither is among the ticket's reasons, so today it doesn't.
+- Should `--once` take pages that another engraver made? Its ticket goes by the music alone, but rule
+  2 forbids that, so today it engraves them again. The same goes for a set from before `--once` was
+  added, whose engraver isn't known, so the first `--once` in such a folder engraves everything.
+- Should `--once` give up on a score that never stops being saved? It has to follow saves, and the
+  ticket gives no time limit, so today it ends only after they stop.
 
 ## Rules that must always hold
 1. A published set appears all at once, and has every part of one revision of the score.
@@ -25,17 +26,29 @@
 13. An `issue` takes effect whole or not at all, and once reported it survives a power cut. Two at
     once take effect one after the other. One that's refused changes nothing, and nor does `reprint`.
 14. Neither `issue` nor `reprint` stops a rebuilder, or keeps one from starting.
+15. If `--once` exits with 0, the set that it names is whole, and was made current.
+16. `--once` ends by itself, and never publishes more than one set.
 
 ## Other rules
 - A save counts once the score has been still for 200 ms, so a burst of saves counts as its last.
   From when a change is noticed until then, nothing is started or published.
 - The score is also read every 2 s, in case the disk's times missed a change. A change that's found
   that way counts once two reads, 200 ms apart, agree.
-- A save that comes while a set is being written doesn't stop that set. Its own set follows.
-- A score that's missing, unreadable or has a mistake is reported once, and waited for. At the start,
-  the score and the engraver both have to exist.
-- A save with a mistake cancels nothing, so the last good one is still finished and published.
-- A restart engraves everything, since an engraver's fonts and helpers may have changed unseen.
+- A save that comes while a set is being written doesn't stop that set. Its own set follows, or
+  with `--once` there's a warning that it came too late, and the exit code is still 0.
+- Without `--once`, a score that's missing, unreadable or has a mistake is reported once, and waited
+  for. It cancels nothing, so the last good save is still finished and published.
+- At the start, the score and the engraver both have to exist.
+- Without `--once`, a restart engraves everything, since an engraver's fonts and helpers may have
+  changed unseen.
+- `--once` stops at its first problem, even if other parts are being engraved, an earlier save was
+  good or a newer one is settling. Its finished parts are dropped. Its messages leave out the
+  promises to wait or to try again, and its last line gives the reason.
+- `--once` engraves a part whose file in the current set is missing, empty or unreadable, and every
+  part if that set's score.txt was lost or changed. Pages that were edited by hand are taken as they
+  are. A part whose edit is undone while it runs is taken from the set, and isn't counted as engraved.
+- `--once` may have made its set current though it doesn't exit with 0: after a signal, if the very
+  last sync fails, or if the set loses a file before the exit.
 - A heading in a line of music is known by its form alone, so ` [shared tuba]` is a mistake even if
   there's no tuba. ` [part Oboe]` is music, since that isn't a good name.
 - Comments, blank lines, line endings and spaces at the end of a line don't reach the engraver. A
@@ -44,7 +57,8 @@
 - A failed part is retried after 1 s, then 2 s and so on, up to 30 s. If it runs out of attempts,
   nothing is published until a save mends it. The other parts are still engraved, and kept.
 - Every part also depends on the engraver's own file, so changing that engraves them all again. That's
-  why `--engraver` needs a path. After changing its fonts or helpers, touch that file or restart.
+  why `--engraver` needs a path. After changing its fonts or helpers, touch that file, or restart
+  without `--once`.
 - An engraver that's canceled or too slow gets SIGTERM, and SIGKILL 2 s later. It counts toward
   `--jobs` until it has gone.
 - Time limits aren't enforced while the rebuilder is suspended, or nobody reads its messages from a
@@ -53,6 +67,7 @@
   the pages may be unfinished. That process is killed.
 - If a set can't be published, as on a full disk, it's tried again every 5 s. A try that fails takes
   its set back out of sets/. If a shutdown or a crash prevents that, the next try does it first.
+  It's taken back even while the record of the stands is unreadable.
 - The last set is checked every second, and before each new one. A file that's changed, and not
   missing, isn't noticed. Until its first set, a rebuilder watches only `current` and its folder.
 - Pointing `current` back at an older set by hand isn't a loss, unless that set's folder then goes.
@@ -69,6 +84,7 @@
 - A NUMBER that isn't a whole number from 1 up is a wrong command line.
 - A set whose score.txt has a mistake in it is refused, like one that has lost a file.
 - `reprint` with a NUMBER never warns. Without one, it's refused if there's no `current`.
+- `reprint` doesn't warn that `current` was pointed back by hand, or that the rebuilder is suspended.
 - A warning gives every reason that applies, except that "parts are still being engraved" is given
   only if there's no other. That one also covers a save that's settling, and a set that's being
   written. An engraver that has gone missing is a reason too, since no save is read without it.

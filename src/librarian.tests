@@ -259,6 +259,7 @@ test "the help gives all three uses" {
       "rebuild-parts issue FOLDER NUMBER [PART...]",
       "rebuild-parts reprint FOLDER [NUMBER]",
       "--keep N",
+      "--once",
     ] {
       expect help.stdout.contains(text)
     }

@@ -24,6 +24,7 @@ data Arguments {
   attempts: plan.Count = 3,  // how many times to try a part after each save
   timeout: Timeout = 2m,     // the time limit for each run
   keep: plan.Count = 10,     // how many sets to keep, counting the current one
+  once: Bool,                // publish one set and exit
 }
 
 Arguments is cli.Cli {
@@ -39,14 +40,18 @@ Arguments is cli.Cli {
 type Timeout = Duration where it > 0s, "must be more than 0s"
 
 fn serve(options: worker.Options) -> u8 {
-  worker.run(options) catch e {
+  outcome = worker.run(options) catch e {
     return match e {
       shelf.Refusal(refusal) =>
         io.report(1, "rebuild-parts: can't use {options.out.display()}: {refusal.message}")
       io.Error(cause) => io.report(1, "rebuild-parts: {cause}")
+      worker.Unfinished(unfinished) =>
+        io.report(1, "rebuild-parts: {system.unquoted_line(unfinished.reason)}")
     }
   }
 
+  summary = outcome else return 1  // A signal canceled it, and will end the program.
+  Console.print("published set {summary.set}, engraved {summary.engraved} of {summary.parts}")
   0
 }
 
@@ -138,6 +143,7 @@ fn watch(score: Path, arguments: Arguments) -> u8 {
     engraver: engravers.Options { program: engraver.setting(), time_limit: arguments.timeout },
     policy: plan.Policy { max_running: arguments.jobs, max_attempts: arguments.attempts },
     kept_sets: arguments.keep,
+    is_once: arguments.once,
   }
 
   // A signal cancels the worker, which then needs long enough to stop its engravers.

@@ -40,6 +40,8 @@ fn Progress.reasons(self) -> List<Text> {
   reasons
 }
 
+pub fn Progress.explanation(self) -> Text { @reasons().join("; ") }
+
 // The rebuilder's side. `shown` is what the file says, or none if that has to be written again.
 pub type Board { file: io.File? = none, shown: Progress? = none }
 
@@ -48,7 +50,7 @@ pub fn Board.new() -> Board { Board {} }
 // Returns false if the file was emptied instead, which needs no room on the disk. Writing in place
 // seldom does either, and a full disk is just when there's something to say.
 fn overwrite(file: io.File, progress: Progress) -> Bool {
-  line = "{progress.reasons().join("; ")}\n"
+  line = "{progress.explanation()}\n"
   {
     file.write_at(0, line)
     file.resize(line.size)

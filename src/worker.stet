@@ -18,7 +18,15 @@ pub data Options {
   engraver: engravers.Options,
   policy: plan.Policy,
   kept_sets: plan.Count,
+  is_once: Bool,
 }
+
+// A published set's number, how many of its parts were engraved by this worker, and how many it
+// has.
+pub data Summary { set: Int, engraved: Int, parts: Int }
+
+// Why `--once` has no set to report.
+pub data Unfinished { reason: Text }
 
 // How long to wait after a set couldn't be published, as on a full disk.
 const publish_retry_delay = 5s
@@ -35,6 +43,7 @@ type Worker {
   engravers: Engravers,
   shelf: Shelf,
   kept_sets: plan.Count,
+  is_once: Bool,
   // The save that the plan is for.
   save: Save? = none,
   // The earliest time to publish its set, or none once that has been done.
@@ -45,6 +54,7 @@ type Worker {
   score_problem: ScoreProblem? = none,
   // Why the last try to publish this save's set failed.
   publish_failure: io.Error? = none,
+  last_published: Summary? = none,
 }
   claim if @save is some(save) {
     is_revision_of(@plan.revision, save)
@@ -52,8 +62,9 @@ type Worker {
     @plan.revision.parts.is_empty()
   }
 
-// Rebuilds the parts at each save, until the task is canceled.
-pub fn run(options: Options) {
+// Rebuilds the parts at each save, until the task is canceled, and then returns none. With
+// `is_once`, it ends at its first set, which it returns, or else at its first problem.
+pub fn run(options: Options) -> Summary? {
   // However it ends, short of a panic, it waits for the engravers to go.
   claim after Engravers.start(_, _, _, _) returned _ { Engravers.stop_all called }
 
@@ -97,15 +108,28 @@ pub fn run(options: Options) {
     engravers: Engravers.new(options.engraver),
     shelf: Shelf.open(options.out),
     kept_sets: options.kept_sets,
+    is_once: options.is_once,
     check_for_loss_at: Clock.monotonic(),
     board: Board.new(),
   }
 
-  while not tasks.is_canceled() and not worker.shelf.is_lost() { worker.take_turn() }
+  while not tasks.is_canceled() and not worker.shelf.is_lost() and not worker.is_done() {
+    worker.take_turn()
+  }
 
   worker.engravers.stop_all()
   if worker.shelf.is_lost() { fail shelf.Refusal.taken_away }
   as_cleanup(() => worker.shelf.clear_work() catch e { Log.line("can't remove {e}") })
+  if tasks.is_canceled() { return none }
+  worker.last_published else fail Unfinished { reason: worker.progress().explanation() }
+}
+
+fn Worker.is_done(self) -> Bool {
+  @is_once
+    and (@last_published is not none
+      or @score_problem is not none
+      or @publish_failure is not none
+      or not @plan.given_up_parts().is_empty())
 }
 
 spec fn has_found_files_settled() -> Bool {
@@ -134,6 +158,7 @@ fn Worker.take_turn(edit self) {
   if @watcher.poll() is some(reading) { @notice(reading) }
   if Clock.monotonic() >= @check_for_loss_at { @check_for_loss() }
   @board.show(@shelf.top, @progress())
+  if @is_done() { return }
 
   // While a save is settling, anything that was started or published might be obsolete already.
   if not @watcher.is_settling {
@@ -141,6 +166,7 @@ fn Worker.take_turn(edit self) {
     @publish_if_ready()
   }
 
+  if @is_done() { return }
   for (id, ending) in @engravers.wait(saves.poll_interval) {
     part = copy (@plan.run(id) else panic("every engraver is in the plan")).part
     pages = @engravers.collect(id, part, ending, @shelf) catch failure {
@@ -164,6 +190,11 @@ fn Worker.progress(self) -> Progress {
 // A shutdown makes every wait and most file calls fail, which isn't worth reporting.
 fn warn(message: LogLine) {
   if not tasks.is_canceled() { Log.line(message) }
+}
+
+// What a message says will happen next, unless the worker is about to exit instead.
+fn Worker.promise(self, sequel: LogLine) -> LogLine {
+  if @is_once { "" } else { sequel }
 }
 
 // The revision has the save's text and its parts, no more, each with the sections meant for it.
@@ -192,7 +223,7 @@ fn Worker.notice(edit self, reading: saves.Reading) {
   @score_problem = match reading {
     :saved(save) => @adopt(save).map(mistake => ScoreProblem.mistake(mistake))
     :unreadable(e) => {
-      warn("waiting for {e}")
+      if not @is_once { warn("waiting for {e}") }
       if @watcher.lacks_only_engraver() { :no_engraver(e) } else { :unreadable(e) }
     }
   }
@@ -269,7 +300,7 @@ fn Worker.end_run(edit self, id: RunId, part: Str, take outcome: Outcome) {
     :engraved => Log.line("{name}: {news}")
     :discarded => Log.line("{name}: canceled by a newer save")
     :retrying(delay) => warn("{name}: {news}; trying again in {delay}")
-    :given_up => warn("{name}: {news}; giving up until the next save")
+    :given_up => warn("{name}: {news}; giving up{@promise(" until the next save")}")
   }
 
   if verdict is not :discarded {
@@ -327,10 +358,11 @@ fn Worker.publish_if_ready(edit self) {
   number = @shelf.publish(set) catch e {
     @publish_at = Clock.monotonic() + publish_retry_delay
     @publish_failure = e
-    return warn("can't publish: {e}; trying again in {publish_retry_delay}")
+    return warn("can't publish: {e}{@promise("; trying again in {publish_retry_delay}")}")
   }
 
   Log.line("published set {number}")
+  @last_published = Summary { set: number, engraved: set.parts.size, parts: set.parts.size }
   @publish_at = none
   @publish_failure = none
   @shelf.remove_old_sets(number, @kept_sets) catch e {

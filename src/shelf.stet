@@ -3,6 +3,7 @@
 import file_changes
 import file_details
 import io
+import ./origins
 import ./plan { CompleteSet, Count }
 import ./record
 import ./stands { SetNumber }
@@ -212,6 +213,7 @@ fn Shelf.add_set(edit self, set: CompleteSet) -> Int {
   claim never uses files except [
     files.read,
     Shelf.write_set,
+    origins.save,
     file_details.make_symlink_below,
     io.Folder.make_folders,
     io.Folder.rename,
@@ -229,6 +231,7 @@ fn Shelf.add_set(edit self, set: CompleteSet) -> Int {
   number = max(taken.max() else 0, @last_number) + 1
   draft = @work_name("draft")
   @write_set(draft, set)
+  origins.save(@top, number, set)
 
   // Each rename is durable, so until the last one, even after a crash, .next marks the set as
   // unpublished.
@@ -319,6 +322,7 @@ pub fn Shelf.remove_old_sets(self, current: Int, keep: Count) {
   // If an issue was killed before its last sync, a power cut could bring the old record back.
   if not unwanted.is_empty() { @top.sync() }
   for number in unwanted { @remove_set(number) }
+  origins.keep_only(@top, @set_numbers())
 }
 
 // Moves the set out of view first, so that a crash can't leave half of it in sets/.

@@ -5,9 +5,9 @@ import ./stands { Issued, Stands }
 with Fs, Disk, FileInfo, FileControl = FakeDisk.new()
 
 // Publishes a set with a part for each word of the score. Every file's text is the whole score.
-fn Shelf.publish_score(edit self, score: Str) -> Int {
+fn Shelf.publish_score(edit self, score: Str, engraver: Str = "") -> Int {
   var parts = Map<Text, Source>(), work = Plan.new(Policy { max_running: 1, max_attempts: 1 })
-  for name in score.words() { parts[name] = Source { engraver: "", material: [] } }
+  for name in score.words() { parts[name] = Source { engraver, material: [] } }
   _ = work.revise(Revision { score: score.bytes, parts })
   now = Clock.monotonic()
   while work.start_next(now) is some((id, _)) { _ = work.finish(id, copy score.bytes, now) }
@@ -53,7 +53,7 @@ test "a folder in the place of the link is left alone" {
   expect io.exists("out/current/notes") and not io.exists("out/sets")
 }
 
-const max_changes = 50  // The tests below check that publishing makes fewer changes to the disk.
+const max_changes = 56  // The tests below check that publishing makes fewer changes to the disk.
 
 test "whenever the power fails, the current set is the old one or the new one" {
   changes = each(0..=max_changes)
@@ -165,6 +165,30 @@ test "only the newest sets are kept" {
   expect io.list_names("out/sets") == ["11"] and score_in("out/current") == "horn"
 }
 
+fn engraver_of_horn(number: Int) -> Text? {
+  origins.engravers_of(io.Folder.open_to_read("out"), number, "horn")?.get("horn")
+}
+
+test "a set's engraver is known for as long as the set is kept" {
+  var shelf = Shelf.open("out")
+  for version in 1..=3 {
+    shelf.remove_old_sets(shelf.publish_score("horn", "v{version}"), 2)
+  }
+
+  expect io.list_names("out/.origins") == ["2", "3"]
+  expect engraver_of_horn(2) == "v2" and engraver_of_horn(3) == "v3"
+  expect origins.engravers_of(shelf.top, 3, "another score") is none
+}
+
+test "whenever the power fails, a set doesn't get the origin of a deleted one with its number" {
+  _ = Shelf.open("out").publish_score("horn", "v1")
+  for name in ["current", "sets"] { io.remove_tree("out/{name}") }
+  Disk.power_loss_after = each(0..=max_changes)
+  _ = Shelf.open("out").publish_score("horn", "v2") catch _ {}
+  Disk.restart(each(0..8))
+  if io.exists("out/sets/1") { expect engraver_of_horn(1) == "v2" }
+}
+
 // What goes wrong with one try, and after how many changes to the disk.
 type Trouble =
   | no_trouble
@@ -251,8 +275,8 @@ test "a set that can't be taken back at first doesn't return half removed" {
 }
 
 // Of the changes that a try makes, these move its set into sets/ and switch the link.
-const first_move = 17
-const changes_per_try = 25
+const first_move = 23
+const changes_per_try = 31
 
 test "a set is moved into sets/ where the next test expects" {
   var shelf = Shelf.open("out")
@@ -267,7 +291,7 @@ test "in one rebuilder, a publish fails, so does taking it back, and then the po
   set_time_limit(300s)
   check_sets_kept_after([
     Try { trouble: :two_errors(each(0..12)), changes: each(first_move..changes_per_try) },
-    Try { trouble: :power_cut(each<u8>(0, 255)), changes: each(0..40), is_after_restart: false },
+    Try { trouble: :power_cut(each<u8>(0, 255)), changes: each(0..46), is_after_restart: false },
   ])
 }
 

@@ -1,0 +1,37 @@
+// What each set was made from, so that `--once` can tell whether its pages are still good.
+import codec
+import io
+import json { Json }
+import sha256
+import ./plan { CompleteSet }
+
+// It has a file for each set. They're kept apart from the sets, which are printed and copied whole.
+const folder = ".origins"
+
+// The SHA-256 of a set's score, and the stamp of the engraver that made each part.
+data Origin { score: Text, engravers: Map<Text, Text> }
+Origin is Json { is_saved = true }
+
+fn digest(score: [u8]) -> Text { codec.hex(sha256.sha256(score)) }
+
+// This is durable, and has to come before the set appears. A deleted set's number may be used
+// again, and the new set must never be found with the old one's origin.
+pub fn save(top: io.Folder, number: Int, set: CompleteSet) {
+  engravers = Map.of_pairs(set.parts.map((part, engraving) => (part, engraving.source.engraver)))
+  top.make_folders(folder)
+  top.save("{folder}/{number}", json.encode(Origin { score: digest(set.score), engravers }))
+}
+
+// Returns each part's engraver, or none unless the set is known to have been made from this score.
+pub fn engravers_of(top: io.Folder, number: Int, score: [u8]) -> Map<Text, Text>? {
+  origin = json.decode_saved<Origin>(top.read("{folder}/{number}")) catch _ { return none }
+  if origin.score == digest(score) { origin.engravers } else { none }
+}
+
+pub fn keep_only(top: io.Folder, numbers: [Int]) {
+  wanted = Set.of(numbers.map(number => "{number}"))
+  names = top.list_names(folder) catch io.Error { reason: :missing, .. } { return }
+  for name in names {
+    if not wanted.has(name) { top.remove("{folder}/{name}", durable: false) }
+  }
+}

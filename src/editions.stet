@@ -1,5 +1,7 @@
 // Reads a published set, while a rebuilder may be publishing and removing others.
 import io
+import ./origins
+import ./plan { Engraving, Source }
 import ./score { Score }
 import ./shelf
 import ./stands { Edition, SetNumber }
@@ -76,4 +78,23 @@ pub fn load_current(top: io.Folder) -> Edition {
       fail e
     }
   }
+}
+
+// Returns the current set's pages, with what each was made from. A part is left out if it has no
+// pages that can be read, or its origin isn't known, since it can always be engraved again.
+pub fn current_engravings(top: io.Folder) -> List<(Text, Engraving)> {
+  number = (shelf.set_linked_by(top, "current") catch _ { none }) else return []
+  saved = top.read("sets/{number}/score.txt") catch _ { return [] }
+  engravers = origins.engravers_of(top, number, saved) else return []
+  parsed = score.parse(saved) catch _ { return [] }
+
+  var engravings = List<(Text, Engraving)>()
+  for part, engraver in engravers {
+    pages = top.read("sets/{number}/{part}.pdf") catch _ { continue }
+    if pages.is_empty() { continue }
+    source = Source { engraver, material: parsed.material_for(part) }
+    engravings.push((part, Engraving { source, pages, is_inherited: true }))
+  }
+
+  engravings
 }

@@ -24,7 +24,7 @@ data Arguments {
   attempts: plan.Count = 3,  // how many times to try a part after each save
   timeout: Timeout = 2m,     // the time limit for each run
   keep: plan.Count = 10,     // how many sets to keep, counting the current one
-  once: Bool,                // publish one set and exit
+  once: Bool,                // engrave what differs from the current set, publish one set and exit
 }
 
 Arguments is cli.Cli {

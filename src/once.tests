@@ -2,7 +2,7 @@
 import file_details
 import io
 import unix
-import server/scenarios { CommandResult, HostProcess, run_command, wait, write_file }
+import server/scenarios { CommandResult, HostProcess, run_command, start_command, wait, write_file }
 import ./main
 import ./studio {
   Journal, Studio, current_score, engravers_running, save, start_rebuilder, with_studio,
@@ -18,6 +18,11 @@ fn check_published(process: HostProcess, summary: Str) {
 }
 
 fn check_once(summary: Str) { check_published(start_rebuilder("--once"), summary) }
+
+fn check_prints(command: Str, output: Str) {
+  ended = run_command(command)
+  expect ended.exit_code == 0 and ended.stdout == output
+}
 
 fn check_failed(process: HostProcess, reason: Str) {
   expect process.wait_for_exit(4s) == 1 and process.stdout() == ""
@@ -122,5 +127,141 @@ test "it's refused as watching is, even beside another --once" {
       exit_code: 1,
       stderr: "rebuild-parts: can't use out: another rebuilder is using it\n",
     }
+  })
+}
+
+const monday =
+  "[shared]\ntempo Allegro\n[shared violin viola]\ncon sordino\n[part violin]\ng a b c\n"
+    + "[part viola]\nc d e f\n[part horn]\nf f g g\n[part flute]\na b\n[part tuba]\nc c\n[end]\n"
+
+const tuesday = "[shared]\ntempo Allegro\n[shared violin viola]\nsenza sordino\n[part violin]\n"
+  + "g a b c\n[part viola]\nc d e f\n[part horn]\n# check the range\nf f g g\n[part flute]\na b\n"
+  + "[part harp]\ne g b\n[end]\n"
+
+test "the ticket's eight cases" {
+  with_studio(main.main, "flute:broken", () => {
+    write_file("monday.txt", monday)
+    write_file("tuesday.txt", tuesday)
+    write_file("mistake.txt", tuesday.replace("violin viola]", "violin oboe]"))
+    write_file("tidied.txt", "# tidied\r\n" + tuesday.replace("\n", " \r\n"))
+    write_file(
+      "faster.txt",
+      tuesday.replace("Allegro", "Presto").replace("[part flute]\na b\n", ""),
+    )
+    options = "--engraver ./engrave --out parts --once"
+
+    check_prints("monday.txt {options}", "published set 1, engraved 5 of 5\n")
+    check_prints("issue parts 1", "issued 5 parts from set 1\n")
+    check_prints("tuesday.txt {options}", "published set 2, engraved 3 of 5\n")
+    check_failed(
+      start_command("mistake.txt {options}"),
+      "the score has a mistake: line 3: there's no part called oboe",
+    )
+    check_prints("tidied.txt {options} --keep 1", "published set 3, engraved 0 of 5\n")
+    check_prints(
+      "reprint parts",
+      "set 3\nnew harp\nwithdraw tuba, issued from set 1\n"
+        + "changed viola, issued from set 1\nchanged violin, issued from set 1\n",
+    )
+    check_prints("faster.txt {options} --jobs 1", "published set 4, engraved 4 of 4\n")
+    expect io.list_names("parts/sets") == ["1", "3", "4"]
+    check_failed(start_rebuilder("--once --attempts 2"), "parts were given up: flute")
+  })
+}
+
+// Set 1 is current, and has a horn and an oboe.
+fn with_first_set(scene: fn()) {
+  with_studio(main.main, "horn:a oboe:a", () => {
+    check_once("set 1, engraved 2 of 2")
+    _ = Studio.take_starts()
+    scene()
+  })
+}
+
+test "it takes pages from a watching rebuilder's set, but that takes none from it" {
+  with_first_set(() => {
+    rebuilder = start_rebuilder("")
+    wait(2s)
+    rebuilder.signal(:term)
+    _ = rebuilder.wait_for_exit(1s)
+    expect Studio.take_starts() == "horn oboe" and rebuilder.stdout() == ""
+
+    save("horn:a oboe:b tuba:a")
+    check_once("set 3, engraved 2 of 3")
+    expect current_score() == "horn:a oboe:b tuba:a" and Studio.take_starts() == "oboe tuba"
+
+    check_once("set 4, engraved 0 of 3")
+    expect current_score() == "horn:a oboe:b tuba:a" and Studio.take_starts() == ""
+  })
+}
+
+test "a save can undo an edit, or change a part that had been taken from the set" {
+  with_first_set(() => {
+    save("horn:{each("b", "sly")} oboe:a tuba:slow")
+    process = start_rebuilder("--once")
+    wait(2s)
+    save("horn:a oboe:b")
+    check_published(process, "set 2, engraved 1 of 2")
+    expect current_score() == "horn:a oboe:b" and Studio.take_starts() == "horn oboe tuba"
+  })
+}
+
+test "pages aren't taken from another engraver, or another version of it" {
+  with_first_set(() => {
+    write_file("engrave", "version 2")
+    check_once("set 2, engraved 2 of 2")
+
+    write_file("other", "version 2")
+    other = "score.txt --engraver ./other --out out --once"
+    check_prints(other, "published set 3, engraved 2 of 2\n")
+    check_once("set 4, engraved 2 of 2")
+  })
+}
+
+test "an engraver that changes meanwhile does the parts that had been taken too" {
+  with_first_set(() => {
+    save("horn:a oboe:b")
+    process = start_rebuilder("--once")
+    wait(500ms)
+    write_file("engrave", "version 2")
+    check_published(process, "set 2, engraved 2 of 2")
+    expect Studio.take_starts() == "horn oboe oboe"
+  })
+}
+
+test "whatever the current set has lost is engraved, and so is a set with no origin" {
+  (file, engraved) = each(
+    ("sets/1/oboe.pdf", "oboe"),
+    ("sets/1/score.txt", "horn oboe"),
+    (".origins/1", "horn oboe"),
+    ("current", "horn oboe"),
+  )
+  with_first_set(() => {
+    out = io.Folder.open_to_edit("out")
+    out.remove(file)
+    if each(false, true) { out.save(file, "") }
+    check_once("set 2, engraved {engraved.words().count()} of 2")
+    expect current_score() == "horn:a oboe:a" and Studio.take_starts() == engraved
+  })
+}
+
+test "an edit to the set's own copy of the score doesn't pass for engraved" {
+  with_first_set(() => {
+    save("horn:b oboe:a")
+    io.copy_file("score.txt", "out/sets/1/score.txt")
+    check_once("set 2, engraved 2 of 2")
+    expect current_score() == "horn:b oboe:a"
+  })
+}
+
+test "it goes by the set that's current, even if that's an older one" {
+  with_first_set(() => {
+    save("horn:b oboe:b")
+    check_once("set 2, engraved 2 of 2")
+    io.remove("out/current")
+    file_details.make_symlink("sets/1", "out/current")
+    save("horn:a oboe:c")
+    check_published(start_rebuilder("--once --keep 1"), "set 3, engraved 1 of 2")
+    expect current_score() == "horn:a oboe:c" and io.list_names("out/sets") == ["3"]
   })
 }

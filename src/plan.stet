@@ -14,8 +14,9 @@ pub data Revision { score: List<u8>, parts: Map<Text, Source> }
 pub type RunId = distinct Int
 pub data Run { part: Text, source: Source, is_canceled: Bool = false }
 
-// The pages that a run made, with the source that it was given.
-pub data Engraving { source: Source, pages: List<u8> }
+// The pages that a run made, with the source that it was given. They're `is_inherited` if they were
+// taken from a set that an earlier rebuilder published.
+pub data Engraving { source: Source, pages: List<u8>, is_inherited: Bool = false }
 
 pub type Count = Int where it >= 1
 pub data Policy { max_running: Count, max_attempts: Count }
@@ -106,6 +107,13 @@ fn Plan.is_due(self, part: Text, now: MonotonicTime) -> Bool {
   }
 
   not @engravings.has(part) and not @runs.any((_, run) => run.part == part and not run.is_canceled)
+}
+
+// Takes pages from an earlier set in place of a run, if they were made from the part's own source.
+pub fn Plan.inherit(edit self, part: Text, take earlier: Engraving, now: MonotonicTime) {
+  if @revision.parts.get(part) == earlier.source and @is_due(part, now) {
+    @engravings[part] = earlier
+  }
 }
 
 // Returns the run to start for the first part that needs one, if there's room.

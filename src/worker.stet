@@ -4,6 +4,7 @@ import file_details
 import io
 import system
 import tasks
+import ./editions
 import ./engravers { Engravers }
 import ./plan { Plan, Revision, RunId, Source }
 import ./record
@@ -228,6 +229,8 @@ fn Worker.notice(edit self, reading: saves.Reading) {
     }
   }
 
+  if @is_once and @score_problem is none { @inherit_current_set() }
+
   // If that score was no use, work goes on with the last good one. A new engraver still has to
   // start it over, or the set would mix the work of two.
   engraver = @watcher.engraver_stamp() else return
@@ -276,6 +279,13 @@ fn Worker.adopt(edit self, save: Save) -> score.Mistake? {
 
   @save = save
   none
+}
+
+// This follows every save, since one may undo an edit.
+fn Worker.inherit_current_set(edit self) {
+  for (part, earlier) in editions.current_engravings(@shelf.top) {
+    @plan.inherit(part, earlier, Clock.monotonic())
+  }
 }
 
 fn Worker.start_runs(edit self) {
@@ -362,7 +372,8 @@ fn Worker.publish_if_ready(edit self) {
   }
 
   Log.line("published set {number}")
-  @last_published = Summary { set: number, engraved: set.parts.size, parts: set.parts.size }
+  engraved = set.parts.count((_, engraving) => not engraving.is_inherited)
+  @last_published = Summary { set: number, engraved, parts: set.parts.size }
   @publish_at = none
   @publish_failure = none
   @shelf.remove_old_sets(number, @kept_sets) catch e {

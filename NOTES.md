@@ -18,7 +18,8 @@
    editor doesn't stall for 200 ms. One that overwrites the old text in place and stalls isn't
    covered. There's to be no checksum, and no waiting for the editor to close the score.
 8. No heading is silently taken for music.
-9. If the current set goes missing, I'm told, and it's replaced by a whole set of one revision.
+9. If the current set goes missing, I'm told, and it's replaced by a whole set of one revision,
+   unless that would be a second set from `--once`.
 10. A set in sets/ is whole or gone, unless somebody deletes from it, and only sets that were current
     count toward `--keep`.
 11. A part that `reprint` doesn't list has the same music on its stand as in that set.

@@ -1,6 +1,7 @@
 // These tests run the real main with --once, on a simulated machine.
 import file_details
 import io
+import sim
 import unix
 import server/scenarios { CommandResult, HostProcess, run_command, start_command, wait, write_file }
 import ./main
@@ -263,5 +264,78 @@ test "it goes by the set that's current, even if that's an older one" {
     save("horn:a oboe:c")
     check_published(start_rebuilder("--once --keep 1"), "set 3, engraved 1 of 2")
     expect current_score() == "horn:a oboe:c" and io.list_names("out/sets") == ["3"]
+  })
+}
+
+const max_file_operations = 300  // `interrupt_at` checks that a whole run takes fewer.
+
+// Runs it on a score with a new tuba, and pauses it before one of its file operations. Returns none
+// if it ended before that.
+fn interrupt_at(operation: Int, action: concurrent fn(HostProcess)) -> HostProcess? {
+  save("horn:a oboe:a tuba:instant")
+  process = start_rebuilder("--once --keep 1")
+  (_, interruption) = sim.pause_at_file_operation(
+    operation,
+    5s,
+    () => process.wait_for_exit(5s),
+    _ => action(process),
+  )
+  if operation == 1 { expect interruption is not none }
+  if operation == max_file_operations { expect interruption is none }
+  expect process.wait_for_exit(5s) is not none and not io.exists("out/sets/3")
+  if interruption is none { none } else { process }
+}
+
+test "whenever a save comes, it's in the one set or is reported as too late" {
+  set_time_limit(120s)
+  operation = each(1..=max_file_operations)
+  with_first_set(() => {
+    process = interrupt_at(operation, running => {
+      // Once it has published and tidied up, a save is as good as after its exit.
+      if not running.stderr().contains("published") or io.exists("out/work") {
+        save("horn:b oboe:a")
+      }
+    }) else return
+
+    expect process.exit_code() == 0
+    is_behind = io.read("score.txt") != io.read("out/current/score.txt")
+    expect process.stderr().contains("changed too late for set 2") == is_behind
+    expect current_score() is not none
+  })
+}
+
+test "whenever the old set is deleted, the new one is whole" {
+  set_time_limit(120s)
+  operation = each(1..=max_file_operations)
+  with_first_set(() => {
+    _ = run_command("issue out 1")  // This keeps its number from being used again.
+    process = interrupt_at(operation, _ => io.remove_tree("out/sets/1")) else return
+    expect process.stdout()
+      == "published set 2, engraved {Studio.take_starts().words().count()} of 3\n"
+    expect process.exit_code() == 0 and current_score() == "horn:a oboe:a tuba:instant"
+  })
+}
+
+test "whenever a signal comes, it reports success only for a set that's current" {
+  set_time_limit(120s)
+  operation = each(1..=max_file_operations)
+  with_first_set(() => {
+    process = interrupt_at(operation, running => running.signal(:term)) else return
+    expect process.exit_code() == 143
+    expect current_score() == "horn:a oboe:a tuba:instant"
+      or (current_score() == "horn:a oboe:a" and process.stdout() == "")
+  })
+}
+
+test "a set that loses a part while the last engraver is stopped isn't reported as whole" {
+  with_first_set(() => {
+    save("horn:stuck oboe:a")
+    process = start_rebuilder("--once")
+    wait(1s)
+    save("horn:a oboe:a")
+    wait(1s)
+    io.remove("out/sets/2/oboe.pdf")
+    check_failed(process, "out/sets/2/oboe.pdf has gone missing")
+    expect io.list_names("out/sets") == ["1", "2"]
   })
 }

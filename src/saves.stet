@@ -108,3 +108,8 @@ pub fn Watcher.poll(edit self) -> Reading? {
   @read_at = Clock.monotonic() + reread_interval
   if is_new { reading } else { none }
 }
+
+// Returns true unless the files still hold what was last read. It doesn't wait for them to settle.
+pub fn Watcher.is_behind(self) -> Bool {
+  (@last_reading != Reading.saved(@read_files())) catch _ { true }
+}

@@ -121,8 +121,21 @@ pub fn run(options: Options) -> Summary? {
   worker.engravers.stop_all()
   if worker.shelf.is_lost() { fail shelf.Refusal.taken_away }
   as_cleanup(() => worker.shelf.clear_work() catch e { Log.line("can't remove {e}") })
-  if tasks.is_canceled() { return none }
-  worker.last_published else fail Unfinished { reason: worker.progress().explanation() }
+  if tasks.is_canceled() { none } else { worker.conclude() }
+}
+
+// No second set will follow, so a late save or a loss has to be reported.
+fn Worker.conclude(edit self) -> Summary {
+  summary = @last_published else fail Unfinished { reason: @progress().explanation() }
+  if @watcher.is_behind() {
+    warn("the score or the engraver changed too late for set {summary.set}, so run this again")
+  }
+
+  if @shelf.notice_loss() is some(missing) {
+    fail Unfinished { reason: "{missing} has gone missing" }
+  }
+
+  summary
 }
 
 fn Worker.is_done(self) -> Bool {

@@ -339,3 +339,54 @@ test "a set that loses a part while the last engraver is stopped isn't reported 
     expect io.list_names("out/sets") == ["1", "2"]
   })
 }
+
+test "whatever fails, it ends with one new set at most, and a set that it reports is current" {
+  set_time_limit(120s)
+  with_first_set(() => {
+    save("horn:b oboe:a")
+    process = start_rebuilder("--once")
+    simulate(() => wait(2s))
+    expect process.wait_for_exit(10m) is not none and not io.exists("out/sets/3")
+    if process.exit_code() == 0 {
+      expect process.stdout().starts_with("published set 2, ")
+      expect current_score() == "horn:b oboe:a"
+    } else {
+      expect current_score() is some("horn:a oboe:a" | "horn:b oboe:a")
+      if process.exit_code() == 1 { expect process.stdout() == "" and process.stderr() != "" }
+    }
+
+    // Whichever set is current, the next run can take its pages.
+    save("horn:c oboe:a")
+    expect run_command(once).stdout.ends_with("engraved 1 of 2\n")
+    expect current_score() == "horn:c oboe:a"
+  })
+}
+
+data Draft { is_adagio: Bool, horn: Bool, oboe: Bool?, has_new_engraver: Bool }
+type Drafts = List<Draft> where it.size <= 5
+
+test "however the drafts differ, it engraves just what the one before didn't have" (
+  drafts: Drafts,
+) {
+  set_time_limit(120s)
+  with_studio(main.main, "horn:a", () => {
+    var earlier = List<Text>()
+    for index, draft in drafts {
+      if draft.has_new_engraver {
+        write_file("engrave", "version {index}")
+        earlier = []
+      }
+
+      tempo = "shared:{draft.is_adagio}"
+      var parts: List<Text> = ["horn:{draft.horn}"]
+      if draft.oboe is some(music) { parts.push("oboe:{music}") }
+      changed = parts.filter(part => not (earlier.has(tempo) and earlier.has(part)))
+      earlier = [tempo] + parts
+
+      save(earlier.join(" "))
+      check_once("set {index + 1}, engraved {changed.size} of {parts.size}")
+      expect current_score() == earlier.join(" ")
+      expect Studio.take_starts() == changed.map(part => part.cut(':').0).join(" ")
+    }
+  })
+}

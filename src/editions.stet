@@ -80,9 +80,26 @@ pub fn load_current(top: io.Folder) -> Edition {
   }
 }
 
+// The name that README.md gives, for the claim. The code spells it out for itself.
+fn pages_file(set: Int, part: Str) -> Text { "sets/{set}/{part}.pdf" }
+
 // Returns the current set's pages, with what each was made from. A part is left out if it has no
 // pages that can be read, or its origin isn't known, since it can always be engraved again.
 pub fn current_engravings(top: io.Folder) -> List<(Text, Engraving)> {
+  // Pages are never passed off as another part's, another score's or another engraver's.
+  claim every (part, engraving) in result {
+    engraving.is_inherited
+      and engraving.pages.size > 0
+      and any origins.engravers_of(_, set, text) returned found {
+        found?.get(part) == engraving.source.engraver
+          and score.parse(text) returns sections
+          and engraving.source.material == sections.sections_meant_for(part)
+          and any io.Folder.read(_, name, _) returned contents {
+            name == pages_file(set, part) and contents == engraving.pages
+          }
+      }
+  }
+
   number = (shelf.set_linked_by(top, "current") catch _ { none }) else return []
   saved = top.read("sets/{number}/score.txt") catch _ { return [] }
   engravers = origins.engravers_of(top, number, saved) else return []

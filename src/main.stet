@@ -40,6 +40,9 @@ Arguments is cli.Cli {
 type Timeout = Duration where it > 0s, "must be more than 0s"
 
 fn serve(options: worker.Options) -> u8 {
+  // It succeeds, or prints anything, only if the worker has a set to report.
+  claim if result == 0 { worker.run returned some(_) } else { Console.print never called }
+
   outcome = worker.run(options) catch e {
     return match e {
       shelf.Refusal(refusal) =>

@@ -17,6 +17,12 @@ fn digest(score: [u8]) -> Text { codec.hex(sha256.sha256(score)) }
 // This is durable, and has to come before the set appears. A deleted set's number may be used
 // again, and the new set must never be found with the old one's origin.
 pub fn save(top: io.Folder, number: Int, set: CompleteSet) {
+  // It can't touch a set, or the link to one.
+  claim never uses files except [io.Folder.make_folders, io.Folder.save]
+  claim before io.Folder.save(_, path, _, _, is_durable) {
+    path == "{folder}/{number}" and is_durable
+  }
+
   engravers = Map.of_pairs(set.parts.map((part, engraving) => (part, engraving.source.engraver)))
   top.make_folders(folder)
   top.save("{folder}/{number}", json.encode(Origin { score: digest(set.score), engravers }))

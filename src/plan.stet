@@ -111,6 +111,16 @@ fn Plan.is_due(self, part: Text, now: MonotonicTime) -> Bool {
 
 // Takes pages from an earlier set in place of a run, if they were made from the part's own source.
 pub fn Plan.inherit(edit self, part: Text, take earlier: Engraving, now: MonotonicTime) {
+  // A part that's waiting for a run takes the pages, and no other part changes.
+  claim every name: Text {
+    is_taken =
+      name == part and @revision.parts.get(part) == (old earlier).source and old @is_due(part, now)
+    @engravings.get(name) == if is_taken { some(old earlier) } else { (old @engravings).get(name) }
+  }
+
+  claim identical(@revision, old @revision) and identical(@runs, old @runs)
+  claim identical(@failures, old @failures)
+
   if @revision.parts.get(part) == earlier.source and @is_due(part, now) {
     @engravings[part] = earlier
   }

@@ -189,6 +189,9 @@ fn Shelf.add_set(edit self, set: CompleteSet) -> Int {
   claim before io.Folder.rename(_, _, _, _, _) { Shelf.write_set returned _ }
   claim before Shelf.write_set(_, _, written) { identical(written, set) }
 
+  // Nor until its origin has been recorded.
+  claim before io.Folder.rename(_, _, _, _, _) { origins.save returned _ }
+
   // The switch is one durable rename of a finished link, which leads to the folder that this set
   // was written in.
   claim before io.Folder.rename(_, link, to, is_durable, _) {

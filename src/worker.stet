@@ -22,8 +22,7 @@ pub data Options {
   is_once: Bool,
 }
 
-// A published set's number, how many of its parts were engraved by this worker, and how many it
-// has.
+// `engraved` counts the set's parts that weren't taken from an earlier set.
 pub data Summary { set: Int, engraved: Int, parts: Int }
 
 // Why `--once` has no set to report.
@@ -63,11 +62,28 @@ type Worker {
     @plan.revision.parts.is_empty()
   }
 
+spec fn was_published(summary: Summary) -> Bool {
+  any Shelf.publish(_, set) returned number {
+    number == summary.set and set.parts.size == summary.parts
+  }
+}
+
+spec fn Worker.has_tried_to_publish(self) -> Bool {
+  @last_published is not none or @publish_failure is not none
+}
+
 // Rebuilds the parts at each save, until the task is canceled, and then returns none. With
 // `is_once`, it ends at its first set, which it returns, or else at its first problem.
 pub fn run(options: Options) -> Summary? {
   // However it ends, short of a panic, it waits for the engravers to go.
   claim after Engravers.start(_, _, _, _) returned _ { Engravers.stop_all called }
+
+  // `--once` tries to publish once at most, and reports only the set that it published.
+  claim if options.is_once { Shelf.publish.calls.size <= 1 }
+  claim if succeeds and result is some(summary) { was_published(summary) }
+
+  // Without it, a restart engraves everything.
+  claim if not options.is_once { Plan.inherit never called }
 
   // The output folder's name may come to mean another folder, or none. So after it has been opened,
   // files are changed only through that open folder.
@@ -93,6 +109,7 @@ pub fn run(options: Options) -> Summary? {
   // The claims below are about these functions, so nothing may go around them.
   claim never uses Shelf.publish except [Worker.publish_if_ready]
   claim never uses Plan.revise except [Worker.adopt]
+  claim never uses Plan.inherit except [Worker.inherit_current_set]
   claim never uses Engravers.cancel except [Worker.adopt]
   claim never uses Plan.finish except [Worker.take_turn]
   claim never uses Engravers.start except [Worker.take_turn]
@@ -115,6 +132,13 @@ pub fn run(options: Options) -> Summary? {
   }
 
   while not tasks.is_canceled() and not worker.shelf.is_lost() and not worker.is_done() {
+    invariant worker.is_once == options.is_once
+    invariant if options.is_once {
+      Shelf.publish.calls.size <= if worker.has_tried_to_publish() { 1 } else { 0 }
+    }
+
+    invariant if worker.last_published is some(summary) { was_published(summary) }
+
     worker.take_turn()
   }
 
@@ -296,6 +320,10 @@ fn Worker.adopt(edit self, save: Save) -> score.Mistake? {
 
 // This follows every save, since one may undo an edit.
 fn Worker.inherit_current_set(edit self) {
+  claim before Plan.inherit(_, part, earlier, _) {
+    last editions.current_engravings returned found and found.has((part, earlier))
+  }
+
   for (part, earlier) in editions.current_engravings(@shelf.top) {
     @plan.inherit(part, earlier, Clock.monotonic())
   }

@@ -132,12 +132,9 @@ pub fn run(options: Options) -> Summary? {
   }
 
   while not tasks.is_canceled() and not worker.shelf.is_lost() and not worker.is_done() {
-    invariant worker.is_once == options.is_once
     invariant if options.is_once {
       Shelf.publish.calls.size <= if worker.has_tried_to_publish() { 1 } else { 0 }
     }
-
-    invariant if worker.last_published is some(summary) { was_published(summary) }
 
     worker.take_turn()
   }

@@ -69,6 +69,7 @@
 - If a set can't be published, as on a full disk, it's tried again every 5 s. A try that fails takes
   its set back out of sets/. If a shutdown or a crash prevents that, the next try does it first.
   It's taken back even while the record of the stands is unreadable.
+- A set isn't published unless its file in .origins can be written, with or without `--once`.
 - The last set is checked every second, and before each new one. A file that's changed, and not
   missing, isn't noticed. Until its first set, a rebuilder watches only `current` and its folder.
 - Pointing `current` back at an older set by hand isn't a loss, unless that set's folder then goes.

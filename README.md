@@ -40,6 +40,25 @@ command line, and with 1 if it can't use the files that you named.
 | `--attempts N` | 3 | How many times a part is tried after each save |
 | `--timeout DURATION` | 2m | The time limit for each run |
 | `--keep N` | 10 | How many sets are kept, counting the current one |
+| `--once` | off | Whether it exits after one set |
+
+## Building once
+
+    tmp/main score.txt --engraver /bin/cp --out parts --once && tmp/main reprint parts
+
+engraves just the parts that are new or whose music differs from the current set's, and takes the
+other parts' pages from that set. It follows saves until it has published one new set, even if that
+needed no engraving. Then it prints a line like this, which counts that set's parts, and exits with 0:
+
+    published set 4, engraved 1 of 32
+
+If the score or the engraver is unreadable, the score has a mistake, a part is given up or the set
+can't be published, it doesn't wait or try again. It exits with 1, gives the reason on standard
+error, and prints nothing on standard output.
+
+It engraves every part if there's no current set, or that set wasn't made by the engraver's file as
+it is now, or there's no record of that, as with a set from before `--once` was added. It can't see an
+engraver's fonts or helpers, so touch the engraver's file after changing those.
 
 ## The stands
 
@@ -105,6 +124,7 @@ it, in the score's order. The engraver has to write a file that isn't empty at O
 | logs/NAME.log | What the engraver last printed for that part, with the same permissions as the parts |
 | work | Unfinished work |
 | .stands | Each part on the stands, with its set and the SHA-256 of its music. It has the permissions of the set that was issued last |
+| .origins/NUMBER | Which engraver made that set's parts, and the SHA-256 of its score, for `--once` |
 | .status | Why the running rebuilder is behind the score, for `reprint` |
 
 `current` may switch between two of your reads. To print or copy a whole set, follow the link once,
@@ -144,7 +164,7 @@ those calls do what they say, and most say nothing about a run that panics.
 - An engraver is started only after its run's material has been written to that run's input file.
   Joining the sections, the program and its arguments, and that no two runs share a folder are
   only tested.
-- Pages are kept only from a run that was never canceled or stopped for taking too long, and whose
+- A run's pages are kept only if it was never canceled or stopped for taking too long, and its
   engraver exited with 0 and wrote something. They're the bytes read from that run's folder.
 - The plan never has more runs than its limit, or two live runs for one part. If there's room, it
   offers a run for a part that's due.
@@ -169,6 +189,16 @@ those calls do what they say, and most say nothing about a run that panics.
   starting an engraver. That it leaves alone whatever takes a moved output folder's place is only
   tested.
 
+**Building once**
+- `--once` tries to publish once at most, and the worker reports success only with the number and the
+  size of a set that it has published. That it ends by itself, its exit codes, the line that it prints
+  and the count of engraved parts are only tested.
+- Pages that are taken from a set were read from that part's file there, and aren't empty. They're
+  used only if the part has the same material in that set's score, and the same engraver in its
+  record. Finding the current set, reading its score and record, and that every such part is taken,
+  are only tested.
+- Without `--once`, no pages are taken from an earlier rebuilder's set.
+
 **The stands**
 - `reprint` lists exactly the parts whose fingerprint in the record isn't their fingerprint in the
   set, which includes those that only one of the two has, and each as the right kind, with the set
@@ -192,10 +222,11 @@ Besides the jobs that are named above: that the last save is published in the en
 why not, timeouts, the options and their defaults, the logs and who can read them, the lock on the
 output folder, going on past leftovers in work/, how many sets are kept, that each is whole or gone,
 that the last good set survives a failure, the warnings of `reprint`, who can run it, and that
-neither command holds up a rebuilder. src/main.tests, src/faults.tests, src/librarian.tests and
-src/rehearsal.tests run the whole program on a simulated machine, with misbehaving engravers, saves
-in the middle of a read, commands that stall at each step, deleted files, kills, power cuts and a
-failing disk. The scripts in test/ use real processes and signals, and a score with 200 parts.
+neither command holds up a rebuilder. src/main.tests, src/faults.tests, src/once.tests,
+src/librarian.tests and src/rehearsal.tests run the whole program on a simulated machine, with
+misbehaving engravers, saves in the middle of a read, commands that stall at each step, deleted files,
+kills, power cuts and a failing disk. The scripts in test/ use real processes and signals, and a
+score with 200 parts.
 
 Three things are checked as it runs, and end the program if they fail: that each engraver which ends
 is in the plan, that no two have the same id, and that their files are inside the output folder.

@@ -142,46 +142,54 @@ for the size of one set.
 The proofs are about what the program decides and which calls it makes. They take it on trust that
 those calls do what they say, and most say nothing about a run that panics.
 
+Two limits apply throughout:
+- A change to the score or the engraver is noticed by the file's *stamp*: its identity, size and times,
+  after following any link. That a stamp changes when its file does is only tested. "The same engraver"
+  means the same stamp, whatever name or environment it's run with, and whatever its fonts and helpers.
+- Nothing is proved about a set whose files have been changed by hand. `--once` takes its pages as they
+  are, even if they're cut short. `issue` and `reprint` believe its score.txt, and never read its pages.
+
 **The score**
-- A part's material is exactly its own section and the shared ones that are for it, each once and in
+- A part's *material* is exactly its own section and the shared ones that are for it, each once and in
   the score's order. Splitting the text into lines and sections, finding a heading in a line of
-  music, and checking the names, are only tested.
+  music, checking the names, and joining a part's sections into one text, are only tested.
 - A score that doesn't finish with `[end]`, or has no parts, is refused. That a good score is
   accepted is only tested.
 
 **Saves**
-- What's read counts only if the files' stamps were the same before and after the read. That a stamp
-  changes when its file does, and the 200 ms wait, are only tested.
-- Nothing is started or published while a change that has been noticed is settling.
-- The plan's revision has exactly the parts of the adopted save, each with its own material and that
-  save's engraver. Adopting a good save, even the same one again, gives failed parts their attempts
-  back. That each save which is read goes on to be adopted is only tested.
+- A read of the score counts only if both files' stamps were the same before and after it.
+- Once a change has been noticed, nothing is started or published until the files are read again.
+  That they first have to be still for 200 ms is only tested.
+- The rebuilder works on exactly the parts of the save that it last accepted, each with its own
+  material and that save's engraver. Accepting a save, even the same one again, gives failed parts
+  their attempts back. That each good save which is read goes on to be accepted is only tested.
 
 **Runs**
 - A save keeps exactly the finished parts whose material and engraver are unchanged, and cancels
   exactly the runs for which either has changed. Just those engravers are told to stop, and no later
   save brings a canceled run back.
 - An engraver is started only after its run's material has been written to that run's input file.
-  Joining the sections, the program and its arguments, and that no two runs share a folder are
-  only tested.
+  Which program is run, its arguments, and that no two runs share a folder, are only tested.
 - A run's pages are kept only if it was never canceled or stopped for taking too long, and its
   engraver exited with 0 and wrote something. They're the bytes read from that run's folder.
-- The plan never has more runs than its limit, or two live runs for one part. If there's room, it
-  offers a run for a part that's due.
+- No more runs are planned at once than the limit, and a part has at most one that isn't canceled.
+  That a waiting part is really started when there's room is only tested.
 - A failed part waits 1, 2, 4, 8, 16 and from then on 30 s, and is given up at its last attempt.
-- If it has started an engraver, the worker stops them all before it returns. That they and their
-  helpers really end, even if the rebuilder is killed, is only tested.
+- The rebuilder tells all its engravers to stop before it exits. That they and their helpers really
+  end, even if the rebuilder is killed, is only tested.
 
 **Sets**
-- A set counts as complete exactly when it has every part of the adopted save, each made from that
-  save's material, and no other part. Nothing else is published, and a new save's set stays owed
-  until a set has been.
+- A set counts as complete exactly when it has every part of the accepted save, each made from that
+  save's material, and no other part. Nothing else is published. A new save stays marked as needing a
+  set until one has been published.
 - A set's folder is emptied, and then gets the score and every part's pages under that part's name,
   and no other file. It's renamed into view only if every write succeeded and it was then synced.
 - `current` is switched by a durable rename of a link to that folder.
-- Each set that a rebuilder publishes has a higher number than its last.
-- A loss that the regular check finds makes a set owed again, and leaves the finished parts alone.
-  Finding it, and that you're told once, are only tested.
+- While one rebuilder runs, each set has a higher number than the last. A restart or another `--once`
+  may reuse the number of a deleted set that isn't on the stands.
+- If the regular check finds that `current` or a set's file has gone, the save is marked as needing a
+  set again, and the finished parts are kept. Finding the loss, that you're told once, and that the
+  new set follows, are only tested.
 - The removal of old sets picks only numbers below the one that was just published. A set that
   failed to publish is picked only after a check that `current` doesn't lead to it. That the set
   which is picked is the one that goes, and that the others never change, is only tested.
@@ -190,31 +198,31 @@ those calls do what they say, and most say nothing about a run that panics.
   tested.
 
 **Building once**
-- `--once` tries to publish once at most, and the worker reports success only with the number and the
-  size of a set that it has published. That it ends by itself, its exit codes, the line that it prints
-  and the count of engraved parts are only tested.
+- `--once` tries to publish once at most, and succeeds only if it has published a set. That it ends by
+  itself, that the set still has all its files then, its exit codes and the line that it prints, with
+  its counts, are only tested.
 - Pages that are taken from a set were read from that part's file there, and aren't empty. They're
-  used only if the part has the same material in that set's score, and the same engraver in its
-  record. Finding the current set, reading its score and record, and that every such part is taken,
-  are only tested.
+  used only if the part has the same material in that set's score, and the same engraver in
+  .origins. That .origins names the engraver which really made the pages is only tested. So are
+  finding the current set, reading those two files, and that every such part is taken.
 - Without `--once`, no pages are taken from an earlier rebuilder's set.
 
 **The stands**
-- `reprint` lists exactly the parts whose fingerprint in the record isn't their fingerprint in the
-  set, which includes those that only one of the two has, and each as the right kind, with the set
-  that it was issued from. Their order, and the lines that are printed, are only tested.
-- A part's fingerprint in a set is made from the sections meant for it in that set's parsed score.
-  That different music has a different SHA-256 is taken on trust. Reading the set, and refusing one
+- A part's *fingerprint* in a set is made from its material in that set's score.txt. It's a SHA-256,
+  and that different music has a different one is taken on trust. Reading the set, and refusing one
   that's missing, was never current or has lost a file, are only tested.
+- `reprint` lists exactly the parts whose fingerprints differ between the record of the stands and the
+  set, or that only one of the two has. Each is rightly called new, changed or to be withdrawn, with
+  the set that it was issued from. Their order, and the lines that are printed, are only tested.
 - `issue` takes the folder's lock before it reads the set or the record, and then saves the record
   once at most, with exactly that set or just the named parts changed. That the save is whole and
   durable, and that the lock is held to the end, are only tested.
 - `reprint` only reads files, and tests a lock.
 - A record that can't be read is never taken for empty stands, except in choosing a new set's number
-  and in taking back a set that failed to publish.
-- The removal of old sets picks a set only after taking that lock, reading the record and finding
-  none of its parts there. Whenever the record can be read, a new set's number is higher than any
-  in it, and a set that's in it isn't taken back.
+  and in taking back a set that failed to publish. A record that has been deleted does count as empty.
+- The removal of old sets picks a set only after taking the folder's lock, reading the record and
+  finding none of its parts there. Whenever the record can be read, a new set's number is higher than
+  any in it, and a set that's in it isn't taken back.
 
 ## What's only tested
 

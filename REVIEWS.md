@@ -94,3 +94,96 @@ has settled that already.
   parts (9 s at most).
 
 I didn't try a power cut, a full disk or another user's permissions.
+
+## 2027-01-06, second review, at 50ca20a
+
+This one looked where the first didn't: permissions, a full or failing disk, links that change,
+terminals and memory. Three more bugs, each seen in the built program. None loses a published set.
+Each case begins in an empty folder, with the same score.txt and `once` as above.
+
+### 1. One set that can't be removed stops the removal of all the others, and can stop publishing
+
+Root ignores permissions, so I ran the rebuilder under `setpriv --bounding-set=-dac_override`.
+
+    once /bin/cp
+    chmod -R a-w parts/sets/1                          # to protect the premiere's parts
+    for i in 1 2 3 4 5; do once /bin/cp --keep 2; done
+
+- **Right:** a warning about set 1, and sets/ has 1, 5 and 6, as it does if set 1 was issued. `--keep`
+  is how many sets are kept, and nothing protects 2, 3 or 4.
+- **Seen:** sets/ has 1 to 6, and grows at every publish. Each run exits with 0, and the only warning is
+  `can't remove "parts/sets/1": access is denied`. A watching rebuilder keeps them all too.
+
+It's worse if what's read-only is a folder inside the set:
+
+    once /bin/cp
+    mkdir parts/sets/1/notes; touch parts/sets/1/notes/x; chmod a-w parts/sets/1/notes
+    rebuild-parts score.txt --engraver /bin/cp --out parts --keep 1 & pid=$!; sleep 1.5
+    # The disk is full for one call: the next switch of `current`.
+    timeout 3 strace -p $pid -e trace=renameat -e inject=renameat:error=ENOSPC:when=7 &
+    sleep 0.5; echo '# x' >> score.txt; sleep 3
+    sed -i 's/c d e/c d f/' score.txt
+
+- **Right:** the last save is published at the next try, 5 s later, since the disk has room again.
+  NOTES.md says that what can't be removed from work/ is left with a warning, and never used again.
+- **Seen:** every try fails with `can't publish: "parts/work/discarded-…": access is denied`, and
+  `current` keeps the old music. I watched four tries. After a restart it published, and recovered
+  from the same fault. With no fault it publishes, but that rebuilder removes no more old sets.
+
+### 2. A `current` that leads nowhere isn't noticed, and `reprint` says that all is well
+
+    once /bin/cp; rebuild-parts issue parts 1
+    rebuild-parts score.txt --engraver /bin/cp --out parts & sleep 2
+    ln -sfn parts/sets/1 parts/current                 # the usual slip: it should be sets/1
+    sleep 12; ls parts/current/; rebuild-parts reprint parts
+
+- **Right:** the rebuilder says that the current set has gone, and publishes a new one (rule 9), as it
+  does after `ln -sfn sets/9 parts/current`. Until then, `reprint` is refused. The exception for
+  pointing `current` back doesn't apply, since this link leads to no set.
+- **Seen:** `ls` gives `No such file or directory`. The rebuilder says nothing, and doesn't mend it.
+  `reprint` prints `set 1` and `nothing to reprint`, with exit code 0 and no warning. It prints the
+  same if `current` leads to ../other/sets/1, another folder's set whose flute has other music.
+  With a link to `nowhere`, `reprint` is refused, but the rebuilder is still silent.
+
+### 3. A save during `--once` doubles its memory (minor)
+
+Publish 32 parts of 10 MB each. Change one, so that its run takes 5 s, start `--once`, and save the
+score twice meanwhile, adding a comment each time.
+
+- **Right:** about 340 MB, as with no such save. README.md says to allow for the size of one set.
+- **Seen:** a peak of 668 MB. It still published, with the right counts.
+
+### For the owner to decide
+
+- **Other people's folders inside the output folder are deleted with no warning.** A hand-made
+  sets/2026, with notes in it, made the next set 2027, and `--keep 1` then removed it. A second project
+  with `--out parts/work` lost its sets and its stands when the outer one next ran.
+- **An engraver can't be kept in the output folder.** `--engraver parts/engrave` is accepted at the
+  start, and then every run is denied. The message does say to move it, but README.md doesn't.
+- **Issuing one part can hide the whole record.** After one part was issued from a set that was made
+  under `umask 077`, .stands went from mode 644 to 600, though the current set was 644. README.md gives
+  that rule, but also says that anyone who can read the parts can run `reprint`.
+- **Music that begins with `#` is dropped with no warning,** as LilyPond's `#(set-size 20)` is, and an
+  indented ` [end]` is passed on as music. README.md allows both, though rule 8 seems to forbid the second.
+- **An engraver's helpers outlive a SIGKILL that's sent to the rebuilder and its direct children
+  together.** Killing the rebuilder alone leaves none, and `pidof` and `pgrep` find only that.
+
+### What else I tried, and found right
+
+- About 4,300 runs of the built program with a fault at each file call in turn: one I/O error, a disk
+  that's full for up to 3 s, SIGKILL and SIGTERM. They covered a first `--once`, one that reuses pages
+  and removes a set, both kinds of `issue`, and `reprint`. Every set was whole and of one revision, the
+  issued set stayed, and the next `--once` recovered. The only `issue` that exited with 1 and still
+  took effect failed at its last sync, as NOTES.md allows.
+- 1,000 more with the first two faults while watching. Each was refused at the start, or published the
+  right set.
+- The order of the writes, syncs and renames in a trace of a publish and of an `issue`.
+- Pointing a link elsewhere while it runs: the score, its folder, the engraver and the output folder.
+  Moving the working folder, and a second rebuilder that watches the first one's current/score.txt.
+- On a terminal: Ctrl-C, Ctrl-\\, closing it, and an engraver that reads from it. Also `nohup`, two
+  signals in a row, an engraver that stops itself or runs `kill 0`, and a helper that ignores SIGTERM.
+- Closed or full standard streams, limits on open files and file size, scripts with no `#!` or with
+  CRLF, options in several orders, odd folder names, and parts called `aux`, `con` and `nul`.
+- 120 saves and 4,800 runs in one rebuilder. It stayed at about 3 MB and 14 open files.
+
+I didn't try a real power cut, a network drive or a second user. The full disk was injected errors.

@@ -329,3 +329,19 @@ test "deleting the status file causes a warning for two seconds at most" {
     expect warning() is none
   })
 }
+
+fn publish_once() { expect start_rebuilder("--once").wait_for_exit(5s) == 0 }
+
+test "a correction that's made in a set's own score doesn't keep a part from being reprinted" {
+  with_studio(main.main, "flute:a oboe:a", () => {
+    publish_once()
+    save("flute:b oboe:a")
+    io.copy_file("score.txt", "out/current/score.txt")
+    refused = run_command("issue out 1")
+    expect refused.exit_code == 1 and refused.stdout == ""
+    expect refused.stderr.contains("set 1") and refused.stderr.contains("score.txt")
+
+    publish_once()
+    expect run_command("reprint out 2").stdout == "set 2\nnew flute\nnew oboe\n"
+  })
+}

@@ -41,6 +41,16 @@ fn edition_of(number: SetNumber, parsed: Score) -> Edition {
 }
 
 pub fn load(top: io.Folder, number: SetNumber) -> Edition {
+  // A set is only ever said to have the music that it was published with, if that was recorded.
+  claim if succeeds {
+    any io.Folder.read(_, name, _) returned text {
+      name == "score.txt"
+        and origins.was_found_to_allow(number, text)
+        and score.parse(text) returns parsed
+        and result == edition_of(number, parsed)
+    }
+  }
+
   path = "sets/{number}"
   folder = top.subfolder(path) catch io.Error { reason: :missing, .. } {
     fail Unusable.missing(number)

@@ -14,6 +14,21 @@ Origin is Json { is_saved = true }
 
 fn digest(score: [u8]) -> Text { codec.hex(sha256.sha256(score)) }
 
+// The name that README.md gives, for the claims. The code spells it out for itself.
+fn origin_file(number: Int) -> Text { ".origins/{number}" }
+
+// The set's origin was read and is of this very score, or else it was found to have none.
+pub spec fn was_found_to_allow(number: Int, score: [u8]) -> Bool {
+  (any io.Folder.read(_, name, _) returned saved {
+    name == origin_file(number)
+      and json.decode_saved<Origin>(saved) returns origin
+      and origin.score == digest(score)
+  })
+    or any io.Folder.read(_, name, _) failed e {
+      name == origin_file(number) and e.reason is :missing
+    }
+}
+
 // This is durable, and has to come before the set appears. A deleted set's number may be used
 // again, and the new set must never be found with the old one's origin.
 pub fn save(top: io.Folder, number: Int, set: CompleteSet) {

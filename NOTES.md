@@ -22,7 +22,8 @@
    unless that would be a second set from `--once`.
 10. A set in sets/ is whole or gone, unless somebody deletes from it, and only sets that were current
     count toward `--keep`.
-11. A part that `reprint` doesn't list has the same music on its stand as in that set.
+11. A part that `reprint` doesn't list has the same music on its stand as in that set. Only a set
+    with no file in .origins has its score.txt taken on trust.
 12. The rebuilder never removes a set that has a part on the stands.
 13. An `issue` takes effect whole or not at all, and once reported it survives a power cut. Two at
     once take effect one after the other. One that's refused changes nothing, and nor does `reprint`.

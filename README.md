@@ -91,6 +91,12 @@ Both exit with 1 for a folder that's missing or isn't the rebuilder's, and for a
 was never current or has lost a file. If the record of the stands is unreadable or cut short, the
 rebuilder warns and removes no old sets, and both commands are refused until you issue a whole set.
 
+They also refuse a set whose score.txt isn't, byte for byte, the one it was published with, or whose
+file in .origins is unreadable or cut short. Parts that were already issued from it can still be
+compared with other sets. If a set has no such file, as with one from before `--once` was added, its
+score.txt is believed, so an edit to that can hide a part that needs reprinting. So can an edited set
+that was issued by a version without this check, until those parts are issued again.
+
 Issues and removals take turns by a lock on the folder, which on a network drive may not reach other
 machines. So run `issue` on the rebuilder's machine.
 
@@ -124,7 +130,7 @@ it, in the score's order. The engraver has to write a file that isn't empty at O
 | logs/NAME.log | What the engraver last printed for that part, with the same permissions as the parts |
 | work | Unfinished work |
 | .stands | Each part on the stands, with its set and the SHA-256 of its music. It has the permissions of the set that was issued last |
-| .origins/NUMBER | Which engraver made that set's parts, and the SHA-256 of its score, for `--once` |
+| .origins/NUMBER | Which engraver made that set's parts, for `--once`, and the SHA-256 of its score |
 | .status | Why the running rebuilder is behind the score, for `reprint` |
 
 `current` may switch between two of your reads. To print or copy a whole set, follow the link once,
@@ -146,8 +152,8 @@ Two limits apply throughout:
 - A change to the score or the engraver is noticed by the file's *stamp*: its identity, size and times,
   after following any link. That a stamp changes when its file does is only tested. "The same engraver"
   means the same stamp, whatever name or environment it's run with, and whatever its fonts and helpers.
-- Nothing is proved about a set whose files have been changed by hand. `--once` takes its pages as they
-  are, even if they're cut short. `issue` and `reprint` believe its score.txt, and never read its pages.
+- Nothing is proved about a set whose pages have been changed by hand. `--once` takes them as they are,
+  even if they're cut short, and `issue` and `reprint` never read them.
 
 **The score**
 - A part's *material* is exactly its own section and the shared ones that are for it, each once and in
@@ -211,6 +217,9 @@ Two limits apply throughout:
 - A part's *fingerprint* in a set is made from its material in that set's score.txt. It's a SHA-256,
   and that different music has a different one is taken on trust. Reading the set, and refusing one
   that's missing, was never current or has lost a file, are only tested.
+- A set is used only if its file in .origins was read and has the SHA-256 of that score.txt, or was
+  found to be missing. That the right SHA-256 is written there, that the file lasts as long as the
+  set, and that a good set is accepted, are only tested.
 - `reprint` lists exactly the parts whose fingerprints differ between the record of the stands and the
   set, or that only one of the two has. Each is rightly called new, changed or to be withdrawn, with
   the set that it was issued from. Their order, and the lines that are printed, are only tested.

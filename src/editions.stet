@@ -11,6 +11,8 @@ pub type Unusable =
   | missing(SetNumber)
   | never_current(SetNumber)
   | lost_file(SetNumber, name: Text)
+  | unreadable_origin(SetNumber, reason: LogLine)
+  | changed_score(SetNumber)
   | bad_score(SetNumber, score.Mistake)
 
 pub Unusable is Shown {
@@ -20,6 +22,8 @@ pub Unusable is Shown {
       :missing(number) => "there's no set {number}"
       :never_current(number) => "set {number} was never current"
       :lost_file(number, name) => "set {number} has lost {name}"
+      :unreadable_origin(number, reason) => "can't check the score.txt of set {number}: {reason}"
+      :changed_score(number) => "the score.txt of set {number} isn't the one it was published with"
       :bad_score(number, mistake) => "the score of set {number} has a mistake: {mistake}"
     }
   }
@@ -58,11 +62,12 @@ pub fn load(top: io.Folder, number: SetNumber) -> Edition {
 
   files = Set.of(folder.list().filter(entry => entry.stat.kind is :file).map(entry => entry.name))
   saved = some(folder.read("score.txt")) catch io.Error { reason: :missing, .. } { none }
+  origin = origins.load(top, number) catch e { fail Unusable.unreadable_origin(number, e.reason) }
   if shelf.set_linked_by(top, ".next") == number and shelf.set_linked_by(top, "current") != number {
     fail Unusable.never_current(number)
   }
 
-  // A set leaves sets/ before its files or its mark are removed, so what was seen above counts only
+  // A set leaves sets/ before its files, its origin or its mark are removed, so what was seen above counts only
   // if it's still there. The slow work comes after this, so that quick publishes can't outrun it.
   if not (top.stat(path) is some(found)
       and folder.stat() is some(opened)
@@ -71,6 +76,7 @@ pub fn load(top: io.Folder, number: SetNumber) -> Edition {
   }
 
   text = saved else fail Unusable.lost_file(number, "score.txt")
+  if origin is some(recorded) and not recorded.is_of(text) { fail Unusable.changed_score(number) }
   parsed = score.parse(text) catch mistake { fail Unusable.bad_score(number, mistake) }
   for part in parsed.part_names() {
     if not files.has("{part}.pdf") { fail Unusable.lost_file(number, "{part}.pdf") }

@@ -1,4 +1,5 @@
-// What each set was made from, so that `--once` can tell whether its pages are still good.
+// What each set was made from, so that `--once` can tell whether its pages are still good, and the
+// librarian's commands whether its score.txt is.
 import codec
 import io
 import json { Json }
@@ -9,8 +10,10 @@ import ./plan { CompleteSet }
 const folder = ".origins"
 
 // The SHA-256 of a set's score, and the stamp of the engraver that made each part.
-data Origin { score: Text, engravers: Map<Text, Text> }
-Origin is Json { is_saved = true }
+pub data Origin { score: Text, engravers: Map<Text, Text> }
+pub Origin is Json { is_saved = true }
+
+pub data Unreadable { reason: LogLine }
 
 fn digest(score: [u8]) -> Text { codec.hex(sha256.sha256(score)) }
 
@@ -43,10 +46,25 @@ pub fn save(top: io.Folder, number: Int, set: CompleteSet) {
   top.save("{folder}/{number}", json.encode(Origin { score: digest(set.score), engravers }))
 }
 
+// Returns none if nothing is recorded, as for a set from before there were origins.
+pub fn load(top: io.Folder, number: Int) -> Origin? {
+  name = "{folder}/{number}"
+  saved = top.read(name) catch e {
+    if e.reason is :missing { return none }
+    fail Unreadable { reason: "{e}" }
+  }
+
+  json.decode_saved<Origin>(saved) catch _ {
+    fail Unreadable { reason: "{top.name_of(name)} is damaged or cut short" }
+  }
+}
+
+pub fn Origin.is_of(self, score: [u8]) -> Bool { @score == digest(score) }
+
 // Returns each part's engraver, or none unless the set is known to have been made from this score.
 pub fn engravers_of(top: io.Folder, number: Int, score: [u8]) -> Map<Text, Text>? {
-  origin = json.decode_saved<Origin>(top.read("{folder}/{number}")) catch _ { return none }
-  if origin.score == digest(score) { origin.engravers } else { none }
+  origin = try (load(top, number) catch _ { none })
+  if origin.is_of(score) { origin.engravers } else { none }
 }
 
 pub fn keep_only(top: io.Folder, numbers: [Int]) {

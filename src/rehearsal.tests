@@ -345,3 +345,75 @@ test "a correction that's made in a set's own score doesn't keep a part from bei
     expect run_command("reprint out 2").stdout == "set 2\nnew flute\nnew oboe\n"
   })
 }
+
+fn check_set_1_refused(reason: Str) {
+  stands = io.read("out/.stands")
+  for command in ["issue out 1", "issue out 1 oboe", "reprint out 1", "reprint out"] {
+    refused = run_command(command)
+    expect refused.exit_code == 1 and refused.stdout == "" and refused.stderr.contains(reason)
+  }
+
+  expect io.read("out/.stands") == stands
+}
+
+// Set 1 is current, and is on the stands.
+fn with_issued_set(scene: fn()) {
+  with_studio(main.main, "flute:a oboe:a", () => {
+    publish_once()
+    expect run_command("issue out 1").exit_code == 0
+    scene()
+  })
+}
+
+test "any edit to a set's score refuses it, and its issued parts can still be compared" {
+  (before, after): (Text, Text) = each(
+    ("\na\n", "\nb\n"),
+    ("# ", "#  "),
+    ("\n", "\r\n"),
+    ("[end]", ""),
+    ("[end]", "[part tuba]\n[end]"),
+  )
+  with_issued_set(() => {
+    write_file("out/sets/1/score.txt", io.read_text("score.txt").replace(before, after))
+    check_set_1_refused("the score.txt of set 1 isn't the one it was published with")
+
+    save("flute:b oboe:a")
+    publish_once()
+    expect run_command("reprint out 2").stdout == "set 2\nchanged flute, issued from set 1\n"
+  })
+}
+
+test "a set whose origin is cut short or unreadable is refused, and one with none is believed" {
+  with_issued_set(() => {
+    whole = io.read("out/.origins/1")
+    for size in [0, 40, whole.size - 1] {
+      write_file("out/.origins/1", whole[..size])
+      check_set_1_refused(`set 1: "out/.origins/1" is damaged or cut short`)
+    }
+
+    write_file("out/.origins/1", whole)
+    file_details.chmod("out/.origins/1", 0)
+    check_set_1_refused(`set 1: "out/.origins/1": access is denied`)
+
+    io.remove_tree(each<Path>("out/.origins/1", "out/.origins"))
+    expect run_command("reprint out 1").stdout == "set 1\nnothing to reprint\n"
+  })
+}
+
+test "wherever a reprint stalls, an edited set isn't believed because its origin has gone with it" {
+  set_time_limit(120s)
+  operation = each(1..=max_command_operations)
+  with_studio(main.main, "flute:a", () => {
+    publish_once()
+    write_file("out/sets/1/score.txt", "[part flute]\nb\n[end]\n")
+    (reprint, _) = sim.pause_at_file_operation(
+      operation,
+      5s,
+      () => run_command("reprint out 1"),
+      _ => {
+        expect start_rebuilder("--once --keep 1").wait_for_exit(3s) == 0
+      },
+    )
+    expect reprint.exit_code == 1
+  })
+}

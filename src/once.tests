@@ -390,3 +390,14 @@ test "however the drafts differ, it engraves just what the one before didn't hav
     }
   })
 }
+
+test "pages aren't taken from the same engraver's file under another name" {
+  with_studio(main.main, "flute:a oboe:a", () => {
+    file_details.make_symlink("engrave", "engrave-a4")
+    file_details.make_symlink("engrave", "engrave-letter")
+    options = "--out out --once --engraver"
+    check_prints("score.txt {options} ./engrave-a4", "published set 1, engraved 2 of 2\n")
+    save("flute:b oboe:a")
+    check_prints("score.txt {options} ./engrave-letter", "published set 2, engraved 2 of 2\n")
+  })
+}

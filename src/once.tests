@@ -401,3 +401,47 @@ test "pages aren't taken from the same engraver's file under another name" {
     check_prints("score.txt {options} ./engrave-letter", "published set 2, engraved 2 of 2\n")
   })
 }
+
+// These all lead to one file, but a program can tell them apart. The last two aren't UTF-8.
+const engraver_names: List<Text> = [
+  "bin/engrave",
+  "./bin/engrave",
+  "bin//engrave",
+  "/here/bin/engrave",
+  "bin/../bin/engrave",
+  "tools/engrave",
+  "bin/linked",
+  "bin/Engrave",
+  "bin/\u{10FEFE}",
+  "bin/\u{10FEFF}",
+]
+
+test "however a set was made, its pages are taken just for the same name and the same file" {
+  set_time_limit(120s)
+  first = each(engraver_names)
+  second = each(engraver_names)
+  (was_watching, is_rewritten) = each((false, false), (true, false), (false, true))
+  with_studio(main.main, "horn:instant", () => {
+    write_file("bin/engrave", "version 1")
+    file_details.make_symlink("bin", "tools")
+    bin = io.Folder.open_to_edit("bin")
+    file_details.make_hard_link_in(bin, "engrave", "linked")
+    for name in ["Engrave", "\u{10FEFE}", "\u{10FEFF}"] {
+      file_details.make_symlink_below(bin, name, "engrave")
+    }
+
+    maker = start_command(
+      "score.txt --engraver {first} --out out{if was_watching { "" } else { " --once" }}"
+    )
+    wait(1s)
+    if was_watching { maker.signal(:term) }
+    expect maker.wait_for_exit(1s) is not none
+
+    if is_rewritten { write_file("bin/engrave", "version 2") }
+    engraved = if first == second and not is_rewritten { 0 } else { 1 }
+    check_prints(
+      "score.txt --engraver {second} --out out --once",
+      "published set 2, engraved {engraved} of 1\n",
+    )
+  })
+}

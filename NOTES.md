@@ -1,15 +1,12 @@
 # Notes
 
 ## Open questions
-- Should `--once` take pages that another engraver made? Its ticket goes by the music alone, but rule
-  2 forbids that, so today it engraves them again. The same goes for a set from before `--once` was
-  added, whose engraver isn't known, so the first `--once` in such a folder engraves everything.
-- Should `--once` give up on a score that never stops being saved? It has to follow saves, and the
-  ticket gives no time limit, so today it ends only after they stop.
+None.
 
 ## Rules that must always hold
 1. A published set appears all at once, and has every part of one revision of the score.
-2. A part is reused only if nothing it depends on has changed, including shared material.
+2. A part is reused only if nothing it depends on has changed, including shared material, the
+   engraver's file and the spelling of `--engraver`. An unknown engraver counts as another one.
 3. Nothing from a canceled, failed or timed-out run is ever published.
 4. After a failure, a shutdown or a power cut, the last good set is still intact.
 5. No engraver is left running, and no more run at once than I asked for.
@@ -46,6 +43,7 @@
 - `--once` stops at its first problem, even if other parts are being engraved, an earlier save was
   good or a newer one is settling. Its finished parts are dropped. Its messages leave out the
   promises to wait or to try again, and its last line gives the reason.
+- `--once` has no time limit while saves go on, so it ends only after they stop.
 - `--once` engraves a part whose file in the current set is missing, empty or unreadable, and every
   part if that set's score.txt was lost or changed. Pages that were edited by hand are taken as they
   are. A part whose edit is undone while it runs is taken from the set, and isn't counted as engraved.

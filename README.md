@@ -56,9 +56,10 @@ If the score or the engraver is unreadable, the score has a mistake, a part is g
 can't be published, it doesn't wait or try again. It exits with 1, gives the reason on standard
 error, and prints nothing on standard output.
 
-It engraves every part if there's no current set, or that set wasn't made by the engraver's file as
-it is now, or there's no record of that, as with a set from before `--once` was added. It can't see an
-engraver's fonts or helpers, so touch the engraver's file after changing those.
+It engraves every part if there's no current set, or that set wasn't made by the same engraver. That
+means the same file, unchanged, with `--engraver` spelled exactly as it was for that set. It does so too
+if either isn't on record, as with a set from an older version. It can't see an engraver's fonts or
+helpers, so touch the engraver's file after changing those.
 
 ## The stands
 
@@ -151,7 +152,8 @@ those calls do what they say, and most say nothing about a run that panics.
 Two limits apply throughout:
 - A change to the score or the engraver is noticed by the file's *stamp*: its identity, size and times,
   after following any link. That a stamp changes when its file does is only tested. "The same engraver"
-  means the same stamp, whatever name or environment it's run with, and whatever its fonts and helpers.
+  means the same stamp and the same spelling of `--engraver`, whatever its environment, fonts and
+  helpers. That another spelling makes another engraver is only tested.
 - Nothing is proved about a set whose pages have been changed by hand. `--once` takes them as they are,
   even if they're cut short, and `issue` and `reprint` never read them.
 

@@ -67,8 +67,9 @@ pub fn load(top: io.Folder, number: SetNumber) -> Edition {
     fail Unusable.never_current(number)
   }
 
-  // A set leaves sets/ before its files, its origin or its mark are removed, so what was seen above counts only
-  // if it's still there. The slow work comes after this, so that quick publishes can't outrun it.
+  // A set leaves sets/ before its files, its origin or its mark are removed, so what was seen above
+  // counts only if it's still there. The slow work comes after this, so that quick publishes can't
+  // outrun it.
   if not (top.stat(path) is some(found)
       and folder.stat() is some(opened)
       and found.is_same_file(opened)) {

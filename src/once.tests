@@ -445,3 +445,43 @@ test "however a set was made, its pages are taken just for the same name and the
     )
   })
 }
+
+test "pages aren't taken from a set whose origin has the engraver's stamp and not its name" {
+  with_first_set(() => {
+    recorded = io.read_text("out/.origins/1")
+    expect recorded.count(" ./engrave") == 2
+    write_file("out/.origins/1", recorded.replace(" ./engrave", ""))
+    check_prints("issue out 1", "issued 2 parts from set 1\n")
+    check_once("set 2, engraved 2 of 2")
+    check_once("set 3, engraved 0 of 2")
+  })
+}
+
+test "the eight cases of the ticket about a missed reprint" {
+  before = "[part flute]\nc d e\n[part oboe]\nf g a\n[part horn]\ng g\n[end]\n"
+  after = "[part flute]\nc d f\n[part oboe]\nfg a\n[part horn]\ng g\n[end]\n"
+  with_studio(main.main, "", () => {
+    write_file("monday.txt", before)
+    write_file("tuesday.txt", after)
+    file_details.make_symlink(".", "usr")
+    options = "--out parts --once --engraver"
+
+    check_prints("monday.txt {options} ./engrave", "published set 1, engraved 3 of 3\n")
+    check_prints("issue parts 1", "issued 3 parts from set 1\n")
+    check_prints("tuesday.txt {options} usr/engrave", "published set 2, engraved 3 of 3\n")
+    check_prints("tuesday.txt {options} usr/engrave", "published set 3, engraved 0 of 3\n")
+    write_file("parts/sets/2/score.txt", before)
+    check_failed(start_command("reprint parts 2"), "can't use parts: the score.txt of set 2 ")
+    write_file("parts/sets/1/score.txt", after)
+    check_failed(start_command("issue parts 1"), "can't issue from parts: the score.txt of set 1 ")
+    check_prints(
+      "reprint parts 3",
+      "set 3\nchanged flute, issued from set 1\nchanged oboe, issued from set 1\n",
+    )
+    write_file("parts/sets/3/score.txt", "# checked\n{after}")
+    check_failed(
+      start_command("issue parts 3 horn"),
+      "can't issue from parts: the score.txt of set 3 ",
+    )
+  })
+}

@@ -9,7 +9,7 @@ import ./plan { CompleteSet }
 // It has a file for each set. They're kept apart from the sets, which are printed and copied whole.
 const folder = ".origins"
 
-// The SHA-256 of a set's score, and the stamp of the engraver that made each part.
+// The SHA-256 of a set's score, and the identity of the engraver that made each part.
 pub data Origin { score: Text, engravers: Map<Text, Text> }
 pub Origin is Json { is_saved = true }
 

@@ -13,7 +13,7 @@ const settle_time = 200ms
 // whatever its stamp says.
 const reread_interval = 2s
 
-// `engraver` is that program's stamp.
+// `engraver` is that program's identity.
 pub data Save { score: List<u8>, engraver: Text }
 pub type Reading = saved(Save) | unreadable(io.Error)
 
@@ -32,6 +32,8 @@ fn stamp_if_any(path: Path) -> Text? {
 pub type Watcher {
   score: Path,
   engraver: Path,
+  // The engraver as it's spelled on the command line, which a Path doesn't keep.
+  engraver_name: Text,
   stamps: (Text?, Text?) = (none, none),
   read_at: MonotonicTime,
   // What the files held at the last read, or none if a stamp has changed since.
@@ -41,9 +43,16 @@ pub type Watcher {
 }
 
 // Fails unless both files are there, since a mistyped name would otherwise be watched forever.
-pub fn Watcher.new(score: Path, engraver: Path) -> Watcher {
+pub fn Watcher.new(score: Path, engraver_name: Setting) -> Watcher {
+  engraver: Path = "{engraver_name}"
   stamps: (Text?, Text?) = (stamp(score), stamp(engraver))
-  Watcher { score, engraver, stamps, read_at: Clock.monotonic() + settle_time }
+  Watcher {
+    score,
+    engraver,
+    engraver_name: copy Str(engraver_name),
+    stamps,
+    read_at: Clock.monotonic() + settle_time,
+  }
 }
 
 // Returns true, and starts the wait for stillness again, if a file has changed since the last look.
@@ -65,14 +74,18 @@ fn Watcher.begin_settling(edit self) {
   @read_at = Clock.monotonic() + settle_time
 }
 
+// A program can go by the name that it's called by, so one file may be several engravers. Older
+// origins have the stamp alone, which matches no identity.
+fn Watcher.identity_for(self, engraver_stamp: Str) -> Text { "{engraver_stamp} {@engraver_name}" }
+
 // Returns none if the engraver was missing at the last poll.
-pub fn Watcher.engraver_stamp(self) -> Text? { @stamps.1 }
+pub fn Watcher.engraver_identity(self) -> Text? { @identity_for(try @stamps.1) }
 
 pub fn Watcher.lacks_only_engraver(self) -> Bool { @stamps is (some(_), none) }
 
 fn Watcher.read_files(self) -> Save {
   _ = stamp(@score)  // This refuses a pipe, whose read could block forever.
-  Save { engraver: stamp(@engraver), score: io.read(@score) }
+  Save { engraver: @identity_for(stamp(@engraver)), score: io.read(@score) }
 }
 
 // Returns what the files hold, once for each change that has settled.

@@ -56,13 +56,13 @@ test "a save is read once it has been still for 200 ms" {
 
 test "an engraver that's replaced by one with the same size and time is noticed" {
   var watcher = settled_watcher()
-  before = watcher.engraver_stamp()
+  before = watcher.engraver_identity()
   original = file_details.metadata("engrave", follow: true) else panic("it was just saved")
   is_in_place = each(false, true)
   if is_in_place { io.open_to_write("engrave").write_at(0, "v2") } else { io.save("engrave", "v2") }
   file_details.set_times("engrave", original.modified, original.accessed)
 
-  expect watcher.poll_for(1s) == "first" and watcher.engraver_stamp() != before
+  expect watcher.poll_for(1s) == "first" and watcher.engraver_identity() != before
 }
 
 test "a link that's turned to another engraver is noticed, though all their times are the same" {

@@ -115,7 +115,7 @@ pub fn run(options: Options) -> Summary? {
   claim never uses Engravers.start except [Worker.take_turn]
   claim never uses Worker.publish_if_ready except [Worker.take_turn]
 
-  watcher = Watcher.new(options.score, "{options.engraver.program}")
+  watcher = Watcher.new(options.score, options.engraver.program)
   if io.exists(options.out) and io.is_within(options.score, options.out) {
     fail shelf.Refusal.has_score
   }
@@ -267,7 +267,7 @@ fn Worker.notice(edit self, reading: saves.Reading) {
 
   // If that score was no use, work goes on with the last good one. A new engraver still has to
   // start it over, or the set would mix the work of two.
-  engraver = @watcher.engraver_stamp() else return
+  engraver = @watcher.engraver_identity() else return
   if @save is some(last) and last.engraver != engraver { _ = @adopt(Save { ..last, engraver }) }
 }
 

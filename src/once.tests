@@ -485,3 +485,17 @@ test "the eight cases of the ticket about a missed reprint" {
     )
   })
 }
+
+test "a protected set gets a warning, and the other old sets are removed" {
+  with_first_set(() => {
+    file_details.chmod("out/sets/1", 0o555)
+    for number in 2..=6 {
+      process = start_rebuilder("--once --keep 2")
+      check_published(process, "set {number}, engraved 0 of 2")
+      expect process.stderr().count(`can't remove "out/sets/1": access is denied`)
+        == min(number - 2, 1)
+    }
+
+    expect io.list_names("out/sets") == ["1", "5", "6"]
+  })
+}

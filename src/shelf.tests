@@ -419,3 +419,24 @@ test "a record that wasn't synced can't be undone by a power cut once its old se
   Disk.restart(each(0..16))
   expect record.load(io.Folder.open_to_read("out")).parts.is_empty()
 }
+
+fn leave_read_only_notes(folder: Path) {
+  io.make_folders("{folder}/notes")
+  if not io.exists("{folder}/notes/bowings") { io.save("{folder}/notes/bowings", "") }
+  file_details.chmod("{folder}/notes", 0o555)
+}
+
+test "read-only notes in an old set hold up no later removal, nor the try after one that fails" {
+  var shelf = Shelf.open("out")
+  _ = shelf.publish_score("horn")
+  leave_read_only_notes("out/sets/1")
+  shelf.remove_old_sets(shelf.publish_score("oboe"), 1) catch _ {}
+
+  Fs.failing_changes = [each(0..=max_changes)]
+  _ = shelf.publish_score("tuba") catch _ {}
+  Fs.failing_changes = []
+
+  number = shelf.publish_score("flute")
+  shelf.remove_old_sets(number, 1)
+  expect shelf.set_numbers() == [number] and score_in("out/current") == "flute"
+}

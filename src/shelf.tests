@@ -1,4 +1,5 @@
 import system { FakeDisk }
+import ./editions
 import ./plan { Plan, Policy, Revision, Source }
 import ./stands { Issued, Stands }
 
@@ -439,4 +440,92 @@ test "read-only notes in an old set hold up no later removal, nor the try after 
   number = shelf.publish_score("flute")
   shelf.remove_old_sets(number, 1)
   expect shelf.set_numbers() == [number] and score_in("out/current") == "flute"
+}
+
+// Something that can't be removed. The newest set may be one that a failed try has left behind.
+type Obstacle =
+  | protected_oldest
+  | protected_newest
+  | notes_in_oldest
+  | notes_in_newest
+  | notes_in_work
+  | stray_origin
+
+fn Obstacle.put_in(self, shelf: Shelf) {
+  io.make_folders("out/work")
+  numbers = shelf.set_numbers()
+  set: Path = "out/sets/{numbers[if self is :protected_oldest | :notes_in_oldest { 0 } else { numbers.size - 1 }]}"
+  match self {
+    :protected_oldest | :protected_newest => file_details.chmod(set, 0o555)
+    :notes_in_oldest | :notes_in_newest => if not is_protected(set) { leave_read_only_notes(set) }
+    :notes_in_work => for entry in io.list("out/work") {
+      if entry.stat.kind is :folder { leave_read_only_notes("out/work/{entry.name}") }
+    }
+    :stray_origin => leave_read_only_notes("out/.origins/0")
+  }
+
+  io.sync_tree("out")
+}
+
+fn is_protected(set: Path) -> Bool { file_details.metadata(set, follow: false)?.mode == 0o555 }
+
+fn current_score() -> Text { io.read_text("out/current/score.txt") }
+
+// Each round has a try that may fail, then an obstacle, and then a try on a disk that works.
+fn check_sets_kept_despite(rounds: [(Try, Obstacle)]) {
+  keep = 2
+  var running: Shelf? = none
+  untroubled = Try { trouble: :no_trouble, changes: 0, is_after_restart: false }
+  var were_current: List<Text> = ["first", "second"]
+  for score in were_current { expect untroubled.publish(edit running, score, keep) }
+
+  var protected = Set<Int>()
+  for round, (attempt, obstacle) in rounds {
+    _ = attempt.publish(edit running, "troubled-{round}", keep)
+    were_current.push_unique(current_score())
+    shelf = running.take() else Shelf.open("out")
+    obstacle.put_in(shelf)
+    protected.extend(shelf.set_numbers().filter(number => is_protected("out/sets/{number}")))
+    running = shelf
+
+    expect untroubled.publish(edit running, "untroubled-{round}", keep)
+    were_current.push("untroubled-{round}")
+    expect score_in("out/current") == "untroubled-{round}"
+
+    // What's left is the newest sets that were current, and the protected ones as they were.
+    top = io.Folder.open_to_read("out")
+    var newest = Set.of(were_current.last_items(keep)), unseen = copy protected
+    for name in top.list_names("sets") {
+      number = number_in(name) else panic("{name} isn't a set")
+      score = top.read_text("sets/{name}/score.txt")
+      expect top.read_text("sets/{name}/{score}.pdf") == score
+      expect newest.swap_remove(score) or protected.has(number)
+      expect unseen.swap_remove(number) == is_protected("out/sets/{name}")
+      if not were_current.has(score) {
+        expect editions.load(top, number) fails editions.Unusable.never_current(number)
+      }
+    }
+
+    expect newest.is_empty() and unseen.is_empty()
+    expect top.list_names(".origins").filter(name => name != "0") == top.list_names("sets")
+  }
+}
+
+type Rounds = List<(Try, Obstacle)> where it.size <= 4
+
+test "whatever can't be removed, and however tries fail, no other set is affected" (
+  rounds: Rounds,
+) {
+  set_time_limit(120s)
+  check_sets_kept_despite(rounds)
+}
+
+test "wherever a try stops, what it left behind holds nothing up if it can't be removed" {
+  set_time_limit(120s)
+  changes = each(0..=max_changes)
+  trouble = each<Trouble>(:errors_from_then_on, :power_cut(255))
+  check_sets_kept_despite([
+    (Try { trouble, changes, is_after_restart: false }, each(Obstacle.all)),
+    (Try { trouble: :no_trouble, changes: 0, is_after_restart: each(false, true) }, :stray_origin),
+  ])
 }

@@ -27,6 +27,8 @@ None.
 14. Neither `issue` nor `reprint` stops a rebuilder, or keeps one from starting.
 15. If `--once` exits with 0, the set that it names is whole, and was made current.
 16. `--once` ends by itself, and never publishes more than one set.
+17. Whatever can't be removed gets a warning, and holds up no other removal and no publish. So an old
+    set that can't be removed affects no other set. Nobody's permissions are changed.
 
 ## Other rules
 - A save counts once the score has been still for 200 ms, so a burst of saves counts as its last.
@@ -67,7 +69,8 @@ None.
   the pages may be unfinished. That process is killed.
 - If a set can't be published, as on a full disk, it's tried again every 5 s. A try that fails takes
   its set back out of sets/. If a shutdown or a crash prevents that, the next try does it first.
-  It's taken back even while the record of the stands is unreadable.
+  It's taken back even while the record of the stands is unreadable. If it can't be, it stays in sets/
+  as never current, and each publish tries again.
 - A set isn't published unless its file in .origins can be written, with or without `--once`.
 - The last set is checked every second, and before each new one. A file that's changed, and not
   missing, isn't noticed. Until its first set, a rebuilder watches only `current` and its folder.

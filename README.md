@@ -132,12 +132,17 @@ it, in the score's order. The engraver has to write a file that isn't empty at O
 | work | Unfinished work |
 | .stands | Each part on the stands, with its set and the SHA-256 of its music. It has the permissions of the set that was issued last |
 | .origins/NUMBER | Which engraver made that set's parts, for `--once`, and the SHA-256 of its score |
+| .next, .next-NUMBER | A link to a set that was never current, until it's published or removed |
 | .status | Why the running rebuilder is behind the score, for `reprint` |
 
 `current` may switch between two of your reads. To print or copy a whole set, follow the link once,
 as in `cd -P parts/current`. That set never changes, and stays until there are `--keep` newer ones.
 A set with a part on the stands stays too. If you delete it, the stands can still be compared with
 other sets, and no new set takes its number.
+
+A set that can't be removed, as after `chmod -R a-w`, stays whole and gets a warning at each publish. If
+only something inside it can't be, the set goes, and that thing is left in work/ with a warning. Neither
+holds up another removal or a publish, and no permissions are changed.
 
 If `current`, or a file of the set that the rebuilder published last, is deleted, it says so once,
 within 5 s, and publishes the last good save as a new set. While it runs, each set has a higher
@@ -240,6 +245,7 @@ Two limits apply throughout:
 Besides the jobs that are named above: that the last save is published in the end or you're told
 why not, timeouts, the options and their defaults, the logs and who can read them, the lock on the
 output folder, going on past leftovers in work/, how many sets are kept, that each is whole or gone,
+that one which can't be removed affects no other,
 that the last good set survives a failure, the warnings of `reprint`, who can run it, and that
 neither command holds up a rebuilder. src/main.tests, src/faults.tests, src/once.tests,
 src/librarian.tests and src/rehearsal.tests run the whole program on a simulated machine, with

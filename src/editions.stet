@@ -63,7 +63,7 @@ pub fn load(top: io.Folder, number: SetNumber) -> Edition {
   files = Set.of(folder.list().filter(entry => entry.stat.kind is :file).map(entry => entry.name))
   saved = some(folder.read("score.txt")) catch io.Error { reason: :missing, .. } { none }
   origin = origins.load(top, number) catch e { fail Unusable.unreadable_origin(number, e.reason) }
-  if shelf.set_linked_by(top, ".next") == number and shelf.set_linked_by(top, "current") != number {
+  if shelf.is_marked(top, number) and shelf.set_linked_by(top, "current") != number {
     fail Unusable.never_current(number)
   }
 

@@ -5,6 +5,7 @@ import io
 import json { Json }
 import sha256
 import ./plan { CompleteSet }
+import ./warnings { warn }
 
 // It has a file for each set. They're kept apart from the sets, which are printed and copied whole.
 const folder = ".origins"
@@ -71,6 +72,7 @@ pub fn keep_only(top: io.Folder, numbers: [Int]) {
   wanted = Set.of(numbers.map(number => "{number}"))
   names = top.list_names(folder) catch io.Error { reason: :missing, .. } { return }
   for name in names {
-    if not wanted.has(name) { top.remove("{folder}/{name}", durable: false) }
+    if wanted.has(name) { continue }
+    top.remove("{folder}/{name}", durable: false) catch e { warn("can't remove {e}") }
   }
 }

@@ -417,3 +417,41 @@ test "wherever a reprint stalls, an edited set isn't believed because its origin
     expect reprint.exit_code == 1
   })
 }
+
+test "read-only notes in an old set get one warning, and stay read-only" {
+  with_studio(main.main, "horn:a", () => {
+    publish_once()
+    write_file("out/sets/1/notes/bowings", "down")
+    file_details.chmod("out/sets/1/notes", 0o555)
+    rebuilder = start_rebuilder("--keep 1")
+    for draft in 3..=4 {
+      wait(2s)
+      save("horn:{draft}")
+    }
+
+    wait(2s)
+    expect io.list_names("out/sets") == ["4"] and rebuilder.stderr().count("can't remove") == 1
+    [left] = io.list_names("out/work") else panic("just the old set is left")
+    expect file_details.metadata("out/work/{left}/notes", follow: false)?.mode == 0o555
+  })
+}
+
+test "a protected set that was never current isn't issued or counted, and goes once it can" {
+  with_studio(main.main, "horn:a", () => {
+    publish_once()
+    write_file("out/sets/2/score.txt", "[part tuba]\n[end]\n")
+    write_file("out/sets/2/tuba.pdf", "never current")
+    file_details.make_symlink("sets/2", "out/.next")
+    file_details.chmod("out/sets/2", 0o555)
+
+    process = start_rebuilder("--once --keep 2")
+    expect process.wait_for_exit(5s) == 0 and io.list_names("out/sets") == ["1", "2", "3"]
+    expect process.stderr().contains(`can't remove "out/sets/2": access is denied`)
+    expect run_command("issue out 2").stderr.ends_with("set 2 was never current\n")
+
+    file_details.chmod("out/sets/2", 0o755)
+    publish_once()
+    expect io.list_names("out/sets") == ["1", "3", "4"]
+    expect not io.list_names("out").any(name => name.starts_with(".next"))
+  })
+}

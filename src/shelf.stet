@@ -7,6 +7,7 @@ import ./origins
 import ./plan { CompleteSet, Count }
 import ./record
 import ./stands { SetNumber }
+import ./warnings { warn }
 
 // `top` stays the same folder, whatever becomes of its `path`. The system releases the lock however
 // this process ends, so it's never left stale.
@@ -17,6 +18,9 @@ pub type Shelf {
   lock_file: io.Stat,
   // This keeps its names in work/ apart from whatever an earlier run left that can't be removed.
   session: Int,
+  work_names_used: Int = 0,
+  // The names in work/ that have been used, and are still to be cleared.
+  scraps: List<Text> = [],
   // The highest number that this rebuilder may have made current. sets/ can't be relied on for
   // that, since anybody can empty it.
   last_number: Int = 0,
@@ -83,7 +87,24 @@ fn Shelf.sync_removals(self) {
   @top.sync("sets")
 }
 
-fn Shelf.work_name(self, purpose: Str) -> Text { "work/{purpose}-{@session.hex(12)}" }
+// No name is used twice, so nothing that's stuck in work/ is ever in the way.
+fn Shelf.new_work_name(edit self, purpose: Str) -> Text {
+  @work_names_used += 1
+  name = "work/{purpose}-{@session.hex(12)}-{@work_names_used}"
+  @scraps.push(name)
+  name
+}
+
+// Warns of whatever can't be removed. That's tried again next time, unless access was denied.
+fn Shelf.clear_scraps(edit self) {
+  @sync_removals()
+  for name in replace(edit @scraps, []) {
+    @top.remove_tree(name, durable: false) catch e {
+      warn("can't remove {e}")
+      if e.reason is not :denied { @scraps.push(name) }
+    }
+  }
+}
 
 // Warns if something can't be removed, such as a read-only folder that an engraver left.
 pub fn Shelf.clear_work(self) {
@@ -113,6 +134,20 @@ pub fn set_linked_by(top: io.Folder, link: Str) -> SetNumber? {
 }
 
 fn Shelf.linked_set(self, link: Str) -> Int? { set_linked_by(@top, link) }
+
+// The link .next marks a set as unpublished. If that set can't be removed, the link gets this name.
+fn lasting_mark(number: Int) -> Text { ".next-{number}" }
+
+// The order matters, since a rebuilder may be renaming the one to the other.
+pub fn is_marked(top: io.Folder, number: SetNumber) -> Bool {
+  set_linked_by(top, ".next") == number or set_linked_by(top, lasting_mark(number)) == number
+}
+
+fn Shelf.marks(self) -> List<Text> {
+  @top.list_names().filter(name => name == ".next" or name.starts_with(".next-"))
+}
+
+fn Shelf.marked_sets(self) -> List<Int> { @marks().filter_map(mark => @linked_set(mark)) }
 
 // Publishing goes on even if the record is unreadable. `remove_old_sets` reports that.
 fn Shelf.sets_known_to_be_issued(self) -> List<Int> {
@@ -230,16 +265,17 @@ fn Shelf.add_set(edit self, set: CompleteSet) -> Int {
   }
 
   @top.make_folders("sets")
-  taken = @set_numbers() + @sets_known_to_be_issued()
+  taken = @set_numbers() + @marked_sets() + @sets_known_to_be_issued()
   number = max(taken.max() else 0, @last_number) + 1
-  draft = @work_name("draft")
+  draft = @new_work_name("draft")
   @write_set(draft, set)
   origins.save(@top, number, set)
 
   // Each rename is durable, so until the last one, even after a crash, .next marks the set as
   // unpublished.
-  file_details.make_symlink_below(@top, @work_name("link"), "sets/{number}")
-  @top.rename(@work_name("link"), ".next")
+  new_link = @new_work_name("link")
+  file_details.make_symlink_below(@top, new_link, "sets/{number}")
+  @top.rename(new_link, ".next")
   @top.rename(draft, "sets/{number}")
 
   // Somebody may have been emptying the folder as the set was written.
@@ -273,12 +309,21 @@ pub fn Shelf.publish(edit self, set: CompleteSet) -> Int {
   }
 }
 
-// Removes the set that the last try left unpublished, if any, so that it isn't counted as one to
-// keep.
-fn Shelf.withdraw(self) {
+// Removes what earlier tries left unpublished.
+fn Shelf.withdraw(edit self) {
+  // Only a marked set is removed.
+  claim never uses Shelf.remove_set except [Shelf.withdraw_set]
+  claim before Shelf.withdraw_set(_, mark) { mark == ".next" or mark.starts_with(".next-") }
+
+  for mark in @marks() { @withdraw_set(mark) }
+  @clear_scraps()
+}
+
+// A set that can't be removed stays marked, so that it's never issued or counted as one to keep.
+fn Shelf.withdraw_set(edit self, mark: Str) {
   // Only the marked set is removed, and not if `current` has come to lead to it.
   claim before Shelf.remove_set(_, removed) {
-    (any Shelf.linked_set(_, link) returned marked { link == ".next" and marked == removed })
+    (any Shelf.linked_set(_, link) returned marked { link == mark and marked == removed })
       and any Shelf.linked_set(_, link) returned current {
         link == "current" and current != removed
       }
@@ -291,20 +336,22 @@ fn Shelf.withdraw(self) {
     }
   }
 
-  if @linked_set(".next") is some(number) and @linked_set("current") != number {
+  if @linked_set(mark) is some(number) and @linked_set("current") != number {
     if @top.exists("sets/{number}") and not @sets_known_to_be_issued().has(number) {
-      @remove_set(number)
+      @remove_set(number) catch e {
+        if mark == ".next" { @top.rename(mark, lasting_mark(number)) }
+        return warn("can't remove {e}")
+      }
     }
   }
 
   @sync_removals()
-  @top.remove(".next", durable: false)
-  @top.remove(@work_name("link"), durable: false)
+  @top.remove(mark, durable: false) catch e { warn("can't remove {e}") }
 }
 
 // Removes all but the `keep` sets that end with the current one, and those that are on the stands.
 // The former are kept for a while so that someone who is printing one can finish.
-pub fn Shelf.remove_old_sets(self, current: Int, keep: Count) {
+pub fn Shelf.remove_old_sets(edit self, current: Int, keep: Count) {
   // The current set is never removed.
   claim before Shelf.remove_set(_, number) { number < current }
 
@@ -318,22 +365,25 @@ pub fn Shelf.remove_old_sets(self, current: Int, keep: Count) {
   // An issue holds this lock while it works. One that has stalled mustn't hold up the rebuilder.
   _lock = @top.lock(0s) catch io.Error { reason: :busy, .. } { return }
   issued = record.load(@top).set_numbers()
-  older = @set_numbers().filter(number => number < current)
+  unpublished = @marked_sets()
+  older = @set_numbers().filter(number => number < current and not unpublished.has(number))
   unwanted =
     older.first_items(max(older.size - (keep - 1), 0)).filter(number => not issued.has(number))
 
-  // If an issue was killed before its last sync, a power cut could bring the old record back.
-  if not unwanted.is_empty() { @top.sync() }
-  for number in unwanted { @remove_set(number) }
+  for number in unwanted {
+    @remove_set(number) catch e { warn("can't remove {e}") }
+  }
+
+  @clear_scraps()  // This syncs the removals, so no set can come back without its origin.
   origins.keep_only(@top, @set_numbers())
 }
 
-// Moves the set out of view first, so that a crash can't leave half of it in sets/.
-fn Shelf.remove_set(self, number: Int) {
-  discarded = @work_name("discarded")
-  @sync_removals()
-  @top.remove_tree(discarded, durable: false)
+// Moves the set out of view, so that a crash can't leave half of it in sets/. It's then a scrap.
+fn Shelf.remove_set(edit self, number: Int) {
+  discarded = @new_work_name("discarded")
+
+  // This also syncs the record of the stands into place, in case an issue was killed before it did.
+  // `@top.sync()` won't do, since after one failure it fails for as long as the folder is open.
   @top.make_folders("work")
   @top.rename("sets/{number}", discarded)
-  @top.remove_tree(discarded, durable: false)
 }

@@ -529,3 +529,14 @@ test "wherever a try stops, what it left behind holds nothing up if it can't be 
     (Try { trouble: :no_trouble, changes: 0, is_after_restart: each(false, true) }, :stray_origin),
   ])
 }
+
+test "whichever change fails as old sets are removed, the next removal makes up for it" {
+  var shelf = Shelf.open("out")
+  for score in ["horn", "oboe"] { _ = shelf.publish_score(score) }
+  Fs.failing_changes = [each(0..=max_changes)]
+  shelf.remove_old_sets(2, 1) catch _ {}
+  Fs.failing_changes = []
+
+  shelf.remove_old_sets(shelf.publish_score("tuba"), 1)
+  expect shelf.set_numbers() == [3] and io.list_names("out/work").is_empty()
+}

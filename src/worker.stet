@@ -12,6 +12,7 @@ import ./saves { Save, Watcher }
 import ./score
 import ./shelf { Shelf }
 import ./status { Board, Progress, ScoreProblem }
+import ./warnings { warn }
 
 pub data Options {
   score: Path,
@@ -220,11 +221,6 @@ fn Worker.progress(self) -> Progress {
     publish_failure: @publish_failure,
     has_work_left: @watcher.is_settling or @publish_at is not none,
   }
-}
-
-// A shutdown makes every wait and most file calls fail, which isn't worth reporting.
-fn warn(message: LogLine) {
-  if not tasks.is_canceled() { Log.line(message) }
 }
 
 // What a message says will happen next, unless the worker is about to exit instead.

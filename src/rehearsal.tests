@@ -2,6 +2,7 @@
 import file_details
 import io
 import sim
+import system
 import server/scenarios {
   CommandResult, HostProcess, run_command, set_disk_fault, start_command, wait, write_file,
 }
@@ -453,5 +454,28 @@ test "a protected set that was never current isn't issued or counted, and goes o
     publish_once()
     expect io.list_names("out/sets") == ["1", "3", "4"]
     expect not io.list_names("out").any(name => name.starts_with(".next"))
+  })
+}
+
+fn point_current_at(target: Str) {
+  file_details.make_symlink(system.any_path(target), "out/by-hand")
+  io.rename("out/by-hand", "out/current")
+}
+
+test "a link that leads nowhere, or to another folder's set, is reported and replaced" {
+  with_issued_set(() => {
+    for name in ["score.txt", "flute.pdf", "oboe.pdf"] {
+      write_file("other/sets/1/{name}", io.read("out/sets/1/{name}"))
+    }
+
+    rebuilder = start_rebuilder("")
+    wait(2s)
+    point_current_at(each("out/sets/1", "../other/sets/1"))
+    expect run_command("reprint out").exit_code == 1
+
+    wait(5s)
+    expect rebuilder.stderr().count("has gone missing") == 1
+    expect run_command("reprint out")
+      == CommandResult { exit_code: 0, stdout: "set 3\nnothing to reprint\n" }
   })
 }

@@ -479,3 +479,82 @@ test "a link that leads nowhere, or to another folder's set, is reported and rep
       == CommandResult { exit_code: 0, stdout: "set 3\nnothing to reprint\n" }
   })
 }
+
+// Sets 1 and 2 are there, with a copy of set 1 in another folder, and some links on the way to
+// both.
+fn with_sets_to_link_to(scene: fn()) {
+  with_studio(main.main, "horn:instant", () => {
+    for _ in 0..2 { publish_once() }
+    for name in ["score.txt", "horn.pdf"] {
+      write_file("other/sets/1/{name}", io.read("out/sets/1/{name}"))
+    }
+
+    file_details.make_symlink("out", "alias")
+    file_details.make_symlink("sets/1", "out/2")
+    file_details.make_symlink("../../other/sets/1", "out/sets/elsewhere")
+    scene()
+  })
+}
+
+fn any_link_target() -> Text {
+  start: Text = each("", "./", "out/", "../out/", "/here/out/", "/here/alias/", "../other/")
+  end: Text = each(
+    "sets/1",
+    "sets/1/",
+    "sets//1",
+    "sets/2/../1",
+    "sets/9/../1",
+    "sets/01",
+    "sets/9",
+    "sets",
+    "sets/1/horn.pdf",
+    "sets/elsewhere",
+    "1",
+    "2",
+    "current",
+  )
+  start + end
+}
+
+// Asks the system, and never reads the link's text.
+fn leads_to_set_1() -> Bool {
+  io.is_same_file("out/current", "out/sets/1") catch _ { false }
+}
+
+test "however `current` is spelled, the commands go by where it really leads" {
+  set_time_limit(120s)
+  target = any_link_target()
+  with_sets_to_link_to(() => {
+    point_current_at(target)
+    is_good = leads_to_set_1()
+    reprint = run_command("reprint out")
+    expect (reprint.exit_code, reprint.stdout)
+      == if is_good { (0, "set 1\nnew horn\n") } else { (1, "") }
+    expect run_command("reprint out 1").exit_code == 0
+
+    process = start_rebuilder("--once")
+    expect process.wait_for_exit(5s) == 0
+    expect process.stdout() == "published set 3, engraved {if is_good { 0 } else { 1 }} of 1\n"
+  })
+}
+
+test "however `current` is spelled, a rebuilder reports and replaces it just if it leads to no set" {
+  set_time_limit(120s)
+  target = any_link_target()
+  is_running = each(false, true)
+  with_sets_to_link_to(() => {
+    var rebuilder: HostProcess? = none
+    if is_running {
+      rebuilder = start_rebuilder("")
+      wait(1s)
+    }
+
+    point_current_at(target)
+    losses = if leads_to_set_1() { 0 } else { 1 }
+    watching = rebuilder.take() else start_rebuilder("")
+    wait(5s)
+    expect watching.stderr().count("has gone missing") == losses
+    expect io.list_names("out/sets").has("4") == (is_running and losses == 1)
+    expect current_score() == "horn:instant"
+  })
+}

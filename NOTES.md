@@ -16,7 +16,8 @@ None.
    covered. There's to be no checksum, and no waiting for the editor to close the score.
 8. No heading is silently taken for music.
 9. If the current set goes missing, I'm told, and it's replaced by a whole set of one revision,
-   unless that would be a second set from `--once`.
+   unless that would be a second set from `--once`. A `current` that doesn't lead to one of this
+   folder's sets counts as missing.
 10. A set in sets/ is whole or gone, unless somebody deletes from it, and only sets that were current
     count toward `--keep`.
 11. A part that `reprint` doesn't list has the same music on its stand as in that set. Only a set
@@ -74,6 +75,8 @@ None.
 - A set isn't published unless its file in .origins can be written, with or without `--once`.
 - The last set is checked every second, and before each new one. A file that's changed, and not
   missing, isn't noticed. Until its first set, a rebuilder watches only `current` and its folder.
+- A link `current` that leads to no set is reported even if it was so at the start. A real folder in
+  its place is left alone, and no set can be published until it's moved.
 - Pointing `current` back at an older set by hand isn't a loss, unless that set's folder then goes.
 - A run whose folder in work/ is deleted under it fails, and is retried like any other.
 - A number may be skipped after a publish that fails. A restart goes on from the highest in sets/ or
@@ -87,7 +90,7 @@ None.
 - Naming a part in `issue` records it as from that set, even if its music is the same as before.
 - A NUMBER that isn't a whole number from 1 up is a wrong command line.
 - A set whose score.txt has a mistake in it is refused, like one that has lost a file.
-- `reprint` with a NUMBER never warns. Without one, it's refused if there's no `current`.
+- `reprint` with a NUMBER never warns. Without one, it's refused if `current` leads to no set.
 - `reprint` doesn't warn that `current` was pointed back by hand, or that the rebuilder is suspended.
 - A warning gives every reason that applies, except that "parts are still being engraved" is given
   only if there's no other. That one also covers a save that's settling, and a set that's being

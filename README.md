@@ -149,6 +149,10 @@ within 5 s, and publishes the last good save as a new set. While it runs, each s
 number than the last. Finished parts are also held in memory, so they aren't engraved again. Allow
 for the size of one set.
 
+A `current` that doesn't lead to one of this folder's sets counts as deleted, so `reprint` without a
+NUMBER is refused, and `--once` engraves every part. One that does lead to a set may be spelled in any
+way. If it leads out of the folder, there's also a line that begins with `Limits:`, which you can ignore.
+
 ## What's proved
 
 The proofs are about what the program decides and which calls it makes. They take it on trust that
@@ -204,8 +208,9 @@ Two limits apply throughout:
   set again, and the finished parts are kept. Finding the loss, that you're told once, and that the
   new set follows, are only tested.
 - The removal of old sets picks only numbers below the one that was just published. A set that
-  failed to publish is picked only after a check that `current` doesn't lead to it. That the set
-  which is picked is the one that goes, and that the others never change, is only tested.
+  failed to publish is picked only after a check that `current` doesn't lead to it. Finding where
+  `current` leads, that the set
+  which is picked is the one that goes, and that the others never change, are only tested.
 - After the start, the rebuilder changes files only through a folder that it has open, apart from
   starting an engraver. That it leaves alone whatever takes a moved output folder's place is only
   tested.

@@ -44,7 +44,7 @@ fn edition_of(number: SetNumber, parsed: Score) -> Edition {
   Edition { number, parts }
 }
 
-pub fn load(top: io.Folder, number: SetNumber) -> Edition {
+pub fn load(top: io.Folder, top_path: Path, number: SetNumber) -> Edition {
   // A set is only ever said to have the music that it was published with, if that was recorded.
   claim if succeeds {
     any io.Folder.read(_, name, _) returned text {
@@ -63,7 +63,7 @@ pub fn load(top: io.Folder, number: SetNumber) -> Edition {
   files = Set.of(folder.list().filter(entry => entry.stat.kind is :file).map(entry => entry.name))
   saved = some(folder.read("score.txt")) catch io.Error { reason: :missing, .. } { none }
   origin = origins.load(top, number) catch e { fail Unusable.unreadable_origin(number, e.reason) }
-  if shelf.is_marked(top, number) and shelf.set_linked_by(top, "current") != number {
+  if shelf.is_marked(top, number) and shelf.current_set(top, top_path) != number {
     fail Unusable.never_current(number)
   }
 
@@ -86,12 +86,12 @@ pub fn load(top: io.Folder, number: SetNumber) -> Edition {
   edition_of(number, parsed)
 }
 
-pub fn load_current(top: io.Folder) -> Edition {
+pub fn load_current(top: io.Folder, top_path: Path) -> Edition {
   loop {
-    number = shelf.set_linked_by(top, "current") else fail Unusable.no_current
-    return load(top, number) catch e {
+    number = shelf.current_set(top, top_path) else fail Unusable.no_current
+    return load(top, top_path, number) catch e {
       // A publish may have replaced that set and removed it.
-      if shelf.set_linked_by(top, "current") != number { continue }
+      if shelf.current_set(top, top_path) != number { continue }
       fail e
     }
   }
@@ -102,7 +102,7 @@ fn pages_file(set: Int, part: Str) -> Text { "sets/{set}/{part}.pdf" }
 
 // Returns the current set's pages, with what each was made from. A part is left out if it has no
 // pages that can be read, or its origin isn't known, since it can always be engraved again.
-pub fn current_engravings(top: io.Folder) -> List<(Text, Engraving)> {
+pub fn current_engravings(top: io.Folder, top_path: Path) -> List<(Text, Engraving)> {
   // Pages are never passed off as another part's, another score's or another engraver's.
   claim every (part, engraving) in result {
     engraving.is_inherited
@@ -117,7 +117,7 @@ pub fn current_engravings(top: io.Folder) -> List<(Text, Engraving)> {
       }
   }
 
-  number = (shelf.set_linked_by(top, "current") catch _ { none }) else return []
+  number = (shelf.current_set(top, top_path) catch _ { none }) else return []
   saved = top.read("sets/{number}/score.txt") catch _ { return [] }
   engravers = origins.engravers_of(top, number, saved) else return []
   parsed = score.parse(saved) catch _ { return [] }

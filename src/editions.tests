@@ -14,7 +14,7 @@ fn folder_with_set() -> io.Folder {
 }
 
 test "a part's fingerprint is of what the engraver is given" {
-  expect load(folder_with_set(), 3) == Edition {
+  expect load(folder_with_set(), "out", 3) == Edition {
     number: 3,
     parts: Map.of_pairs([
       ("horn", stands.fingerprint("[shared]\nmuted\n[part horn]\nf g\n")),
@@ -25,27 +25,27 @@ test "a part's fingerprint is of what the engraver is given" {
 
 test "a set that's missing, has lost a file or has a damaged score is refused" {
   top = folder_with_set()
-  expect load(top, 4) fails Unusable.missing(4)
+  expect load(top, "out", 4) fails Unusable.missing(4)
 
   io.remove("out/sets/3/oboe.pdf")
-  expect load(top, 3) fails Unusable.lost_file(3, "oboe.pdf")
+  expect load(top, "out", 3) fails Unusable.lost_file(3, "oboe.pdf")
   io.make_folders("out/sets/3/oboe.pdf")
-  expect load(top, 3) fails Unusable.lost_file(3, "oboe.pdf")
+  expect load(top, "out", 3) fails Unusable.lost_file(3, "oboe.pdf")
 
   io.save("out/sets/3/score.txt", "[part horn]\n")
-  expect load(top, 3) fails Unusable.bad_score(3, :no_end)
+  expect load(top, "out", 3) fails Unusable.bad_score(3, :no_end)
   io.remove("out/sets/3/score.txt")
-  expect load(top, 3) fails Unusable.lost_file(3, "score.txt")
+  expect load(top, "out", 3) fails Unusable.lost_file(3, "score.txt")
 
   io.remove_tree("out/sets")
-  expect load(top, 3) fails Unusable.missing(3)
+  expect load(top, "out", 3) fails Unusable.missing(3)
 }
 
 test "a set that's marked as unpublished is refused, unless the link has been pointed at it" {
   top = folder_with_set()
   file_details.make_symlink("sets/3", "out/.next")
-  expect load(top, 3) fails Unusable.never_current(3)
+  expect load(top, "out", 3) fails Unusable.never_current(3)
 
   file_details.make_symlink("sets/3", "out/current")
-  expect load(top, 3).number == 3
+  expect load(top, "out", 3).number == 3
 }

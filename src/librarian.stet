@@ -16,7 +16,7 @@ pub NotAnOutputFolder is Shown {
 // Returns how many parts were issued.
 pub fn issue(folder: Path, number: SetNumber, names: Set<Text>) -> Int {
   // Nothing is read that another issue or a removal could change, until they've been locked out.
-  claim before editions.load(_, _) { io.Folder.lock(_, _, false) returned _ }
+  claim before editions.load(_, _, _) { io.Folder.lock(_, _, false) returned _ }
   claim before record.load(_) { io.Folder.lock(_, _, false) returned _ }
 
   // The record is saved once, and a refusal comes before that.
@@ -26,7 +26,7 @@ pub fn issue(folder: Path, number: SetNumber, names: Set<Text>) -> Int {
 
   // What's saved is this set, or else the stands that were read with just the named parts changed.
   claim before record.save(_, saved, _) {
-    any editions.load(_, loaded) returned edition {
+    any editions.load(_, _, loaded) returned edition {
       loaded == number and every part: Text {
         if names.is_empty() or names.has(part) {
           saved.parts.get(part) == stands.issued_from(edition, part)
@@ -41,7 +41,7 @@ pub fn issue(folder: Path, number: SetNumber, names: Set<Text>) -> Int {
   if not shelf.is_claimed(top) { fail NotAnOutputFolder {} }
 
   _lock = top.lock()
-  edition = editions.load(top, number)
+  edition = editions.load(top, folder, number)
   after = if names.is_empty() {
     Stands.of(edition)
   } else {
@@ -63,7 +63,7 @@ pub fn compare(folder: Path, number: SetNumber?) -> Comparison {
   // A part that isn't listed has the same music on its stand as in the set, or is in neither.
   claim if succeeds {
     any record.load(_) returned on_stands {
-      any editions.load(_, loaded) returned edition {
+      any editions.load(_, _, loaded) returned edition {
         result.differences == on_stands.differences(edition)
           and loaded == result.set
           and (number is none or number == loaded)
@@ -81,9 +81,9 @@ pub fn compare(folder: Path, number: SetNumber?) -> Comparison {
   // This comes first, or a publish in between could leave an outdated set with no warning.
   warning = if number is none { status.warning(top) } else { none }
   edition = if number is some(wanted) {
-    editions.load(top, wanted)
+    editions.load(top, folder, wanted)
   } else {
-    editions.load_current(top)
+    editions.load_current(top, folder)
   }
 
   Comparison { set: edition.number, differences: record.load(top).differences(edition), warning }

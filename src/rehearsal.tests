@@ -558,3 +558,21 @@ test "however `current` is spelled, a rebuilder reports and replaces it just if 
     expect current_score() == "horn:instant"
   })
 }
+
+test "wherever a reprint stalls, a publish that replaces a link made by hand doesn't make it fail" {
+  set_time_limit(120s)
+  operation = each(1..=max_command_operations)
+  with_sets_to_link_to(() => {
+    point_current_at("/here/out/sets/1")
+    (reprint, interruption) = sim.pause_at_file_operation(
+      operation,
+      5s,
+      () => run_command("reprint out"),
+      _ => {
+        expect start_rebuilder("--once --keep 1").wait_for_exit(3s) == 0
+      },
+    )
+    if operation == max_command_operations { expect interruption is none }
+    expect reprint.stdout is "set 1\nnew horn\n" | "set 3\nnew horn\n"
+  })
+}

@@ -12,7 +12,7 @@ import ./warnings { warn }
 // `top` stays the same folder, whatever becomes of its `path`. The system releases the lock however
 // this process ends, so it's never left stale.
 pub type Shelf {
-  path: Path,
+  pub readonly path: Path,
   pub readonly top: io.Folder,
   lock: io.Lock,
   lock_file: io.Stat,
@@ -24,7 +24,7 @@ pub type Shelf {
   // The highest number that this rebuilder may have made current. sets/ can't be relied on for
   // that, since anybody can empty it.
   last_number: Int = 0,
-  // The files of the set that this rebuilder published last. It's empty for a set that was current
+  // The files of the set that this rebuilder published last. It's empty for a link that was there
   // at the start, and none if there's no set to lose, or its loss has been reported.
   watched_files: List<Text>? = none,
 }
@@ -64,7 +64,7 @@ pub fn Shelf.open(path: Path) -> Shelf {
   lock_file = top.stat(".lock") else fail Refusal.taken_away
   var shelf = Shelf { path, top, lock, lock_file, session: Random.below(1 << 48) }
   shelf.clear_work()
-  if shelf.linked_set("current") is not none { shelf.watched_files = [] }
+  if shelf.top.stat("current")?.kind == :link { shelf.watched_files = [] }
   shelf
 }
 
@@ -123,31 +123,63 @@ fn Shelf.set_numbers(self) -> List<Int> {
   @top.list_names("sets").filter_map(name => Int(try number_in(name))).sorted()
 }
 
-// Returns the number of the set that a link leads to, or none if there's no such link.
-pub fn set_linked_by(top: io.Folder, link: Str) -> SetNumber? {
+// Returns none if there's no such link.
+fn target_of(top: io.Folder, link: Str) -> Text? {
   if top.stat(link)?.kind != :link { return none }
   target = file_details.link_target_in(top, link) catch io.Error { reason: :missing, .. } {
     return none  // A publish has just renamed it.
   }
 
-  number_in(try target.utf8_lossy().trim_suffix("/").split('/').last())
+  target.utf8_lossy()
 }
 
-fn Shelf.linked_set(self, link: Str) -> Int? { set_linked_by(@top, link) }
+// Reads a link that's spelled as this program spells them. The set that it names may not be there.
+fn set_named_by(top: io.Folder, link: Str) -> SetNumber? {
+  number_in(try (try target_of(top, link)).strip_prefix("sets/"))
+}
+
+// Has the system follow `current`, since one that was made by hand may be spelled in any way.
+fn follow_current(top: io.Folder, path: Path) -> SetNumber? {
+  // The limits deny a link that leads out of the folder, and a loop of links is invalid.
+  reached =
+    try (io.stat("{path}/current") catch io.Error { reason: :denied | :invalid, .. } { none })
+  sets = top.list("sets") catch io.Error { reason: :missing, .. } { return none }
+  set = try sets.first_where(
+    entry => entry.stat.kind is :folder and entry.stat.is_same_file(reached)
+  )
+  number_in(set.name)
+}
+
+// Returns none unless `current` leads to one of the sets in `top`, which was opened at `path`.
+pub fn current_set(top: io.Folder, path: Path) -> SetNumber? {
+  loop {
+    target = try target_of(top, "current")
+    if set_named_by(top, "current") is some(number) and top.stat("sets/{number}")?.kind == :folder {
+      return number
+    }
+
+    if follow_current(top, path) is some(number) { return number }
+
+    // A publish may have replaced the link meanwhile, and removed its set.
+    if target_of(top, "current") == target { return none }
+  }
+}
 
 // The link .next marks a set as unpublished. If that set can't be removed, the link gets this name.
 fn lasting_mark(number: Int) -> Text { ".next-{number}" }
 
 // The order matters, since a rebuilder may be renaming the one to the other.
 pub fn is_marked(top: io.Folder, number: SetNumber) -> Bool {
-  set_linked_by(top, ".next") == number or set_linked_by(top, lasting_mark(number)) == number
+  set_named_by(top, ".next") == number or set_named_by(top, lasting_mark(number)) == number
 }
 
 fn Shelf.marks(self) -> List<Text> {
   @top.list_names().filter(name => name == ".next" or name.starts_with(".next-"))
 }
 
-fn Shelf.marked_sets(self) -> List<Int> { @marks().filter_map(mark => @linked_set(mark)) }
+fn Shelf.marked_sets(self) -> List<Int> {
+  @marks().filter_map(mark => Int(try set_named_by(@top, mark)))
+}
 
 // Publishing goes on even if the record is unreadable. `remove_old_sets` reports that.
 fn Shelf.sets_known_to_be_issued(self) -> List<Int> {
@@ -156,9 +188,8 @@ fn Shelf.sets_known_to_be_issued(self) -> List<Int> {
 
 // Somebody may have pointed `current` back at an older set, so this looks at both.
 fn Shelf.first_missing(self, files: [Text]) -> Text? {
-  if @top.stat("current")?.kind != :link { return "current" }
-  if @linked_set("current") is some(number) and not @top.exists("sets/{number}") {
-    return "sets/{number}"
+  if current_set(@top, @path) is none {
+    return if set_named_by(@top, "current") is some(number) { "sets/{number}" } else { "current" }
   }
 
   files.first_where(file => not @top.exists(file))
@@ -323,10 +354,8 @@ fn Shelf.withdraw(edit self) {
 fn Shelf.withdraw_set(edit self, mark: Str) {
   // Only the marked set is removed, and not if `current` has come to lead to it.
   claim before Shelf.remove_set(_, removed) {
-    (any Shelf.linked_set(_, link) returned marked { link == mark and marked == removed })
-      and any Shelf.linked_set(_, link) returned current {
-        link == "current" and current != removed
-      }
+    (any set_named_by(_, link) returned marked { link == mark and marked == removed })
+      and any current_set(_, _) returned current { current != removed }
   }
 
   // Nor if it was issued at a time when `current` did.
@@ -336,7 +365,7 @@ fn Shelf.withdraw_set(edit self, mark: Str) {
     }
   }
 
-  if @linked_set(mark) is some(number) and @linked_set("current") != number {
+  if set_named_by(@top, mark) is some(number) and current_set(@top, @path) != number {
     if @top.exists("sets/{number}") and not @sets_known_to_be_issued().has(number) {
       @remove_set(number) catch e {
         if mark == ".next" { @top.rename(mark, lasting_mark(number)) }

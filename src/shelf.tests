@@ -105,7 +105,7 @@ test "a number that was current isn't used again, even if its switch was reporte
   _ = shelf.publish_score("oboe") catch _ {}
   Fs.failing_changes = []
 
-  last = shelf.linked_set("current") else panic("a set is current")
+  last = current_set(shelf.top, "out") else panic("a set is current")
   io.remove_tree("out/sets")
   expect shelf.publish_score("tuba") > last
 }
@@ -124,6 +124,8 @@ test "a link that's pointed back at an older set is a loss only once that set go
 test "a disk that can't answer isn't taken for a loss, and doesn't hide one" {
   var shelf = Shelf.open("out")
   _ = shelf.publish_score("horn")
+  io.remove("out/current")
+  file_details.make_symlink(each<Path>("sets/1", "/here/out/sets/1"), "out/current")
   Fs.failing_calls = [each(0..30)]
   expect shelf.notice_loss() is none
 
@@ -502,7 +504,7 @@ fn check_sets_kept_despite(rounds: [(Try, Obstacle)]) {
       expect newest.swap_remove(score) or protected.has(number)
       expect unseen.swap_remove(number) == is_protected("out/sets/{name}")
       if not were_current.has(score) {
-        expect editions.load(top, number) fails editions.Unusable.never_current(number)
+        expect editions.load(top, "out", number) fails editions.Unusable.never_current(number)
       }
     }
 

@@ -317,7 +317,7 @@ fn Worker.inherit_current_set(edit self) {
     last editions.current_engravings returned found and found.has((part, earlier))
   }
 
-  for (part, earlier) in editions.current_engravings(@shelf.top) {
+  for (part, earlier) in editions.current_engravings(@shelf.top, @shelf.path) {
     @plan.inherit(part, earlier, Clock.monotonic())
   }
 }

@@ -499,3 +499,10 @@ test "a protected set gets a warning, and the other old sets are removed" {
     expect io.list_names("out/sets") == ["1", "5", "6"]
   })
 }
+
+test "an engraver that changes its own file at each run can't keep it from ending" {
+  with_studio(main.main, "flute:restless oboe:slow", () => {
+    check_failed(start_rebuilder("--once"), "the engraver keeps changing")
+    expect current_score() is none and Studio.take_starts() == "flute flute flute oboe oboe oboe"
+  })
+}

@@ -77,6 +77,7 @@ fn engrave(input: Path, output: Path) -> u8 {
       io.save("{output}.cache/fonts", "left over")
       file_details.chmod("{output}.cache", 0o555)
     }
+    "restless" => io.save("engrave", "used {attempt} times")
     "broken" => return 3
     "flaky" => if attempt <= 2 { return 3 }
     "blank" => {

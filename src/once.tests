@@ -506,3 +506,58 @@ test "an engraver that changes its own file at each run can't keep it from endin
     expect current_score() is none and Studio.take_starts() == "flute flute flute oboe oboe oboe"
   })
 }
+
+type EngraverChange = rewritten | replaced | touched | moved_away_and_back
+
+fn EngraverChange.make(self) {
+  match self {
+    :rewritten => io.open_to_write("engrave").add(".")
+    :replaced => io.save("engrave", "another version")
+    :touched => file_details.chmod("engrave", 0o755)
+    :moved_away_and_back => {
+      io.rename("engrave", "away")
+      wait(120ms)
+      io.rename("away", "engrave")
+    }
+  }
+}
+
+// Changes that come 50 ms apart, and then half a second in which the engraver is still.
+data Burst { changes: EngraverChanges, is_score_saved_throughout: Bool }
+type EngraverChanges = List<EngraverChange> where it.size <= 6
+type Bursts = List<Burst> where it.size <= 5
+
+fn Burst.pause(self) {
+  if @is_score_saved_throughout { save("horn:slow") }
+  wait(50ms)
+}
+
+test "however the engraver changes, --once ends at the third burst, and watching goes on" (
+  bursts: Bursts,
+  is_once: Bool,
+) {
+  set_time_limit(120s)
+  with_studio(main.main, "horn:slow", () => {
+    process = start_rebuilder(if is_once { "--once" } else { "" })
+    wait(500ms)
+    var count = 0
+    for burst in bursts {
+      expect process.exit_code() is none
+      for change in burst.changes {
+        change.make()
+        burst.pause()
+      }
+
+      for _ in 0..10 { burst.pause() }
+      if not burst.changes.is_empty() { count += 1 }
+      if is_once and count == 3 {
+        check_failed(process, "the engraver keeps changing")
+        expect current_score() is none
+        return
+      }
+    }
+
+    if is_once { check_published(process, "set 1, engraved 1 of 1") } else { wait(11s) }
+    expect current_score() == "horn:slow"
+  })
+}

@@ -46,7 +46,10 @@ None.
 - `--once` stops at its first problem, even if other parts are being engraved, an earlier save was
   good or a newer one is settling. Its finished parts are dropped. Its messages leave out the
   promises to wait or to try again, and its last line gives the reason.
-- `--once` has no time limit while saves go on, so it ends only after they stop.
+- `--once` has no time limit while saves go on, so it ends only after they stop. The same goes for one
+  endless burst of changes to the engraver.
+- A burst of changes to the engraver is over once that file has been still for 200 ms, even if the
+  score hasn't. `--once` counts them from its start, and stops as soon as the third begins.
 - `--once` engraves a part whose file in the current set is missing, empty or unreadable, and every
   part if that set's score.txt was lost or changed. Pages that were edited by hand are taken as they
   are. A part whose edit is undone while it runs is taken from the set, and isn't counted as engraved.

@@ -54,7 +54,8 @@ needed no engraving. Then it prints a line like this, which counts that set's pa
 
 If the score or the engraver is unreadable, the score has a mistake, a part is given up or the set
 can't be published, it doesn't wait or try again. It exits with 1, gives the reason on standard
-error, and prints nothing on standard output.
+error, and prints nothing on standard output. It follows two changes of the engraver's file, counting a
+burst as one, and ends in the same way at the third, saying that the engraver keeps changing.
 
 It engraves every part if there's no current set, or that set wasn't made by the same engraver. That
 means the same file, unchanged, with `--engraver` spelled exactly as it was for that set. It does so too
@@ -219,6 +220,8 @@ Two limits apply throughout:
 - `--once` tries to publish once at most, and succeeds only if it has published a set. That it ends by
   itself, that the set still has all its files then, its exit codes and the line that it prints, with
   its counts, are only tested.
+- It starts and publishes nothing once it has counted three changes of the engraver. The counting, and
+  that it follows the first two, are only tested.
 - Pages that are taken from a set were read from that part's file there, and aren't empty. They're
   used only if the part has the same material in that set's score, and the same engraver in
   .origins. That .origins names the engraver which really made the pages is only tested. So are

@@ -40,6 +40,10 @@ pub type Watcher {
   last_reading: Reading? = none,
   // A change has been seen, and `poll` hasn't returned it yet.
   pub readonly is_settling: Bool = true,
+  // How many bursts of changes to the engraver have begun, whatever the score was doing.
+  pub readonly engraver_changes: Int = 0,
+  // When the latest of them will be over, or none once a look has found that it is.
+  engraver_settles_at: MonotonicTime? = none,
 }
 
 // Fails unless both files are there, since a mistyped name would otherwise be watched forever.
@@ -62,11 +66,22 @@ fn Watcher.notice_change(edit self) -> Bool {
   claim any stamp_if_any(path) returned found { path == @engraver and found == @stamps.1 }
 
   stamps = (stamp_if_any(@score), stamp_if_any(@engraver))
+  @count_engraver_change(stamps.1)
   if stamps == @stamps { return false }
   @stamps = stamps
   @last_reading = none
   @begin_settling()
   true
+}
+
+fn Watcher.count_engraver_change(edit self, found: Text?) {
+  now = Clock.monotonic()
+  if found != @stamps.1 {
+    if @engraver_settles_at is none { @engraver_changes += 1 }
+    @engraver_settles_at = now + settle_time
+  } else if @engraver_settles_at is some(time) and now >= time {
+    @engraver_settles_at = none
+  }
 }
 
 fn Watcher.begin_settling(edit self) {

@@ -7,7 +7,11 @@ import ./score
 
 const file_name = ".status"
 
-pub type ScoreProblem = unreadable(io.Error) | no_engraver(io.Error) | mistake(score.Mistake)
+pub type ScoreProblem =
+  | unreadable(io.Error)
+  | no_engraver(io.Error)
+  | mistake(score.Mistake)
+  | restless_engraver
 
 pub data Progress {
   // Why the last save couldn't be used.
@@ -31,6 +35,7 @@ fn Progress.reasons(self) -> List<Text> {
       :unreadable(e) => "the score is unreadable: {e}"
       :no_engraver(e) => "the engraver is unreadable: {e}"
       :mistake(mistake) => "the score has a mistake: {mistake}"
+      :restless_engraver => "the engraver keeps changing"
     })
   }
 

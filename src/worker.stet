@@ -38,6 +38,10 @@ const loss_check_interval = 1s
 // How long an `rm -r` has to finish, so that it doesn't take the new set too.
 const republish_delay = 200ms
 
+// How many changes of the engraver `--once` follows. One that changes itself would never let it
+// end.
+const max_engraver_changes = 2
+
 type Worker {
   watcher: Watcher,
   plan: Plan,
@@ -172,10 +176,23 @@ spec fn has_found_files_settled() -> Bool {
   last Watcher.poll(watcher) returned _ and not watcher.is_settling
 }
 
+spec fn has_found_few_engraver_changes() -> Bool {
+  last Watcher.poll(watcher) returned _ and watcher.engraver_changes < 3
+}
+
 fn Worker.take_turn(edit self) {
   // Nothing is started or published unless this turn's look at the files found them settled.
   claim before Engravers.start(_, _, _, _) { has_found_files_settled() }
   claim before Shelf.publish(_, _) { has_found_files_settled() }
+
+  // Nor, with `--once`, after the engraver's third change.
+  claim before Engravers.start(_, _, _, _) {
+    if old @is_once { has_found_few_engraver_changes() }
+  }
+
+  claim before Shelf.publish(_, _) {
+    if old @is_once { has_found_few_engraver_changes() }
+  }
 
   // Each engraver is started with the id and the material that the plan has just given out.
   claim before Engravers.start(_, id, next, _) {
@@ -192,6 +209,10 @@ fn Worker.take_turn(edit self) {
   }
 
   if @watcher.poll() is some(reading) { @notice(reading) }
+  if @is_once and @watcher.engraver_changes > max_engraver_changes {
+    @score_problem = :restless_engraver
+  }
+
   if Clock.monotonic() >= @check_for_loss_at { @check_for_loss() }
   @board.show(@shelf.top, @progress())
   if @is_done() { return }

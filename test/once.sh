@@ -55,3 +55,31 @@ score second
 once 0 "published set 3, engraved 0 of 200"
 touch engrave
 once 0 "published set 4, engraved 200 of 200"
+
+echo "the same engraver by another name"
+"$PROGRAM" score.txt --engraver "$PWD/engrave" --out parts --once --jobs 8 > output 2> log
+test "$(cat output)" = "published set 5, engraved 200 of 200"
+once 0 "published set 6, engraved 200 of 200"
+
+echo "links that were made by hand"
+ln -sfn "$PWD/parts/sets/4/" parts/current
+once 0 "published set 7, engraved 0 of 200"
+mkdir other
+cp -r parts/sets other/sets
+for target in parts/sets/4 ../other/sets/4; do
+  ln -sfn $target parts/current
+  if "$PROGRAM" reprint parts > output 2> log; then exit 1; fi
+  grep -q "there's no current set" log
+done
+once 0 "published set 8, engraved 200 of 200"
+
+echo "a set whose score has been edited"
+echo "# checked" >> parts/sets/8/score.txt
+if "$PROGRAM" issue parts 8 > output 2> log; then exit 1; fi
+grep -q "score.txt of set 8" log
+
+echo "an engraver that touches itself"
+echo 'touch "$0"; sleep 0.2' >> engrave
+once 1 ""
+grep -q 'the engraver keeps changing' log
+test "$(readlink parts/current)" = sets/8

@@ -79,7 +79,8 @@ None.
 - The last set is checked every second, and before each new one. A file that's changed, and not
   missing, isn't noticed. Until its first set, a rebuilder watches only `current` and its folder.
 - A link `current` that leads to no set is reported even if it was so at the start. A real folder in
-  its place is left alone, and no set can be published until it's moved.
+  its place is left alone, and no set can be published until it's moved. The same goes for one with
+  files in it that has been put in the place of .next, or of the new set's file in .origins.
 - Pointing `current` back at an older set by hand isn't a loss, unless that set's folder then goes.
 - A run whose folder in work/ is deleted under it fails, and is retried like any other.
 - A number may be skipped after a publish that fails. A restart goes on from the highest in sets/ or

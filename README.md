@@ -53,14 +53,14 @@ needed no engraving. Then it prints a line like this, which counts that set's pa
     published set 4, engraved 1 of 32
 
 If the score or the engraver is unreadable, the score has a mistake, a part is given up or the set
-can't be published, it doesn't wait or try again. It exits with 1, gives the reason on standard
-error, and prints nothing on standard output. It follows two changes of the engraver's file, counting a
-burst as one, and ends in the same way at the third, saying that the engraver keeps changing.
+can't be published, it doesn't wait or try again. It exits with 1, gives the reason on standard error,
+and prints nothing on standard output. It follows two changes of the engraver's file, counting a burst
+as one, and ends in the same way at the third, saying that the engraver keeps changing.
 
 It engraves every part if there's no current set, or that set wasn't made by the same engraver. That
-means the same file, unchanged, with `--engraver` spelled exactly as it was for that set. It does so too
-if either isn't on record, as with a set from an older version. It can't see an engraver's fonts or
-helpers, so touch the engraver's file after changing those.
+means the same file, unchanged, with `--engraver` spelled exactly as it was for that set. It does so
+too if either isn't on record, as with a set from an older version. It can't see an engraver's fonts
+or helpers, so touch the engraver's file after changing those.
 
 ## The stands
 
@@ -141,9 +141,9 @@ as in `cd -P parts/current`. That set never changes, and stays until there are `
 A set with a part on the stands stays too. If you delete it, the stands can still be compared with
 other sets, and no new set takes its number.
 
-A set that can't be removed, as after `chmod -R a-w`, stays whole and gets a warning at each publish. If
-only something inside it can't be, the set goes, and that thing is left in work/ with a warning. Neither
-holds up another removal or a publish, and no permissions are changed.
+A set that can't be removed, as after `chmod -R a-w`, stays whole and gets a warning at each publish.
+If only something inside it can't be, the set goes, and that thing is left in work/ with a warning.
+Neither holds up another removal or a publish, and no permissions are changed.
 
 If `current`, or a file of the set that the rebuilder published last, is deleted, it says so once,
 within 5 s, and publishes the last good save as a new set. While it runs, each set has a higher
@@ -152,7 +152,8 @@ for the size of one set.
 
 A `current` that doesn't lead to one of this folder's sets counts as deleted, so `reprint` without a
 NUMBER is refused, and `--once` engraves every part. One that does lead to a set may be spelled in any
-way. If it leads out of the folder, there's also a line that begins with `Limits:`, which you can ignore.
+way. If it ends up outside the folder, there's also a line that begins with `Limits:`, which you can
+ignore.
 
 ## What's proved
 
@@ -208,10 +209,10 @@ Two limits apply throughout:
 - If the regular check finds that `current` or a set's file has gone, the save is marked as needing a
   set again, and the finished parts are kept. Finding the loss, that you're told once, and that the
   new set follows, are only tested.
-- The removal of old sets picks only numbers below the one that was just published. A set that
-  failed to publish is picked only after a check that `current` doesn't lead to it. Finding where
-  `current` leads, that the set
-  which is picked is the one that goes, and that the others never change, are only tested.
+- The removal of old sets picks only numbers below the one that was just published. A set that failed
+  to publish is picked only after a check that `current` doesn't lead to it. Finding where `current`
+  leads, that the set which is picked is the one that goes, and that the others never change, are only
+  tested.
 - After the start, the rebuilder changes files only through a folder that it has open, apart from
   starting an engraver. That it leaves alone whatever takes a moved output folder's place is only
   tested.
@@ -232,9 +233,9 @@ Two limits apply throughout:
 - A part's *fingerprint* in a set is made from its material in that set's score.txt. It's a SHA-256,
   and that different music has a different one is taken on trust. Reading the set, and refusing one
   that's missing, was never current or has lost a file, are only tested.
-- A set is used only if its file in .origins was read and has the SHA-256 of that score.txt, or was
-  found to be missing. That the right SHA-256 is written there, that the file lasts as long as the
-  set, and that a good set is accepted, are only tested.
+- Either command uses a set only if its file in .origins was read and has the SHA-256 of that
+  score.txt, or was found to be missing. That the right SHA-256 is written there, that the file lasts
+  as long as the set, and that a good set is accepted, are only tested.
 - `reprint` lists exactly the parts whose fingerprints differ between the record of the stands and the
   set, or that only one of the two has. Each is rightly called new, changed or to be withdrawn, with
   the set that it was issued from. Their order, and the lines that are printed, are only tested.
@@ -250,16 +251,15 @@ Two limits apply throughout:
 
 ## What's only tested
 
-Besides the jobs that are named above: that the last save is published in the end or you're told
-why not, timeouts, the options and their defaults, the logs and who can read them, the lock on the
-output folder, going on past leftovers in work/, how many sets are kept, that each is whole or gone,
-that one which can't be removed affects no other,
-that the last good set survives a failure, the warnings of `reprint`, who can run it, and that
-neither command holds up a rebuilder. src/main.tests, src/faults.tests, src/once.tests,
-src/librarian.tests and src/rehearsal.tests run the whole program on a simulated machine, with
-misbehaving engravers, saves in the middle of a read, commands that stall at each step, deleted files,
-kills, power cuts and a failing disk. The scripts in test/ use real processes and signals, and a
-score with 200 parts.
+Besides the jobs that are named above: that the last save is published in the end or you're told why
+not, timeouts, the options and their defaults, the logs and who can read them, the lock on the output
+folder, going on past leftovers in work/, how many sets are kept, that each is whole or gone, that one
+which can't be removed affects no other, that the last good set survives a failure, the warnings of
+`reprint`, who can run it, and that neither command holds up a rebuilder. src/main.tests,
+src/faults.tests, src/once.tests, src/librarian.tests and src/rehearsal.tests run the whole program on
+a simulated machine, with misbehaving engravers, saves in the middle of a read, commands that stall at
+each step, deleted files, kills, power cuts and a failing disk. The scripts in test/ use real
+processes and signals, and a score with 200 parts.
 
 Three things are checked as it runs, and end the program if they fail: that each engraver which ends
 is in the plan, that no two have the same id, and that their files are inside the output folder.

@@ -38,8 +38,7 @@ const loss_check_interval = 1s
 // How long an `rm -r` has to finish, so that it doesn't take the new set too.
 const republish_delay = 200ms
 
-// How many changes of the engraver `--once` follows. One that changes itself would never let it
-// end.
+// `--once` follows only so many, or an engraver that changes itself would never let it end.
 const max_engraver_changes = 2
 
 type Worker {

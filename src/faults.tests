@@ -139,7 +139,7 @@ fn everything_in_out() -> List<(Text, io.Stat)>? {
   io.walk("out", _ => true).map(entry => (entry.name, entry.stat))
 }
 
-const max_rebuild_operations = 200  // The test below checks that a whole rebuild takes fewer.
+const max_rebuild_operations = 240  // The test below checks that a whole rebuild takes fewer.
 
 test "whenever its folder is moved away, it leaves alone whatever takes that folder's place" {
   set_time_limit(120s)

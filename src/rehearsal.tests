@@ -86,7 +86,7 @@ test "a score with a command's name is watched if it has ./ before it" {
 
 // The tests below check that a command, or a whole rebuild, takes fewer.
 const max_command_operations = 50
-const max_rebuild_operations = 200
+const max_rebuild_operations = 240
 
 // Set 1 was about to be removed.
 fn check_refused_or_kept(issue: HostProcess) {

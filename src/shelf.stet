@@ -16,8 +16,6 @@ pub type Shelf {
   pub readonly top: io.Folder,
   lock: io.Lock,
   lock_file: io.Stat,
-  // This keeps its names in work/ apart from whatever an earlier run left that can't be removed.
-  session: Int,
   work_names_used: Int = 0,
   // The names in work/ that have been used, and are still to be cleared.
   scraps: List<Text> = [],
@@ -62,7 +60,7 @@ pub fn Shelf.open(path: Path) -> Shelf {
   top = io.Folder.open_to_edit(path)
   lock = io.lock("{path}/.lock", 0s) catch io.Error { reason: :busy, .. } { fail Refusal.in_use }
   lock_file = top.stat(".lock") else fail Refusal.taken_away
-  var shelf = Shelf { path, top, lock, lock_file, session: Random.below(1 << 48) }
+  var shelf = Shelf { path, top, lock, lock_file }
   shelf.clear_work()
   if shelf.top.stat("current")?.kind == :link { shelf.watched_files = [] }
   shelf
@@ -87,12 +85,16 @@ fn Shelf.sync_removals(self) {
   @top.sync("sets")
 }
 
-// No name is used twice, so nothing that's stuck in work/ is ever in the way.
+// It passes over any name that's taken, so nothing that's stuck in work/ is ever in the way.
 fn Shelf.new_work_name(edit self, purpose: Str) -> Text {
-  @work_names_used += 1
-  name = "work/{purpose}-{@session.hex(12)}-{@work_names_used}"
-  @scraps.push(name)
-  name
+  loop {
+    @work_names_used += 1
+    name = "work/{purpose}-{@work_names_used}"
+    if @top.stat(name) is none {
+      @scraps.push(name)
+      return name
+    }
+  }
 }
 
 // Warns of whatever can't be removed. That's tried again next time, unless access was denied.

@@ -542,3 +542,13 @@ test "whichever change fails as old sets are removed, the next removal makes up 
   shelf.remove_old_sets(shelf.publish_score("tuba"), 1)
   expect shelf.set_numbers() == [3] and io.list_names("out/work").is_empty()
 }
+
+test "what one rebuilder left stuck in work/ isn't in the way of another that does just the same" {
+  for _ in 0..3 {
+    var shelf = Shelf.open("out")
+    number = shelf.publish_score("horn")
+    shelf.remove_old_sets(number, 1)
+    expect shelf.set_numbers() == [number]
+    leave_read_only_notes("out/sets/{number}")
+  }
+}

@@ -79,7 +79,8 @@ if "$PROGRAM" issue parts 8 > output 2> log; then exit 1; fi
 grep -q "score.txt of set 8" log
 
 echo "an engraver that touches itself"
-echo 'touch "$0"; sleep 0.2' >> engrave
+# Without -c, touch opens the file for writing, and no other copy can start meanwhile.
+echo 'touch -c "$0"; sleep 0.2' >> engrave
 once 1 ""
 grep -q 'the engraver keeps changing' log
 test "$(readlink parts/current)" = sets/8

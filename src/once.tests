@@ -518,11 +518,14 @@ fn EngraverChange.make(self) {
       io.rename("engrave", "away")
       wait(120ms)
       io.rename("away", "engrave")
+
+      // Unless a poll can see it here, two of these look just like one long absence.
+      wait(70ms)
     }
   }
 }
 
-// Changes that come 50 ms apart, and then half a second in which the engraver is still.
+// Changes that come in quick succession, and then half a second in which the engraver is still.
 data Burst { changes: EngraverChanges, is_score_saved_throughout: Bool }
 type EngraverChanges = List<EngraverChange> where it.size <= 6
 type Bursts = List<Burst> where it.size <= 5

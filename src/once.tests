@@ -65,6 +65,13 @@ test "a mistake ends it, even if the save before that has all its parts" {
   })
 }
 
+test "a heading in a line of music ends it" {
+  with_studio(main.main, "", () => {
+    write_file("score.txt", "[part flute]\nc d e[part oboe]\nf g a\n[end]\n")
+    check_failed(start_rebuilder("--once"), "the score has a mistake: line 2 has a heading in it")
+  })
+}
+
 test "it doesn't wait for a score or an engraver that has gone" {
   (file, role) = each(("score.txt", "score"), ("engrave", "engraver"))
   with_studio(main.main, "horn:slow", () => {
@@ -128,6 +135,14 @@ test "it's refused as watching is, even beside another --once" {
       exit_code: 1,
       stderr: "rebuild-parts: can't use out: another rebuilder is using it\n",
     }
+  })
+}
+
+test "an engraver that's named without a path is a wrong command line" {
+  with_studio(main.main, "flute:a", () => {
+    refused = run_command("score.txt --engraver cp --out parts --once")
+    expect refused.exit_code == 2 and refused.stdout == ""
+    expect refused.stderr.contains("--engraver needs a path")
   })
 }
 
@@ -482,6 +497,40 @@ test "the eight cases of the ticket about a missed reprint" {
     check_failed(
       start_command("issue parts 3 horn"),
       "can't issue from parts: the score.txt of set 3 ",
+    )
+  })
+}
+
+test "moving a shared section changes one part, and a damaged record or origin is reported" {
+  with_studio(main.main, "", () => {
+    write_file(
+      "issue",
+      "\u{feff}[part flute]\r [c e g]\r[shared]\rtempo Lento\r[part oboe]\rf g a\r[end]\r",
+    )
+    write_file(
+      "moved.txt",
+      "[shared]\ntempo Lento\n[part flute]\n [c e g]\n[part oboe]\nf g a\n[end]\n",
+    )
+    options = "--engraver ./engrave --out parts --once"
+    check_prints("./issue {options}", "published set 1, engraved 2 of 2\n")
+    check_prints("moved.txt {options}", "published set 2, engraved 1 of 2\n")
+
+    write_file("parts/.stands", `{"parts":{`)
+    process = start_command("moved.txt {options} --keep 1")
+    check_published(process, "set 3, engraved 0 of 2")
+    expect process.stderr().contains("the record of the stands is unreadable")
+
+    check_prints("issue parts 1", "issued 2 parts from set 1\n")
+    expect run_command("reprint parts") == CommandResult {
+      exit_code: 0,
+      stdout: "set 3\nchanged flute, issued from set 1\n",
+      stderr: "rebuild-parts: set 3 may be behind the score: no rebuilder is running\n",
+    }
+
+    write_file("parts/.origins/3", `{"score":`)
+    check_failed(
+      start_command("reprint parts 3"),
+      "can't use parts: can't check the score.txt of set 3",
     )
   })
 }

@@ -85,6 +85,11 @@ fn Shelf.sync_removals(self) {
   @top.sync("sets")
 }
 
+// Both ends of a set's move out of sets/ have been synced.
+spec fn has_synced_removals() -> Bool {
+  io.Folder.sync(_, "work") returned _ and io.Folder.sync(_, "sets") returned _
+}
+
 // It passes over any name that's taken, so nothing that's stuck in work/ is ever in the way.
 fn Shelf.new_work_name(edit self, purpose: Str) -> Text {
   loop {
@@ -99,6 +104,8 @@ fn Shelf.new_work_name(edit self, purpose: Str) -> Text {
 
 // Warns of whatever can't be removed. That's tried again next time, unless access was denied.
 fn Shelf.clear_scraps(edit self) {
+  claim before io.Folder.remove_tree(_, _, _) { has_synced_removals() }
+
   @sync_removals()
   for name in replace(edit @scraps, []) {
     @top.remove_tree(name, durable: false) catch e {
@@ -110,6 +117,8 @@ fn Shelf.clear_scraps(edit self) {
 
 // Warns if something can't be removed, such as a read-only folder that an engraver left.
 pub fn Shelf.clear_work(self) {
+  claim before io.Folder.remove_tree(_, _, _) { has_synced_removals() }
+
   @sync_removals()
   @top.remove_tree("work", durable: false) catch e { Log.line("can't remove {e}") }
 }
@@ -365,6 +374,11 @@ fn Shelf.withdraw_set(edit self, mark: Str) {
     record.load called and every record.load(_) returned stands {
       every _, issued in stands.parts { issued.set != removed }
     }
+  }
+
+  // The mark goes only once a power cut can't bring its set back.
+  claim before io.Folder.remove(_, _, _) {
+    has_synced_removals() and after Shelf.remove_set(_, _) returned _ { has_synced_removals() }
   }
 
   if set_named_by(@top, mark) is some(number) and current_set(@top, @path) != number {

@@ -277,6 +277,20 @@ test "a set that can't be taken back at first doesn't return half removed" {
   ])
 }
 
+test "a set whose move out of sets/ wasn't synced can't return without its mark" {
+  var shelf = Shelf.open("out")
+  _ = shelf.publish_score("horn")
+  Fs.files["out/sets/2/score.txt"] = []
+  file_details.make_symlink("sets/2", "out/.next")
+  io.sync_tree("out")
+  io.rename("out/sets/2", "out/work/unpublished", durable: false)
+
+  Disk.power_loss_after = each(0..=max_changes)
+  shelf.withdraw() catch _ {}
+  Disk.restart(each(0..16))
+  expect not io.exists("out/sets/2") or is_marked(io.Folder.open_to_read("out"), 2)
+}
+
 // Of the changes that a try makes, these move its set into sets/ and switch the link.
 const first_move = 23
 const changes_per_try = 31
@@ -314,6 +328,17 @@ test "whenever the power fails, an old set is whole or gone" {
   Disk.restart(each(0..8))
   for name in io.list_names("out/sets") { _ = score_in("out/sets/{name}") }
   expect score_in("out/current") == "horn tuba"
+}
+
+test "an old set whose removal failed is whole or gone if the power is cut next" {
+  var shelf = Shelf.open("out")
+  for score in ["horn oboe", "horn tuba"] { _ = shelf.publish_score(score) }
+  Fs.failing_changes = [each(0..=max_changes)]
+  shelf.remove_old_sets(2, 1) catch _ {}
+  Fs.failing_changes = []
+
+  Disk.restart(each(0..64))
+  for name in io.list_names("out/sets") { _ = score_in("out/sets/{name}") }
 }
 
 test "an old set whose removal failed is whole or gone after a restart and a power cut" {

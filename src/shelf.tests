@@ -2,6 +2,7 @@ import system { FakeDisk }
 import ./editions
 import ./plan { Plan, Policy, Revision, Source }
 import ./stands { Issued, Stands }
+import ./sweeps { sweep_up_to }
 
 with Fs, Disk, FileInfo, FileControl = FakeDisk.new()
 
@@ -54,34 +55,74 @@ test "a folder in the place of the link is left alone" {
   expect io.exists("out/current/notes") and not io.exists("out/sets")
 }
 
-const max_changes = 56  // The tests below check that publishing makes fewer changes to the disk.
+// The most changes to the disk that a step makes. Each sweep checks that it gets past its step.
+const max_changes = 56             // to publish a set, with all that comes before and after it
+const max_withdrawal_changes = 14  // to take back a set that wasn't published
+const max_removal_changes = 24     // to remove two old sets
+
+// `at` is how many of the step's changes were made before its trouble was due.
+data Swept { at: Int, has_succeeded: Bool }
+
+// Tries the step with each of its changes to the disk failing.
+fn fail_each_change<E>(most: Int, step: fn() fails E) -> Swept {
+  sweep = sweep_up_to(most)
+  Fs.failing_changes = [sweep.at]
+  has_succeeded = succeeds_in(step)
+  has_failed_a_change = Fs.failing_changes.is_empty()
+  Fs.failing_changes = []
+  sweep.check(has_failed_a_change)
+  expect has_succeeded or has_failed_a_change
+  Swept { at: sweep.at, has_succeeded }
+}
+
+// The same, with the power cut at each change. The caller restarts the disk.
+fn cut_power_at_each_change<E>(most: Int, step: fn() fails E) -> Swept {
+  sweep = sweep_up_to(most)
+  Disk.power_loss_after = sweep.at
+  has_succeeded = succeeds_in(step)
+  was_cut = is_power_off()
+  sweep.check(was_cut)
+  expect has_succeeded or was_cut
+  Swept { at: sweep.at, has_succeeded }
+}
+
+fn succeeds_in<E>(step: fn() fails E) -> Bool {
+  step() catch _ { return false }
+  true
+}
+
+fn is_power_off() -> Bool {
+  not succeeds_in(() => { _ = io.list_names(".") })
+}
 
 test "whenever the power fails, the current set is the old one or the new one" {
-  changes = each(0..=max_changes)
   _ = Shelf.open("out").publish_score("horn oboe")
-  Disk.power_loss_after = changes
-  was_published = { Shelf.open("out").publish_score("horn tuba") == 2 } catch _ { false }
+  swept = cut_power_at_each_change(max_changes, () => {
+    number = Shelf.open("out").publish_score("horn tuba")
+    expect number == 2
+  })
+
   Disk.restart(each(0..8))
 
-  if changes == 0 or changes == max_changes { expect was_published == (changes > 0) }
+  if swept.at == 0 { expect not swept.has_succeeded }
   score = score_in("out/current")
-  expect score == "horn tuba" or (score == "horn oboe" and not was_published)
+  expect score == "horn tuba" or (score == "horn oboe" and not swept.has_succeeded)
   for name in io.list_names("out/sets") { _ = score_in("out/sets/{name}") }
   _ = Shelf.open("out").publish_score("flute")
   expect score_in("out/current") == "flute"
 }
 
 test "whichever change to the disk fails, a whole set is current and the next try works" {
-  changes = each(0..=max_changes)
   var shelf = Shelf.open("out")
   _ = shelf.publish_score("horn oboe")
-  Fs.failing_changes = [changes]
-  was_published = { shelf.publish_score("horn tuba") == 2 } catch _ { false }
-  Fs.failing_changes = []
+  swept = fail_each_change(max_changes, () => {
+    number = shelf.publish_score("horn tuba")
+    expect number == 2
+  })
 
-  if changes == 0 or changes == max_changes { expect was_published == (changes > 0) }
+  if swept.at == 0 { expect not swept.has_succeeded }
   score = score_in("out/current")
-  expect score == "horn tuba" or (score == "horn oboe" and not was_published)
+  expect score == "horn tuba" or (score == "horn oboe" and not swept.has_succeeded)
   _ = shelf.publish_score("flute")
   Disk.restart(0)
   expect score_in("out/current") == "flute"
@@ -90,9 +131,7 @@ test "whichever change to the disk fails, a whole set is current and the next tr
 test "a try that fails leaves no set behind, to fill the disk or push a published one out" {
   var shelf = Shelf.open("out")
   _ = shelf.publish_score("horn oboe")
-  Fs.failing_changes = [each(0..=max_changes)]
-  _ = shelf.publish_score("horn tuba") catch _ {}
-  Fs.failing_changes = []
+  _ = fail_each_change(max_changes, () => { _ = shelf.publish_score("horn tuba") })
 
   published: List<Text> = if score_in("out/current") == "horn oboe" { ["1"] } else { ["1", "2"] }
   expect io.list_names("out/sets") == published
@@ -101,9 +140,7 @@ test "a try that fails leaves no set behind, to fill the disk or push a publishe
 test "a number that was current isn't used again, even if its switch was reported as failed" {
   var shelf = Shelf.open("out")
   _ = shelf.publish_score("horn")
-  Fs.failing_changes = [each(0..=max_changes)]
-  _ = shelf.publish_score("oboe") catch _ {}
-  Fs.failing_changes = []
+  _ = fail_each_change(max_changes, () => { _ = shelf.publish_score("oboe") })
 
   last = current_set(shelf.top, "out") else panic("a set is current")
   io.remove_tree("out/sets")
@@ -126,8 +163,11 @@ test "a disk that can't answer isn't taken for a loss, and doesn't hide one" {
   _ = shelf.publish_score("horn")
   io.remove("out/current")
   file_details.make_symlink(each<Path>("sets/1", "/here/out/sets/1"), "out/current")
-  Fs.failing_calls = [each(0..30)]
+  max_calls = 30
+  sweep = sweep_up_to(max_calls)
+  Fs.failing_calls = [sweep.at]
   expect shelf.notice_loss() is none
+  sweep.check(Fs.failing_calls.is_empty())
 
   Fs.failing_calls = []
   io.remove("out/current/horn.pdf")
@@ -186,8 +226,10 @@ test "a set's engraver is known for as long as the set is kept" {
 test "whenever the power fails, a set doesn't get the origin of a deleted one with its number" {
   _ = Shelf.open("out").publish_score("horn", "v1")
   for name in ["current", "sets"] { io.remove_tree("out/{name}") }
-  Disk.power_loss_after = each(0..=max_changes)
-  _ = Shelf.open("out").publish_score("horn", "v2") catch _ {}
+  _ = cut_power_at_each_change(max_changes, () => {
+    _ = Shelf.open("out").publish_score("horn", "v2")
+  })
+
   Disk.restart(each(0..8))
   if io.exists("out/sets/1") { expect engraver_of_horn(1) == "v2" }
 }
@@ -206,10 +248,13 @@ type Changes = Int where 0 <= it <= max_changes
 data Try { trouble: Trouble, changes: Changes, is_after_restart: Bool = true }
 type Tries = List<Try> where it.size <= 3
 
-// Returns true if the set was reported as published.
-fn Try.publish(self, edit running: Shelf?, score: Str, keep: Count) -> Bool {
+// `has_trouble_come` is false if the try ended before its trouble, or the second of two errors.
+data Report { is_published: Bool, has_trouble_come: Bool }
+
+fn Try.publish(self, edit running: Shelf?, score: Str, keep: Count) -> Report {
   if @is_after_restart { running = none }
   var shelf = running.take() else Shelf.open("out")
+  before = Fs.changes_tried
   match @trouble {
     :no_trouble => {}
     :one_error => Fs.failing_changes = [@changes]
@@ -223,20 +268,31 @@ fn Try.publish(self, edit running: Shelf?, score: Str, keep: Count) -> Bool {
     shelf.remove_old_sets(current, keep) catch _ {}
   }
 
+  changes_made = Fs.changes_tried - before
+  has_trouble_come = match @trouble {
+    :no_trouble => false
+    :two_errors(between) => changes_made > @changes + 1 + between
+    :one_error | :errors_from_then_on => changes_made > @changes
+    :power_cut(_) => is_power_off()
+  }
+
   Fs.failing_changes = []
   if @trouble is :power_cut(seed) { Disk.restart(Int(seed)) } else { running = shelf }
-  number is not none
+  Report { is_published: number is not none, has_trouble_come }
 }
 
-// Makes these tries between two that succeed, and checks which sets are left.
-fn check_sets_kept_after(troubled: List<Try>) {
+// Makes these tries between two that succeed, and checks which sets are left. Returns their
+// reports.
+fn check_sets_kept_after(troubled: List<Try>) -> List<Report> {
   keep = 3
   untroubled = Try { trouble: :no_trouble, changes: 0 }
   tries = [untroubled] + troubled + [untroubled]
-  var were_current = List<Text>(), reported = Set<Text>()
+  var were_current = List<Text>(), reported = Set<Text>(), reports = List<Report>()
   var running: Shelf? = none
   for draft, attempt in tries {
-    if attempt.publish(edit running, "horn-{draft}", keep) { reported.add("horn-{draft}") }
+    report = attempt.publish(edit running, "horn-{draft}", keep)
+    if report.is_published { reported.add("horn-{draft}") }
+    reports.push(report)
     for name in io.list_names("out/sets") { _ = score_in("out/sets/{name}") }
     current = score_in("out/current")
     were_current.push_unique(current)
@@ -252,6 +308,7 @@ fn check_sets_kept_after(troubled: List<Try>) {
   running = none
   kept = Shelf.open("out").set_numbers().map(number => score_in("out/sets/{number}"))
   expect were_current.last() == "horn-{tries.size - 1}" and kept == were_current.last_items(keep)
+  copy reports[1..reports.size - 1]
 }
 
 test "however tries fail, the sets that are kept are the last ones that were current" (
@@ -259,22 +316,40 @@ test "however tries fail, the sets that are kept are the last ones that were cur
   later_tries: Tries,
 ) {
   set_time_limit(120s)
-  check_sets_kept_after([Try { trouble, changes: each(0..=max_changes) }] + later_tries)
+  sweep = sweep_up_to(max_changes)
+  reports = check_sets_kept_after([Try { trouble, changes: Changes(sweep.at) }] + later_tries)
+  if trouble is not (:no_trouble | :two_errors(_)) { sweep.check(reports[0].has_trouble_come) }
 }
 
 test "a set is taken back if a power cut undoes its failed switch" {
-  check_sets_kept_after([
-    Try { trouble: :one_error, changes: each(0..=max_changes) },
+  sweep = sweep_up_to(max_changes)
+  reports = check_sets_kept_after([
+    Try { trouble: :one_error, changes: Changes(sweep.at) },
     Try { trouble: :power_cut(0), changes: 0 },
   ])
+  sweep.check(reports[0].has_trouble_come)
 }
 
 test "a set that can't be taken back at first doesn't return half removed" {
-  check_sets_kept_after([
-    Try { trouble: :power_cut(0), changes: each(0..=max_changes) },
-    Try { trouble: :errors_from_then_on, changes: each(0..8) },
+  sweep = sweep_up_to(max_changes)
+  reports = check_sets_kept_after([
+    Try { trouble: :power_cut(0), changes: Changes(sweep.at) },
+    Try { trouble: :errors_from_then_on, changes: each(0..=max_withdrawal_changes) },
+    // The power fails as soon as the next rebuilder has started.
     Try { trouble: :power_cut(255), changes: 1 },
   ])
+  sweep.check(reports[0].has_trouble_come)
+}
+
+test "a set that a power cut left behind is taken back as early as the test above expects" {
+  _ = Shelf.open("out").publish_score("horn")
+  _ = cut_power_at_each_change(max_changes, () => { _ = Shelf.open("out").publish_score("oboe") })
+  Disk.restart(0)
+
+  var shelf = Shelf.open("out")
+  before = Fs.changes_tried
+  shelf.withdraw()
+  expect Fs.changes_tried - before <= max_withdrawal_changes
 }
 
 test "a set whose move out of sets/ wasn't synced can't return without its mark" {
@@ -285,8 +360,7 @@ test "a set whose move out of sets/ wasn't synced can't return without its mark"
   io.sync_tree("out")
   io.rename("out/sets/2", "out/work/unpublished", durable: false)
 
-  Disk.power_loss_after = each(0..=max_changes)
-  shelf.withdraw() catch _ {}
+  _ = cut_power_at_each_change(max_withdrawal_changes, () => shelf.withdraw())
   Disk.restart(each(0..16))
   expect not io.exists("out/sets/2") or is_marked(io.Folder.open_to_read("out"), 2)
 }
@@ -296,20 +370,32 @@ const first_move = 23
 const changes_per_try = 31
 
 test "a set is moved into sets/ where the next test expects" {
-  var shelf = Shelf.open("out")
-  _ = shelf.publish_score("horn")
-  changes = each(first_move - 1, changes_per_try)
-  Fs.failing_changes = [changes] + List.filled(max_changes, 0)
-  was_published = { shelf.publish_score("oboe") == 2 } catch _ { false }
-  expect was_published == (changes == changes_per_try) and io.exists("out/sets/2") == was_published
+  var running: Shelf? = none
+  _ = Try { trouble: :no_trouble, changes: 0 }.publish(edit running, "horn", 3)
+  changes = each<Changes>(first_move - 1, changes_per_try)
+  report = Try { trouble: :errors_from_then_on, changes }.publish(edit running, "oboe", 3)
+  expect report.is_published == (changes == changes_per_try)
+  expect io.exists("out/sets/2") == report.is_published
 }
 
 test "in one rebuilder, a publish fails, so does taking it back, and then the power is cut" {
   set_time_limit(300s)
-  check_sets_kept_after([
-    Try { trouble: :two_errors(each(0..12)), changes: each(first_move..changes_per_try) },
-    Try { trouble: :power_cut(each<u8>(0, 255)), changes: each(0..46), is_after_restart: false },
+  second_error = sweep_up_to(max_withdrawal_changes)
+  cut = sweep_up_to(max_changes)
+  reports = check_sets_kept_after([
+    Try {
+      trouble: :two_errors(Changes(second_error.at)),
+      changes: each(first_move..changes_per_try),
+    },
+    Try {
+      trouble: :power_cut(each<u8>(0, 255)),
+      changes: Changes(cut.at),
+      is_after_restart: false,
+    },
   ])
+  expect not reports[0].is_published
+  second_error.check(reports[0].has_trouble_come)
+  cut.check(reports[1].has_trouble_come)
 }
 
 test "a folder that somebody else put among the sets is left alone" {
@@ -323,8 +409,7 @@ test "a folder that somebody else put among the sets is left alone" {
 test "whenever the power fails, an old set is whole or gone" {
   var shelf = Shelf.open("out")
   for score in ["horn oboe", "horn tuba"] { _ = shelf.publish_score(score) }
-  Disk.power_loss_after = each(0..15)
-  shelf.remove_old_sets(2, 1) catch _ {}
+  _ = cut_power_at_each_change(max_removal_changes, () => shelf.remove_old_sets(2, 1))
   Disk.restart(each(0..8))
   for name in io.list_names("out/sets") { _ = score_in("out/sets/{name}") }
   expect score_in("out/current") == "horn tuba"
@@ -333,9 +418,7 @@ test "whenever the power fails, an old set is whole or gone" {
 test "an old set whose removal failed is whole or gone if the power is cut next" {
   var shelf = Shelf.open("out")
   for score in ["horn oboe", "horn tuba"] { _ = shelf.publish_score(score) }
-  Fs.failing_changes = [each(0..=max_changes)]
-  shelf.remove_old_sets(2, 1) catch _ {}
-  Fs.failing_changes = []
+  _ = fail_each_change(max_removal_changes, () => shelf.remove_old_sets(2, 1))
 
   Disk.restart(each(0..64))
   for name in io.list_names("out/sets") { _ = score_in("out/sets/{name}") }
@@ -345,9 +428,7 @@ test "an old set whose removal failed is whole or gone after a restart and a pow
   {
     var shelf = Shelf.open("out")
     for score in ["horn oboe", "horn tuba"] { _ = shelf.publish_score(score) }
-    Fs.failing_changes = [each(0..15)]
-    shelf.remove_old_sets(2, 1) catch _ {}
-    Fs.failing_changes = []
+    _ = fail_each_change(max_removal_changes, () => shelf.remove_old_sets(2, 1))
   }
 
   _ = Shelf.open("out")
@@ -358,12 +439,9 @@ test "an old set whose removal failed is whole or gone after a restart and a pow
 test "an old set is whole or gone if the power fails as one rebuilder retries its removal" {
   var shelf = Shelf.open("out")
   for score in ["horn oboe", "horn tuba", "flute"] { _ = shelf.publish_score(score) }
-  Fs.failing_changes = [each(0..15)]
-  shelf.remove_old_sets(3, 1) catch _ {}
-  Fs.failing_changes = []
+  _ = fail_each_change(max_removal_changes, () => shelf.remove_old_sets(3, 1))
 
-  Disk.power_loss_after = each(0..15)
-  shelf.remove_old_sets(3, 1) catch _ {}
+  _ = cut_power_at_each_change(max_removal_changes, () => shelf.remove_old_sets(3, 1))
   Disk.restart(each(0..8))
   for name in io.list_names("out/sets") { _ = score_in("out/sets/{name}") }
 }
@@ -460,9 +538,7 @@ test "read-only notes in an old set hold up no later removal, nor the try after 
   leave_read_only_notes("out/sets/1")
   shelf.remove_old_sets(shelf.publish_score("oboe"), 1) catch _ {}
 
-  Fs.failing_changes = [each(0..=max_changes)]
-  _ = shelf.publish_score("tuba") catch _ {}
-  Fs.failing_changes = []
+  _ = fail_each_change(max_changes, () => { _ = shelf.publish_score("tuba") })
 
   number = shelf.publish_score("flute")
   shelf.remove_old_sets(number, 1)
@@ -499,23 +575,26 @@ fn is_protected(set: Path) -> Bool { file_details.metadata(set, follow: false)?.
 fn current_score() -> Text { io.read_text("out/current/score.txt") }
 
 // Each round has a try that may fail, then an obstacle, and then a try on a disk that works.
-fn check_sets_kept_despite(rounds: [(Try, Obstacle)]) {
+// Returns the report of each round's first try.
+fn check_sets_kept_despite(rounds: [(Try, Obstacle)]) -> List<Report> {
   keep = 2
   var running: Shelf? = none
   untroubled = Try { trouble: :no_trouble, changes: 0, is_after_restart: false }
   var were_current: List<Text> = ["first", "second"]
-  for score in were_current { expect untroubled.publish(edit running, score, keep) }
+  for score in were_current {
+    expect untroubled.publish(edit running, score, keep).is_published
+  }
 
-  var protected = Set<Int>()
+  var protected = Set<Int>(), reports = List<Report>()
   for round, (attempt, obstacle) in rounds {
-    _ = attempt.publish(edit running, "troubled-{round}", keep)
+    reports.push(attempt.publish(edit running, "troubled-{round}", keep))
     were_current.push_unique(current_score())
     shelf = running.take() else Shelf.open("out")
     obstacle.put_in(shelf)
     protected.extend(shelf.set_numbers().filter(number => is_protected("out/sets/{number}")))
     running = shelf
 
-    expect untroubled.publish(edit running, "untroubled-{round}", keep)
+    expect untroubled.publish(edit running, "untroubled-{round}", keep).is_published
     were_current.push("untroubled-{round}")
     expect score_in("out/current") == "untroubled-{round}"
 
@@ -536,6 +615,8 @@ fn check_sets_kept_despite(rounds: [(Try, Obstacle)]) {
     expect newest.is_empty() and unseen.is_empty()
     expect top.list_names(".origins").filter(name => name != "0") == top.list_names("sets")
   }
+
+  reports
 }
 
 type Rounds = List<(Try, Obstacle)> where it.size <= 4
@@ -544,25 +625,24 @@ test "whatever can't be removed, and however tries fail, no other set is affecte
   rounds: Rounds,
 ) {
   set_time_limit(120s)
-  check_sets_kept_despite(rounds)
+  _ = check_sets_kept_despite(rounds)
 }
 
 test "wherever a try stops, what it left behind holds nothing up if it can't be removed" {
   set_time_limit(120s)
-  changes = each(0..=max_changes)
+  sweep = sweep_up_to(max_changes)
   trouble = each<Trouble>(:errors_from_then_on, :power_cut(255))
-  check_sets_kept_despite([
-    (Try { trouble, changes, is_after_restart: false }, each(Obstacle.all)),
+  reports = check_sets_kept_despite([
+    (Try { trouble, changes: Changes(sweep.at), is_after_restart: false }, each(Obstacle.all)),
     (Try { trouble: :no_trouble, changes: 0, is_after_restart: each(false, true) }, :stray_origin),
   ])
+  sweep.check(reports[0].has_trouble_come)
 }
 
 test "whichever change fails as old sets are removed, the next removal makes up for it" {
   var shelf = Shelf.open("out")
   for score in ["horn", "oboe"] { _ = shelf.publish_score(score) }
-  Fs.failing_changes = [each(0..=max_changes)]
-  shelf.remove_old_sets(2, 1) catch _ {}
-  Fs.failing_changes = []
+  _ = fail_each_change(max_removal_changes, () => shelf.remove_old_sets(2, 1))
 
   shelf.remove_old_sets(shelf.publish_score("tuba"), 1)
   expect shelf.set_numbers() == [3] and io.list_names("out/work").is_empty()

@@ -1,5 +1,6 @@
 import file_details
 import system { FakeDisk }
+import ./sweeps { sweep_up_to }
 
 with Fs, Disk, FileInfo, FileControl = FakeDisk.new()
 
@@ -47,8 +48,12 @@ test "whichever changes to the disk fail, there's a warning, and the next try pu
   top = open_folder()
   var board = Board.new()
   if each(false, true) { board.show(top, up_to_date) }
-  Fs.failing_changes = [each(0..8)] + List.filled(each(0, 1, 20), 0)
+  max_changes = 8
+  sweep = sweep_up_to(max_changes)
+  before = Fs.changes_tried
+  Fs.failing_changes = [sweep.at] + List.filled(each(0, 1, 20), 0)
   board.show(top, engraving)
+  sweep.check(Fs.changes_tried - before > sweep.at)
   Fs.failing_changes = []
   expect warning(top) is not none
 

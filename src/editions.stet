@@ -1,6 +1,7 @@
 // Reads a published set, while a rebuilder may be publishing and removing others.
 import io
 import ./origins
+import ./output { OutputFolder }
 import ./plan { Engraving, Source }
 import ./score { Score }
 import ./shelf
@@ -44,7 +45,7 @@ fn edition_of(number: SetNumber, parsed: Score) -> Edition {
   Edition { number, parts }
 }
 
-pub fn load(top: io.Folder, top_path: Path, number: SetNumber) -> Edition {
+pub fn load(out: OutputFolder, number: SetNumber) -> Edition {
   // A set is only ever said to have the music that it was published with, if that was recorded.
   claim if succeeds {
     any io.Folder.read(_, name, _) returned text {
@@ -56,21 +57,24 @@ pub fn load(top: io.Folder, top_path: Path, number: SetNumber) -> Edition {
   }
 
   path = "sets/{number}"
-  folder = top.subfolder(path) catch io.Error { reason: :missing, .. } {
+  folder = out.top.subfolder(path) catch io.Error { reason: :missing, .. } {
     fail Unusable.missing(number)
   }
 
   files = Set.of(folder.list().filter(entry => entry.stat.kind is :file).map(entry => entry.name))
   saved = some(folder.read("score.txt")) catch io.Error { reason: :missing, .. } { none }
-  origin = origins.load(top, number) catch e { fail Unusable.unreadable_origin(number, e.reason) }
-  if shelf.is_marked(top, number) and shelf.current_set(top, top_path) != number {
+  origin = origins.load(out.top, number) catch e {
+    fail Unusable.unreadable_origin(number, e.reason)
+  }
+
+  if shelf.is_marked(out, number) and shelf.current_set(out) != number {
     fail Unusable.never_current(number)
   }
 
   // A set leaves sets/ before its files, its origin or its mark are removed, so what was seen above
   // counts only if it's still there. The slow work comes after this, so that quick publishes can't
   // outrun it.
-  if not (top.stat(path) is some(found)
+  if not (out.top.stat(path) is some(found)
       and folder.stat() is some(opened)
       and found.is_same_file(opened)) {
     fail Unusable.missing(number)
@@ -86,12 +90,12 @@ pub fn load(top: io.Folder, top_path: Path, number: SetNumber) -> Edition {
   edition_of(number, parsed)
 }
 
-pub fn load_current(top: io.Folder, top_path: Path) -> Edition {
+pub fn load_current(out: OutputFolder) -> Edition {
   loop {
-    number = shelf.current_set(top, top_path) else fail Unusable.no_current
-    return load(top, top_path, number) catch e {
+    number = shelf.current_set(out) else fail Unusable.no_current
+    return load(out, number) catch e {
       // A publish may have replaced that set and removed it.
-      if shelf.current_set(top, top_path) != number { continue }
+      if shelf.current_set(out) != number { continue }
       fail e
     }
   }
@@ -102,7 +106,7 @@ fn pages_file(set: Int, part: Str) -> Text { "sets/{set}/{part}.pdf" }
 
 // Returns the current set's pages, with what each was made from. A part is left out if it has no
 // pages that can be read, or its origin isn't known, since it can always be engraved again.
-pub fn current_engravings(top: io.Folder, top_path: Path) -> List<(Text, Engraving)> {
+pub fn current_engravings(out: OutputFolder) -> List<(Text, Engraving)> {
   // Pages are never passed off as another part's, another score's or another engraver's.
   claim every (part, engraving) in result {
     engraving.is_inherited
@@ -117,14 +121,14 @@ pub fn current_engravings(top: io.Folder, top_path: Path) -> List<(Text, Engravi
       }
   }
 
-  number = (shelf.current_set(top, top_path) catch _ { none }) else return []
-  saved = top.read("sets/{number}/score.txt") catch _ { return [] }
-  engravers = origins.engravers_of(top, number, saved) else return []
+  number = (shelf.current_set(out) catch _ { none }) else return []
+  saved = out.top.read("sets/{number}/score.txt") catch _ { return [] }
+  engravers = origins.engravers_of(out.top, number, saved) else return []
   parsed = score.parse(saved) catch _ { return [] }
 
   var engravings = List<(Text, Engraving)>()
   for part, engraver in engravers {
-    pages = top.read("sets/{number}/{part}.pdf") catch _ { continue }
+    pages = out.top.read("sets/{number}/{part}.pdf") catch _ { continue }
     if pages.is_empty() { continue }
     source = Source { engraver, material: parsed.material_for(part) }
     engravings.push((part, Engraving { source, pages, is_inherited: true }))

@@ -3,18 +3,18 @@ import system { FakeDisk }
 
 with Fs, Disk, FileInfo, FileControl = FakeDisk.new()
 
-fn folder_with_set() -> io.Folder {
+fn folder_with_set() -> OutputFolder {
   io.make_folders("out/sets/3")
   io.save(
     "out/sets/3/score.txt",
     "[shared horn]\nmuted\n[part horn]\n# high\nf g \n[part oboe]\n[end]",
   )
   for part in ["horn", "oboe"] { io.save("out/sets/3/{part}.pdf", "pages") }
-  io.Folder.open_to_read("out")
+  OutputFolder.open_to_read("out")
 }
 
 test "a part's fingerprint is of what the engraver is given" {
-  expect load(folder_with_set(), "out", 3) == Edition {
+  expect load(folder_with_set(), 3) == Edition {
     number: 3,
     parts: Map.of_pairs([
       ("horn", stands.fingerprint("[shared]\nmuted\n[part horn]\nf g\n")),
@@ -24,28 +24,28 @@ test "a part's fingerprint is of what the engraver is given" {
 }
 
 test "a set that's missing, has lost a file or has a damaged score is refused" {
-  top = folder_with_set()
-  expect load(top, "out", 4) fails Unusable.missing(4)
+  out = folder_with_set()
+  expect load(out, 4) fails Unusable.missing(4)
 
   io.remove("out/sets/3/oboe.pdf")
-  expect load(top, "out", 3) fails Unusable.lost_file(3, "oboe.pdf")
+  expect load(out, 3) fails Unusable.lost_file(3, "oboe.pdf")
   io.make_folders("out/sets/3/oboe.pdf")
-  expect load(top, "out", 3) fails Unusable.lost_file(3, "oboe.pdf")
+  expect load(out, 3) fails Unusable.lost_file(3, "oboe.pdf")
 
   io.save("out/sets/3/score.txt", "[part horn]\n")
-  expect load(top, "out", 3) fails Unusable.bad_score(3, :no_end)
+  expect load(out, 3) fails Unusable.bad_score(3, :no_end)
   io.remove("out/sets/3/score.txt")
-  expect load(top, "out", 3) fails Unusable.lost_file(3, "score.txt")
+  expect load(out, 3) fails Unusable.lost_file(3, "score.txt")
 
   io.remove_tree("out/sets")
-  expect load(top, "out", 3) fails Unusable.missing(3)
+  expect load(out, 3) fails Unusable.missing(3)
 }
 
 test "a set that's marked as unpublished is refused, unless the link has been pointed at it" {
-  top = folder_with_set()
+  out = folder_with_set()
   file_details.make_symlink("sets/3", "out/.next")
-  expect load(top, "out", 3) fails Unusable.never_current(3)
+  expect load(out, 3) fails Unusable.never_current(3)
 
   file_details.make_symlink("sets/3", "out/current")
-  expect load(top, "out", 3).number == 3
+  expect load(out, 3).number == 3
 }

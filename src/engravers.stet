@@ -4,9 +4,9 @@ import children
 import exec
 import io
 import tasks
+import ./output { OutputFolder }
 import ./plan { Run, RunId }
 import ./score
-import ./shelf { Shelf }
 
 // How long an engraver has to clean up, between SIGTERM and SIGKILL.
 pub const grace = 2s
@@ -39,7 +39,7 @@ fn Engravers.log(self, id: RunId) -> Text { "{@folder(id)}/log" }
 fn text_of(run: Run) -> Text { score.music_of(run.source.material) }
 
 // Fails if its files can't be written. An engraver that won't start is reported as having ended.
-pub fn Engravers.start(edit self, id: RunId, run: Run, out: Shelf) {
+pub fn Engravers.start(edit self, id: RunId, run: Run, out: OutputFolder) {
   // The engraver is started only once the run's own material is in the run's own folder.
   claim before exec.start(_, _) {
     any io.Folder.save(_, path, data, _, _) returned _ {
@@ -109,7 +109,7 @@ pub fn Engravers.collect(
   id: RunId,
   part: Str,
   ending: exec.RunResult,
-  out: Shelf,
+  out: OutputFolder,
 ) -> List<u8> {
   // Whatever a run that failed, timed out or was cut short left behind, it's never used.
   claim if succeeds {
@@ -135,7 +135,7 @@ pub fn Engravers.collect(
 }
 
 // Moves what a run printed to logs/PART.log. A run that never started has no log.
-pub fn Engravers.keep_log(self, id: RunId, part: Str, out: Shelf) {
+pub fn Engravers.keep_log(self, id: RunId, part: Str, out: OutputFolder) {
   out.top.make_folders("logs", durable: false)
   out.top.rename(
     @log(id),
@@ -144,6 +144,6 @@ pub fn Engravers.keep_log(self, id: RunId, part: Str, out: Shelf) {
   ) catch io.Error { reason: :missing, .. } {}
 }
 
-pub fn Engravers.remove_files(self, id: RunId, out: Shelf) {
+pub fn Engravers.remove_files(self, id: RunId, out: OutputFolder) {
   out.top.remove_tree(@folder(id), durable: false)
 }

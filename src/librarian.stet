@@ -1,8 +1,8 @@
 // The librarian's commands. Neither touches the rebuilder's own lock, so they work beside one.
 import io
 import ./editions
+import ./output { OutputFolder }
 import ./record
-import ./shelf
 import ./stands { Difference, SetNumber, Stands }
 import ./status
 
@@ -16,7 +16,7 @@ pub NotAnOutputFolder is Shown {
 // Returns how many parts were issued.
 pub fn issue(folder: Path, number: SetNumber, names: Set<Text>) -> Int {
   // Nothing is read that another issue or a removal could change, until they've been locked out.
-  claim before editions.load(_, _, _) { io.Folder.lock(_, _, false) returned _ }
+  claim before editions.load(_, _) { io.Folder.lock(_, _, false) returned _ }
   claim before record.load(_) { io.Folder.lock(_, _, false) returned _ }
 
   // The record is saved once, and a refusal comes before that.
@@ -26,7 +26,7 @@ pub fn issue(folder: Path, number: SetNumber, names: Set<Text>) -> Int {
 
   // What's saved is this set, or else the stands that were read with just the named parts changed.
   claim before record.save(_, saved, _) {
-    any editions.load(_, _, loaded) returned edition {
+    any editions.load(_, loaded) returned edition {
       loaded == number and every part: Text {
         if names.is_empty() or names.has(part) {
           saved.parts.get(part) == stands.issued_from(edition, part)
@@ -37,19 +37,19 @@ pub fn issue(folder: Path, number: SetNumber, names: Set<Text>) -> Int {
     }
   }
 
-  top = io.Folder.open_to_edit(folder)
-  if not shelf.is_claimed(top) { fail NotAnOutputFolder {} }
+  out = OutputFolder.open_to_edit(folder)
+  if not out.is_claimed() { fail NotAnOutputFolder {} }
 
-  _lock = top.lock()
-  edition = editions.load(top, folder, number)
+  _lock = out.top.lock()
+  edition = editions.load(out, number)
   after = if names.is_empty() {
     Stands.of(edition)
   } else {
-    record.load(top).after_issuing(edition, names)
+    record.load(out.top).after_issuing(edition, names)
   }
 
   // Anyone who can read the parts has to be able to read the record.
-  record.save(top, after, model: "sets/{number}/score.txt")
+  record.save(out.top, after, model: "sets/{number}/score.txt")
   if names.is_empty() { edition.parts.size } else { names.count(name => edition.parts.has(name)) }
 }
 
@@ -63,7 +63,7 @@ pub fn compare(folder: Path, number: SetNumber?) -> Comparison {
   // A part that isn't listed has the same music on its stand as in the set, or is in neither.
   claim if succeeds {
     any record.load(_) returned on_stands {
-      any editions.load(_, _, loaded) returned edition {
+      any editions.load(_, loaded) returned edition {
         result.differences == on_stands.differences(edition)
           and loaded == result.set
           and (number is none or number == loaded)
@@ -75,18 +75,22 @@ pub fn compare(folder: Path, number: SetNumber?) -> Comparison {
     }
   }
 
-  top = io.Folder.open_to_read(folder)
-  if not shelf.is_claimed(top) { fail NotAnOutputFolder {} }
+  out = OutputFolder.open_to_read(folder)
+  if not out.is_claimed() { fail NotAnOutputFolder {} }
 
   // This comes first, or a publish in between could leave an outdated set with no warning.
-  warning = if number is none { status.warning(top) } else { none }
+  warning = if number is none { status.warning(out.top) } else { none }
   edition = if number is some(wanted) {
-    editions.load(top, folder, wanted)
+    editions.load(out, wanted)
   } else {
-    editions.load_current(top, folder)
+    editions.load_current(out)
   }
 
-  Comparison { set: edition.number, differences: record.load(top).differences(edition), warning }
+  Comparison {
+    set: edition.number,
+    differences: record.load(out.top).differences(edition),
+    warning,
+  }
 }
 
 pub fn Comparison.lines(self) -> List<Text> {

@@ -5,9 +5,9 @@ import io
 import sockets
 import system
 import ./engravers
+import ./lease
 import ./librarian
 import ./plan
-import ./shelf
 import ./stands { SetNumber }
 import ./worker
 
@@ -45,7 +45,7 @@ fn serve(options: worker.Options) -> u8 {
 
   outcome = worker.run(options) catch e {
     return match e {
-      shelf.Refusal(refusal) =>
+      lease.Refusal(refusal) =>
         io.report(1, "rebuild-parts: can't use {options.out.display()}: {refusal.message}")
       io.Error(cause) => io.report(1, "rebuild-parts: {cause}")
       worker.Unfinished(unfinished) =>

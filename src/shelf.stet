@@ -1,21 +1,18 @@
 // The output folder. Each set is written in work/, moved whole to sets/NUMBER and never changed
 // again. Pointing the link `current` at it is the one step that publishes it.
-import file_changes
 import file_details
 import io
+import ./lease { Lease }
 import ./origins
+import ./output { OutputFolder }
 import ./plan { CompleteSet, Count }
 import ./record
 import ./stands { SetNumber }
 import ./warnings { warn }
 
-// `top` stays the same folder, whatever becomes of its `path`. The system releases the lock however
-// this process ends, so it's never left stale.
 pub type Shelf {
-  pub readonly path: Path,
-  pub readonly top: io.Folder,
-  lock: io.Lock,
-  lock_file: io.Stat,
+  pub readonly out: OutputFolder,
+  hold: Lease,
   work_names_used: Int = 0,
   // The names in work/ that have been used, and are still to be cleared.
   scraps: List<Text> = [],
@@ -28,61 +25,22 @@ pub type Shelf {
 }
   claim every method { @last_number >= old @last_number }
 
-pub table Refusal | message: LogLine {
-  in_use          | "another rebuilder is using it"
-  has_other_files | "it has other files in it, so choose a new or empty folder"
-  has_score       | "the score is inside it, where it could be removed"
-  taken_away      | "it was removed or moved"
-}
-
-const marker_name = ".rebuild-parts"
-const marker_text = "Made by rebuild-parts"
-
-// Returns true if a rebuilder has made this folder its own.
-pub fn is_claimed(top: io.Folder) -> Bool {
-  marker = top.stat(marker_name) else return false
-  if marker.kind != :file or marker.size != marker_text.size { return false }
-
-  // Only the rebuilder's user can read the marker, so anybody else has to go by its size.
-  text = top.read(marker_name) catch io.Error { reason: :denied, .. } { return true }
-  text == marker_text.bytes
-}
-
 // Takes over the folder, and clears away what it can of an earlier run's unfinished work.
 pub fn Shelf.open(path: Path) -> Shelf {
-  // Things are removed from this folder, so it mustn't be anybody else's.
-  file_changes.claim_folder(
-    path, marker_name, marker_text,
-  ) catch io.Error { reason: :not_empty, .. } {
-    fail Refusal.has_other_files
-  }
-
-  top = io.Folder.open_to_edit(path)
-  lock = io.lock("{path}/.lock", 0s) catch io.Error { reason: :busy, .. } { fail Refusal.in_use }
-  lock_file = top.stat(".lock") else fail Refusal.taken_away
-  var shelf = Shelf { path, top, lock, lock_file }
+  (out, hold) = lease.acquire(path)
+  var shelf = Shelf { out, hold }
   shelf.clear_work()
-  if shelf.top.stat("current")?.kind == :link { shelf.watched_files = [] }
+  if shelf.out.top.stat("current")?.kind == :link { shelf.watched_files = [] }
   shelf
 }
 
-// Returns true if the folder has gone, so that the lock no longer keeps other rebuilders out. A
-// disk that can't answer just now doesn't count.
-pub fn Shelf.is_lost(self) -> Bool {
-  found = io.stat("{@path}/.lock") catch _ { return false }
-  not (found is some(file) and file.is_same_file(@lock_file))
-}
-
-// How another program can reach a file in the folder.
-pub fn Shelf.path_of(self, file: Str) -> Path {
-  @path.inside(file) else panic("the program's own names are all valid")
-}
+pub fn Shelf.is_lost(self) -> Bool { @hold.is_lost(@out) }
 
 // A set's move out of sets/ may have been left unsynced by a failure or a kill. Until this returns,
 // a power cut could bring that set back, so neither its files nor its mark may be removed.
 fn Shelf.sync_removals(self) {
-  @top.sync("work")
-  @top.sync("sets")
+  @out.top.sync("work")
+  @out.top.sync("sets")
 }
 
 // Both ends of a set's move out of sets/ have been synced.
@@ -95,7 +53,7 @@ fn Shelf.new_work_name(edit self, purpose: Str) -> Text {
   loop {
     @work_names_used += 1
     name = "work/{purpose}-{@work_names_used}"
-    if @top.stat(name) is none {
+    if @out.top.stat(name) is none {
       @scraps.push(name)
       return name
     }
@@ -108,7 +66,7 @@ fn Shelf.clear_scraps(edit self) {
 
   @sync_removals()
   for name in replace(edit @scraps, []) {
-    @top.remove_tree(name, durable: false) catch e {
+    @out.top.remove_tree(name, durable: false) catch e {
       warn("can't remove {e}")
       if e.reason is not :denied { @scraps.push(name) }
     }
@@ -120,7 +78,7 @@ pub fn Shelf.clear_work(self) {
   claim before io.Folder.remove_tree(_, _, _) { has_synced_removals() }
 
   @sync_removals()
-  @top.remove_tree("work", durable: false) catch e { Log.line("can't remove {e}") }
+  @out.top.remove_tree("work", durable: false) catch e { Log.line("can't remove {e}") }
 }
 
 // Returns none for a name that this program wouldn't have given a set.
@@ -131,13 +89,13 @@ fn number_in(name: Str) -> SetNumber? {
 
 // Lists the numbers of the sets, oldest first.
 fn Shelf.set_numbers(self) -> List<Int> {
-  @top.list_names("sets").filter_map(name => Int(try number_in(name))).sorted()
+  @out.top.list_names("sets").filter_map(name => Int(try number_in(name))).sorted()
 }
 
 // Returns none if there's no such link.
-fn target_of(top: io.Folder, link: Str) -> Text? {
-  if top.stat(link)?.kind != :link { return none }
-  target = file_details.link_target_in(top, link) catch io.Error { reason: :missing, .. } {
+fn target_of(out: OutputFolder, link: Str) -> Text? {
+  if out.top.stat(link)?.kind != :link { return none }
+  target = file_details.link_target_in(out.top, link) catch io.Error { reason: :missing, .. } {
     return none  // A publish has just renamed it.
   }
 
@@ -145,34 +103,35 @@ fn target_of(top: io.Folder, link: Str) -> Text? {
 }
 
 // Reads a link that's spelled as this program spells them. The set that it names may not be there.
-fn set_named_by(top: io.Folder, link: Str) -> SetNumber? {
-  number_in(try (try target_of(top, link)).strip_prefix("sets/"))
+fn set_named_by(out: OutputFolder, link: Str) -> SetNumber? {
+  number_in(try (try target_of(out, link)).strip_prefix("sets/"))
 }
 
 // Has the system follow `current`, since one that was made by hand may be spelled in any way.
-fn follow_current(top: io.Folder, path: Path) -> SetNumber? {
+fn follow_current(out: OutputFolder) -> SetNumber? {
   // The limits deny a link that leads out of the folder, and a loop of links is invalid.
   reached =
-    try (io.stat("{path}/current") catch io.Error { reason: :denied | :invalid, .. } { none })
-  sets = top.list("sets") catch io.Error { reason: :missing, .. } { return none }
+    try (io.stat("{out.path}/current") catch io.Error { reason: :denied | :invalid, .. } { none })
+  sets = out.top.list("sets") catch io.Error { reason: :missing, .. } { return none }
   set = try sets.first_where(
     entry => entry.stat.kind is :folder and entry.stat.is_same_file(reached)
   )
   number_in(set.name)
 }
 
-// Returns none unless `current` leads to one of the sets in `top`, which was opened at `path`.
-pub fn current_set(top: io.Folder, path: Path) -> SetNumber? {
+// Returns none unless `current` leads to one of this folder's sets.
+pub fn current_set(out: OutputFolder) -> SetNumber? {
   loop {
-    target = try target_of(top, "current")
-    if set_named_by(top, "current") is some(number) and top.stat("sets/{number}")?.kind == :folder {
+    target = try target_of(out, "current")
+    if set_named_by(out, "current") is some(number)
+        and out.top.stat("sets/{number}")?.kind == :folder {
       return number
     }
 
-    if follow_current(top, path) is some(number) { return number }
+    if follow_current(out) is some(number) { return number }
 
     // A publish may have replaced the link meanwhile, and removed its set.
-    if target_of(top, "current") == target { return none }
+    if target_of(out, "current") == target { return none }
   }
 }
 
@@ -180,30 +139,30 @@ pub fn current_set(top: io.Folder, path: Path) -> SetNumber? {
 fn lasting_mark(number: Int) -> Text { ".next-{number}" }
 
 // The order matters, since a rebuilder may be renaming the one to the other.
-pub fn is_marked(top: io.Folder, number: SetNumber) -> Bool {
-  set_named_by(top, ".next") == number or set_named_by(top, lasting_mark(number)) == number
+pub fn is_marked(out: OutputFolder, number: SetNumber) -> Bool {
+  set_named_by(out, ".next") == number or set_named_by(out, lasting_mark(number)) == number
 }
 
 fn Shelf.marks(self) -> List<Text> {
-  @top.list_names().filter(name => name == ".next" or name.starts_with(".next-"))
+  @out.top.list_names().filter(name => name == ".next" or name.starts_with(".next-"))
 }
 
 fn Shelf.marked_sets(self) -> List<Int> {
-  @marks().filter_map(mark => Int(try set_named_by(@top, mark)))
+  @marks().filter_map(mark => Int(try set_named_by(@out, mark)))
 }
 
 // Publishing goes on even if the record is unreadable. `remove_old_sets` reports that.
 fn Shelf.sets_known_to_be_issued(self) -> List<Int> {
-  record.load(@top).set_numbers() catch _ { [] }
+  record.load(@out.top).set_numbers() catch _ { [] }
 }
 
 // Somebody may have pointed `current` back at an older set, so this looks at both.
 fn Shelf.first_missing(self, files: [Text]) -> Text? {
-  if current_set(@top, @path) is none {
-    return if set_named_by(@top, "current") is some(number) { "sets/{number}" } else { "current" }
+  if current_set(@out) is none {
+    return if set_named_by(@out, "current") is some(number) { "sets/{number}" } else { "current" }
   }
 
-  files.first_where(file => not @top.exists(file))
+  files.first_where(file => not @out.top.exists(file))
 }
 
 // Returns the name of something that has gone from the current set, or the last that was published,
@@ -211,7 +170,7 @@ fn Shelf.first_missing(self, files: [Text]) -> Text? {
 pub fn Shelf.notice_loss(edit self) -> Text? {
   missing = try (@first_missing(try @watched_files) catch _ { none })
   @watched_files = none
-  @top.name_of(missing)
+  @out.top.name_of(missing)
 }
 
 // The names that README.md gives, for the claims. The code spells them out for itself.
@@ -251,14 +210,14 @@ fn Shelf.write_set(self, folder: Str, set: CompleteSet) {
       })
   }
 
-  @top.remove_tree(folder, durable: false)
-  @top.make_folders(folder)
-  @top.save("{folder}/score.txt", set.score, durable: false)
+  @out.top.remove_tree(folder, durable: false)
+  @out.top.make_folders(folder)
+  @out.top.save("{folder}/score.txt", set.score, durable: false)
   for part, engraving in set.parts {
-    @top.save("{folder}/{part}.pdf", engraving.pages, durable: false)
+    @out.top.save("{folder}/{part}.pdf", engraving.pages, durable: false)
   }
 
-  @top.sync_tree(folder)
+  @out.top.sync_tree(folder)
 }
 
 fn Shelf.add_set(edit self, set: CompleteSet) -> Int {
@@ -306,28 +265,28 @@ fn Shelf.add_set(edit self, set: CompleteSet) -> Int {
     }
   }
 
-  @top.make_folders("sets")
+  @out.top.make_folders("sets")
   taken = @set_numbers() + @marked_sets() + @sets_known_to_be_issued()
   number = max(taken.max() else 0, @last_number) + 1
   draft = @new_work_name("draft")
   @write_set(draft, set)
-  origins.save(@top, number, set)
+  origins.save(@out.top, number, set)
 
   // Each rename is durable, so until the last one, even after a crash, .next marks the set as
   // unpublished.
   new_link = @new_work_name("link")
-  file_details.make_symlink_below(@top, new_link, "sets/{number}")
-  @top.rename(new_link, ".next")
-  @top.rename(draft, "sets/{number}")
+  file_details.make_symlink_below(@out.top, new_link, "sets/{number}")
+  @out.top.rename(new_link, ".next")
+  @out.top.rename(draft, "sets/{number}")
 
   // Somebody may have been emptying the folder as the set was written.
   files = set.parts.map((part, _) => "sets/{number}/{part}.pdf") + ["sets/{number}/score.txt"]
   for file in files {
-    if not @top.exists(file) { fail @top.error(file, :missing) }
+    if not @out.top.exists(file) { fail @out.top.error(file, :missing) }
   }
 
   @last_number = number  // The switch may be made even if it fails.
-  @top.rename(".next", "current")
+  @out.top.rename(".next", "current")
   @watched_files = files
   number
 }
@@ -342,7 +301,7 @@ pub fn Shelf.publish(edit self, set: CompleteSet) -> Int {
   claim never uses files except [files.read, Shelf.add_set, Shelf.withdraw]
 
   // A link can't replace a folder. This says so before a whole set is written in vain.
-  if @top.stat("current")?.kind == :folder { fail @top.error("current", :is_folder) }
+  if @out.top.stat("current")?.kind == :folder { fail @out.top.error("current", :is_folder) }
 
   @withdraw()
   @add_set(set) catch e {
@@ -366,7 +325,7 @@ fn Shelf.withdraw_set(edit self, mark: Str) {
   // Only the marked set is removed, and not if `current` has come to lead to it.
   claim before Shelf.remove_set(_, removed) {
     (any set_named_by(_, link) returned marked { link == mark and marked == removed })
-      and any current_set(_, _) returned current { current != removed }
+      and any current_set(_) returned current { current != removed }
   }
 
   // Nor if it was issued at a time when `current` did.
@@ -381,17 +340,17 @@ fn Shelf.withdraw_set(edit self, mark: Str) {
     has_synced_removals() and after Shelf.remove_set(_, _) returned _ { has_synced_removals() }
   }
 
-  if set_named_by(@top, mark) is some(number) and current_set(@top, @path) != number {
-    if @top.exists("sets/{number}") and not @sets_known_to_be_issued().has(number) {
+  if set_named_by(@out, mark) is some(number) and current_set(@out) != number {
+    if @out.top.exists("sets/{number}") and not @sets_known_to_be_issued().has(number) {
       @remove_set(number) catch e {
-        if mark == ".next" { @top.rename(mark, lasting_mark(number)) }
+        if mark == ".next" { @out.top.rename(mark, lasting_mark(number)) }
         return warn("can't remove {e}")
       }
     }
   }
 
   @sync_removals()
-  @top.remove(mark, durable: false) catch e { warn("can't remove {e}") }
+  @out.top.remove(mark, durable: false) catch e { warn("can't remove {e}") }
 }
 
 // Removes all but the `keep` sets that end with the current one, and those that are on the stands.
@@ -408,8 +367,8 @@ pub fn Shelf.remove_old_sets(edit self, current: Int, keep: Count) {
   claim before record.load(_) { io.Folder.lock(_, _, false) returned _ }
 
   // An issue holds this lock while it works. One that has stalled mustn't hold up the rebuilder.
-  _lock = @top.lock(0s) catch io.Error { reason: :busy, .. } { return }
-  issued = record.load(@top).set_numbers()
+  _lock = @out.top.lock(0s) catch io.Error { reason: :busy, .. } { return }
+  issued = record.load(@out.top).set_numbers()
   unpublished = @marked_sets()
   older = @set_numbers().filter(number => number < current and not unpublished.has(number))
   unwanted =
@@ -420,7 +379,7 @@ pub fn Shelf.remove_old_sets(edit self, current: Int, keep: Count) {
   }
 
   @clear_scraps()  // This syncs the removals, so no set can come back without its origin.
-  origins.keep_only(@top, @set_numbers())
+  origins.keep_only(@out.top, @set_numbers())
 }
 
 // Moves the set out of view, so that a crash can't leave half of it in sets/. It's then a scrap.
@@ -428,7 +387,7 @@ fn Shelf.remove_set(edit self, number: Int) {
   discarded = @new_work_name("discarded")
 
   // This also syncs the record of the stands into place, in case an issue was killed before it did.
-  // `@top.sync()` won't do, since after one failure it fails for as long as the folder is open.
-  @top.make_folders("work")
-  @top.rename("sets/{number}", discarded)
+  // `@out.top.sync()` won't do, since after one failure it fails for as long as the folder is open.
+  @out.top.make_folders("work")
+  @out.top.rename("sets/{number}", discarded)
 }

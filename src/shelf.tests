@@ -42,9 +42,9 @@ test "the next run goes on from the highest number, and clears unfinished work" 
 
 test "a folder that's in use or somebody else's is refused" {
   _shelf = Shelf.open("out")
-  expect Shelf.open("out") fails Refusal.in_use
+  expect Shelf.open("out") fails lease.Refusal.in_use
   Fs.files["home/work/thesis"] = []
-  expect Shelf.open("home") fails Refusal.has_other_files
+  expect Shelf.open("home") fails lease.Refusal.has_other_files
   expect io.exists("home/work/thesis")
 }
 
@@ -142,7 +142,7 @@ test "a number that was current isn't used again, even if its switch was reporte
   _ = shelf.publish_score("horn")
   _ = fail_each_change(max_changes, () => { _ = shelf.publish_score("oboe") })
 
-  last = current_set(shelf.top, "out") else panic("a set is current")
+  last = current_set(shelf.out) else panic("a set is current")
   io.remove_tree("out/sets")
   expect shelf.publish_score("tuba") > last
 }
@@ -177,7 +177,7 @@ test "a disk that can't answer isn't taken for a loss, and doesn't hide one" {
 test "a set that was left unpublished stays if somebody has pointed the link at it" {
   var shelf = Shelf.open("out")
   _ = shelf.publish_score("horn")
-  file_details.make_symlink_below(shelf.top, ".next", "sets/1")
+  file_details.make_symlink_below(shelf.out.top, ".next", "sets/1")
   io.remove("out/current")
   file_details.make_symlink(each<Path>("sets/1", "sets/1/", "/here/out/sets/1"), "out/current")
   expect shelf.publish_score("oboe") == 2 and score_in("out/sets/1") == "horn"
@@ -220,7 +220,7 @@ test "a set's engraver is known for as long as the set is kept" {
 
   expect io.list_names("out/.origins") == ["2", "3"]
   expect engraver_of_horn(2) == "v2" and engraver_of_horn(3) == "v3"
-  expect origins.engravers_of(shelf.top, 3, "another score") is none
+  expect origins.engravers_of(shelf.out.top, 3, "another score") is none
 }
 
 test "whenever the power fails, a set doesn't get the origin of a deleted one with its number" {
@@ -362,7 +362,7 @@ test "a set whose move out of sets/ wasn't synced can't return without its mark"
 
   _ = cut_power_at_each_change(max_withdrawal_changes, () => shelf.withdraw())
   Disk.restart(each(0..16))
-  expect not io.exists("out/sets/2") or is_marked(io.Folder.open_to_read("out"), 2)
+  expect not io.exists("out/sets/2") or is_marked(OutputFolder.open_to_read("out"), 2)
 }
 
 // Of the changes that a try makes, these move its set into sets/ and switch the link.
@@ -449,7 +449,7 @@ test "an old set is whole or gone if the power fails as one rebuilder retries it
 // Records that a part from each of these sets is on the stands.
 fn Shelf.put_on_stands(self, numbers: [SetNumber]) {
   parts = Map.of(numbers, set => ("horn-{set}", Issued { set, fingerprint: "" }))
-  record.save(@top, Stands { parts }, "no-model")
+  record.save(@out.top, Stands { parts }, "no-model")
 }
 
 test "a set with a part on the stands is kept as well as the newest, until it has none there" {
@@ -508,7 +508,7 @@ test "while an issue holds the lock, sets are published and their removal is put
 test "a set that's marked as unpublished stays if it's on the stands" {
   var shelf = Shelf.open("out")
   for score in ["horn", "oboe"] { _ = shelf.publish_score(score) }
-  file_details.make_symlink_below(shelf.top, ".next", "sets/1")
+  file_details.make_symlink_below(shelf.out.top, ".next", "sets/1")
   shelf.put_on_stands([1])
   expect shelf.publish_score("tuba") == 3 and score_in("out/sets/1") == "horn"
 }
@@ -517,8 +517,8 @@ test "a record that wasn't synced can't be undone by a power cut once its old se
   var shelf = Shelf.open("out")
   for score in ["horn", "oboe"] { _ = shelf.publish_score(score) }
   shelf.put_on_stands([1])
-  shelf.top.save("draft", `{"parts":{}}`)
-  shelf.top.rename("draft", ".stands", durable: false)
+  shelf.out.top.save("draft", `{"parts":{}}`)
+  shelf.out.top.rename("draft", ".stands", durable: false)
   shelf.remove_old_sets(2, 1)
   expect shelf.set_numbers() == [2]
 
@@ -599,21 +599,21 @@ fn check_sets_kept_despite(rounds: [(Try, Obstacle)]) -> List<Report> {
     expect score_in("out/current") == "untroubled-{round}"
 
     // What's left is the newest sets that were current, and the protected ones as they were.
-    top = io.Folder.open_to_read("out")
+    out = OutputFolder.open_to_read("out")
     var newest = Set.of(were_current.last_items(keep)), unseen = copy protected
-    for name in top.list_names("sets") {
+    for name in out.top.list_names("sets") {
       number = number_in(name) else panic("{name} isn't a set")
-      score = top.read_text("sets/{name}/score.txt")
-      expect top.read_text("sets/{name}/{score}.pdf") == score
+      score = out.top.read_text("sets/{name}/score.txt")
+      expect out.top.read_text("sets/{name}/{score}.pdf") == score
       expect newest.swap_remove(score) or protected.has(number)
       expect unseen.swap_remove(number) == is_protected("out/sets/{name}")
       if not were_current.has(score) {
-        expect editions.load(top, "out", number) fails editions.Unusable.never_current(number)
+        expect editions.load(out, number) fails editions.Unusable.never_current(number)
       }
     }
 
     expect newest.is_empty() and unseen.is_empty()
-    expect top.list_names(".origins").filter(name => name != "0") == top.list_names("sets")
+    expect out.top.list_names(".origins").filter(name => name != "0") == out.top.list_names("sets")
   }
 
   reports

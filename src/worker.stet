@@ -6,6 +6,7 @@ import system
 import tasks
 import ./editions
 import ./engravers { Engravers }
+import ./lease
 import ./plan { Plan, Revision, RunId, Source }
 import ./record
 import ./saves { Save, Watcher }
@@ -121,7 +122,7 @@ pub fn run(options: Options) -> Summary? {
 
   watcher = Watcher.new(options.score, options.engraver.program)
   if io.exists(options.out) and io.is_within(options.score, options.out) {
-    fail shelf.Refusal.has_score
+    fail lease.Refusal.has_score
   }
 
   var worker = Worker {
@@ -144,7 +145,7 @@ pub fn run(options: Options) -> Summary? {
   }
 
   worker.engravers.stop_all()
-  if worker.shelf.is_lost() { fail shelf.Refusal.taken_away }
+  if worker.shelf.is_lost() { fail lease.Refusal.taken_away }
   as_cleanup(() => worker.shelf.clear_work() catch e { Log.line("can't remove {e}") })
   if tasks.is_canceled() { none } else { worker.conclude() }
 }
@@ -213,7 +214,7 @@ fn Worker.take_turn(edit self) {
   }
 
   if Clock.monotonic() >= @check_for_loss_at { @check_for_loss() }
-  @board.show(@shelf.top, @progress())
+  @board.show(@shelf.out.top, @progress())
   if @is_done() { return }
 
   // While a save is settling, anything that was started or published might be obsolete already.
@@ -225,7 +226,7 @@ fn Worker.take_turn(edit self) {
   if @is_done() { return }
   for (id, ending) in @engravers.wait(saves.poll_interval) {
     part = copy (@plan.run(id) else panic("every engraver is in the plan")).part
-    pages = @engravers.collect(id, part, ending, @shelf) catch failure {
+    pages = @engravers.collect(id, part, ending, @shelf.out) catch failure {
       @end_run(id, part, :failed(failure.reason))
       continue
     }
@@ -337,14 +338,14 @@ fn Worker.inherit_current_set(edit self) {
     last editions.current_engravings returned found and found.has((part, earlier))
   }
 
-  for (part, earlier) in editions.current_engravings(@shelf.top, @shelf.path) {
+  for (part, earlier) in editions.current_engravings(@shelf.out) {
     @plan.inherit(part, earlier, Clock.monotonic())
   }
 }
 
 fn Worker.start_runs(edit self) {
   while not tasks.is_canceled() and @plan.start_next(Clock.monotonic()) is some((id, next)) {
-    @engravers.start(id, next, @shelf) catch e {
+    @engravers.start(id, next, @shelf.out) catch e {
       @end_run(id, next.part, :failed("can't write {e}"))
     }
   }
@@ -368,10 +369,10 @@ fn Worker.end_run(edit self, id: RunId, part: Str, take outcome: Outcome) {
   }
 
   if verdict is not :discarded {
-    @engravers.keep_log(id, part, @shelf) catch e { warn("can't keep the log {e}") }
+    @engravers.keep_log(id, part, @shelf.out) catch e { warn("can't keep the log {e}") }
   }
 
-  @engravers.remove_files(id, @shelf) catch e { warn("can't remove {e}") }
+  @engravers.remove_files(id, @shelf.out) catch e { warn("can't remove {e}") }
 }
 
 // Returns true if something has gone from the last set since the last call.
@@ -393,7 +394,7 @@ fn Worker.check_for_loss(edit self) {
   claim identical(@plan, old @plan)
 
   if report_loss(edit @shelf) { @publish_at = Clock.monotonic() + republish_delay }
-  @board.check_for_loss(@shelf.top)
+  @board.check_for_loss(@shelf.out.top)
   @check_for_loss_at = Clock.monotonic() + loss_check_interval
 }
 

@@ -1,10 +1,11 @@
 // Reads a published set, while a rebuilder may be publishing and removing others.
 import io
+import ./marks
 import ./origins
 import ./output { OutputFolder }
 import ./plan { Engraving, Source }
 import ./score { Score }
-import ./shelf
+import ./sets
 import ./stands { Edition, SetNumber }
 
 pub type Unusable =
@@ -67,7 +68,7 @@ pub fn load(out: OutputFolder, number: SetNumber) -> Edition {
     fail Unusable.unreadable_origin(number, e.reason)
   }
 
-  if shelf.is_marked(out, number) and shelf.current_set(out) != number {
+  if marks.is_marked(out, number) and sets.current(out) != number {
     fail Unusable.never_current(number)
   }
 
@@ -92,10 +93,10 @@ pub fn load(out: OutputFolder, number: SetNumber) -> Edition {
 
 pub fn load_current(out: OutputFolder) -> Edition {
   loop {
-    number = shelf.current_set(out) else fail Unusable.no_current
+    number = sets.current(out) else fail Unusable.no_current
     return load(out, number) catch e {
       // A publish may have replaced that set and removed it.
-      if shelf.current_set(out) != number { continue }
+      if sets.current(out) != number { continue }
       fail e
     }
   }
@@ -121,7 +122,7 @@ pub fn current_engravings(out: OutputFolder) -> List<(Text, Engraving)> {
       }
   }
 
-  number = (shelf.current_set(out) catch _ { none }) else return []
+  number = (sets.current(out) catch _ { none }) else return []
   saved = out.top.read("sets/{number}/score.txt") catch _ { return [] }
   engravers = origins.engravers_of(out.top, number, saved) else return []
   parsed = score.parse(saved) catch _ { return [] }

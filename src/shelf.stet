@@ -3,11 +3,12 @@
 import file_details
 import io
 import ./lease { Lease }
+import ./marks
 import ./origins
 import ./output { OutputFolder }
 import ./plan { CompleteSet, Count }
 import ./record
-import ./stands { SetNumber }
+import ./sets
 import ./warnings { warn }
 
 pub type Shelf {
@@ -81,76 +82,6 @@ pub fn Shelf.clear_work(self) {
   @out.top.remove_tree("work", durable: false) catch e { Log.line("can't remove {e}") }
 }
 
-// Returns none for a name that this program wouldn't have given a set.
-fn number_in(name: Str) -> SetNumber? {
-  number = try SetNumber.of(try name.to_int())
-  if name == "{number}" { number } else { none }
-}
-
-// Lists the numbers of the sets, oldest first.
-fn Shelf.set_numbers(self) -> List<Int> {
-  @out.top.list_names("sets").filter_map(name => Int(try number_in(name))).sorted()
-}
-
-// Returns none if there's no such link.
-fn target_of(out: OutputFolder, link: Str) -> Text? {
-  if out.top.stat(link)?.kind != :link { return none }
-  target = file_details.link_target_in(out.top, link) catch io.Error { reason: :missing, .. } {
-    return none  // A publish has just renamed it.
-  }
-
-  target.utf8_lossy()
-}
-
-// Reads a link that's spelled as this program spells them. The set that it names may not be there.
-fn set_named_by(out: OutputFolder, link: Str) -> SetNumber? {
-  number_in(try (try target_of(out, link)).strip_prefix("sets/"))
-}
-
-// Has the system follow `current`, since one that was made by hand may be spelled in any way.
-fn follow_current(out: OutputFolder) -> SetNumber? {
-  // The limits deny a link that leads out of the folder, and a loop of links is invalid.
-  reached =
-    try (io.stat("{out.path}/current") catch io.Error { reason: :denied | :invalid, .. } { none })
-  sets = out.top.list("sets") catch io.Error { reason: :missing, .. } { return none }
-  set = try sets.first_where(
-    entry => entry.stat.kind is :folder and entry.stat.is_same_file(reached)
-  )
-  number_in(set.name)
-}
-
-// Returns none unless `current` leads to one of this folder's sets.
-pub fn current_set(out: OutputFolder) -> SetNumber? {
-  loop {
-    target = try target_of(out, "current")
-    if set_named_by(out, "current") is some(number)
-        and out.top.stat("sets/{number}")?.kind == :folder {
-      return number
-    }
-
-    if follow_current(out) is some(number) { return number }
-
-    // A publish may have replaced the link meanwhile, and removed its set.
-    if target_of(out, "current") == target { return none }
-  }
-}
-
-// The link .next marks a set as unpublished. If that set can't be removed, the link gets this name.
-fn lasting_mark(number: Int) -> Text { ".next-{number}" }
-
-// The order matters, since a rebuilder may be renaming the one to the other.
-pub fn is_marked(out: OutputFolder, number: SetNumber) -> Bool {
-  set_named_by(out, ".next") == number or set_named_by(out, lasting_mark(number)) == number
-}
-
-fn Shelf.marks(self) -> List<Text> {
-  @out.top.list_names().filter(name => name == ".next" or name.starts_with(".next-"))
-}
-
-fn Shelf.marked_sets(self) -> List<Int> {
-  @marks().filter_map(mark => Int(try set_named_by(@out, mark)))
-}
-
 // Publishing goes on even if the record is unreadable. `remove_old_sets` reports that.
 fn Shelf.sets_known_to_be_issued(self) -> List<Int> {
   record.load(@out.top).set_numbers() catch _ { [] }
@@ -158,8 +89,8 @@ fn Shelf.sets_known_to_be_issued(self) -> List<Int> {
 
 // Somebody may have pointed `current` back at an older set, so this looks at both.
 fn Shelf.first_missing(self, files: [Text]) -> Text? {
-  if current_set(@out) is none {
-    return if set_named_by(@out, "current") is some(number) { "sets/{number}" } else { "current" }
+  if sets.current(@out) is none {
+    return if sets.named_by(@out, "current") is some(number) { "sets/{number}" } else { "current" }
   }
 
   files.first_where(file => not @out.top.exists(file))
@@ -266,17 +197,17 @@ fn Shelf.add_set(edit self, set: CompleteSet) -> Int {
   }
 
   @out.top.make_folders("sets")
-  taken = @set_numbers() + @marked_sets() + @sets_known_to_be_issued()
+  taken = sets.numbers(@out) + marks.marked_sets(@out) + @sets_known_to_be_issued()
   number = max(taken.max() else 0, @last_number) + 1
   draft = @new_work_name("draft")
   @write_set(draft, set)
   origins.save(@out.top, number, set)
 
-  // Each rename is durable, so until the last one, even after a crash, .next marks the set as
+  // Each rename is durable, so until the last one, even after a crash, the set is marked as
   // unpublished.
   new_link = @new_work_name("link")
   file_details.make_symlink_below(@out.top, new_link, "sets/{number}")
-  @out.top.rename(new_link, ".next")
+  @out.top.rename(new_link, marks.pending)
   @out.top.rename(draft, "sets/{number}")
 
   // Somebody may have been emptying the folder as the set was written.
@@ -286,7 +217,7 @@ fn Shelf.add_set(edit self, set: CompleteSet) -> Int {
   }
 
   @last_number = number  // The switch may be made even if it fails.
-  @out.top.rename(".next", "current")
+  @out.top.rename(marks.pending, "current")
   @watched_files = files
   number
 }
@@ -316,7 +247,7 @@ fn Shelf.withdraw(edit self) {
   claim never uses Shelf.remove_set except [Shelf.withdraw_set]
   claim before Shelf.withdraw_set(_, mark) { mark == ".next" or mark.starts_with(".next-") }
 
-  for mark in @marks() { @withdraw_set(mark) }
+  for mark in marks.list(@out) { @withdraw_set(mark) }
   @clear_scraps()
 }
 
@@ -324,8 +255,8 @@ fn Shelf.withdraw(edit self) {
 fn Shelf.withdraw_set(edit self, mark: Str) {
   // Only the marked set is removed, and not if `current` has come to lead to it.
   claim before Shelf.remove_set(_, removed) {
-    (any set_named_by(_, link) returned marked { link == mark and marked == removed })
-      and any current_set(_) returned current { current != removed }
+    (any sets.named_by(_, link) returned marked { link == mark and marked == removed })
+      and any sets.current(_) returned current { current != removed }
   }
 
   // Nor if it was issued at a time when `current` did.
@@ -340,10 +271,10 @@ fn Shelf.withdraw_set(edit self, mark: Str) {
     has_synced_removals() and after Shelf.remove_set(_, _) returned _ { has_synced_removals() }
   }
 
-  if set_named_by(@out, mark) is some(number) and current_set(@out) != number {
+  if sets.named_by(@out, mark) is some(number) and sets.current(@out) != number {
     if @out.top.exists("sets/{number}") and not @sets_known_to_be_issued().has(number) {
       @remove_set(number) catch e {
-        if mark == ".next" { @out.top.rename(mark, lasting_mark(number)) }
+        marks.make_lasting(@out, mark, number)
         return warn("can't remove {e}")
       }
     }
@@ -369,8 +300,8 @@ pub fn Shelf.remove_old_sets(edit self, current: Int, keep: Count) {
   // An issue holds this lock while it works. One that has stalled mustn't hold up the rebuilder.
   _lock = @out.top.lock(0s) catch io.Error { reason: :busy, .. } { return }
   issued = record.load(@out.top).set_numbers()
-  unpublished = @marked_sets()
-  older = @set_numbers().filter(number => number < current and not unpublished.has(number))
+  unpublished = marks.marked_sets(@out)
+  older = sets.numbers(@out).filter(number => number < current and not unpublished.has(number))
   unwanted =
     older.first_items(max(older.size - (keep - 1), 0)).filter(number => not issued.has(number))
 
@@ -379,7 +310,7 @@ pub fn Shelf.remove_old_sets(edit self, current: Int, keep: Count) {
   }
 
   @clear_scraps()  // This syncs the removals, so no set can come back without its origin.
-  origins.keep_only(@out.top, @set_numbers())
+  origins.keep_only(@out.top, sets.numbers(@out))
 }
 
 // Moves the set out of view, so that a crash can't leave half of it in sets/. It's then a scrap.

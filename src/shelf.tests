@@ -1,7 +1,7 @@
 import system { FakeDisk }
 import ./editions
 import ./plan { Plan, Policy, Revision, Source }
-import ./stands { Issued, Stands }
+import ./stands { Issued, SetNumber, Stands }
 import ./sweeps { sweep_up_to }
 
 with Fs, Disk, FileInfo, FileControl = FakeDisk.new()
@@ -15,6 +15,8 @@ fn Shelf.publish_score(edit self, score: Str, engraver: Str = "") -> Int {
   while work.start_next(now) is some((id, _)) { _ = work.finish(id, copy score.bytes, now) }
   @publish(work.complete_set() else panic("every part was engraved"))
 }
+
+fn Shelf.set_numbers(self) -> List<Int> { sets.numbers(@out) }
 
 // Checks that a folder has a whole set and nothing else, and returns that set's score.
 fn score_in(folder: Path) -> Text {
@@ -142,7 +144,7 @@ test "a number that was current isn't used again, even if its switch was reporte
   _ = shelf.publish_score("horn")
   _ = fail_each_change(max_changes, () => { _ = shelf.publish_score("oboe") })
 
-  last = current_set(shelf.out) else panic("a set is current")
+  last = sets.current(shelf.out) else panic("a set is current")
   io.remove_tree("out/sets")
   expect shelf.publish_score("tuba") > last
 }
@@ -362,7 +364,7 @@ test "a set whose move out of sets/ wasn't synced can't return without its mark"
 
   _ = cut_power_at_each_change(max_withdrawal_changes, () => shelf.withdraw())
   Disk.restart(each(0..16))
-  expect not io.exists("out/sets/2") or is_marked(OutputFolder.open_to_read("out"), 2)
+  expect not io.exists("out/sets/2") or marks.is_marked(OutputFolder.open_to_read("out"), 2)
 }
 
 // Of the changes that a try makes, these move its set into sets/ and switch the link.
@@ -602,7 +604,7 @@ fn check_sets_kept_despite(rounds: [(Try, Obstacle)]) -> List<Report> {
     out = OutputFolder.open_to_read("out")
     var newest = Set.of(were_current.last_items(keep)), unseen = copy protected
     for name in out.top.list_names("sets") {
-      number = number_in(name) else panic("{name} isn't a set")
+      number = sets.number_in(name) else panic("{name} isn't a set")
       score = out.top.read_text("sets/{name}/score.txt")
       expect out.top.read_text("sets/{name}/{score}.pdf") == score
       expect newest.swap_remove(score) or protected.has(number)

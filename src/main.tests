@@ -415,6 +415,7 @@ test "it warns and starts again after an engraver has left a read-only folder" {
     wait(2s)
     first.signal(:term)
     _ = first.wait_for_exit(1s)
+    expect first.stderr().ends_with("can't remove \"out/work\": access is denied\n")
 
     save("horn:a")
     second = start_rebuilder("")

@@ -8,15 +8,14 @@ import ./origins
 import ./output { OutputFolder }
 import ./plan { CompleteSet, Count }
 import ./record
+import ./scraps { Scraps, has_synced_removals }
 import ./sets
 import ./warnings { warn }
 
 pub type Shelf {
   pub readonly out: OutputFolder,
   hold: Lease,
-  work_names_used: Int = 0,
-  // The names in work/ that have been used, and are still to be cleared.
-  scraps: List<Text> = [],
+  scraps: Scraps,
   // The highest number that this rebuilder may have made current. sets/ can't be relied on for
   // that, since anybody can empty it.
   last_number: Int = 0,
@@ -29,58 +28,13 @@ pub type Shelf {
 // Takes over the folder, and clears away what it can of an earlier run's unfinished work.
 pub fn Shelf.open(path: Path) -> Shelf {
   (out, hold) = lease.acquire(path)
-  var shelf = Shelf { out, hold }
-  shelf.clear_work()
+  scraps.wipe_work_folder(out)
+  var shelf = Shelf { out, hold, scraps: Scraps.new() }
   if shelf.out.top.stat("current")?.kind == :link { shelf.watched_files = [] }
   shelf
 }
 
 pub fn Shelf.is_lost(self) -> Bool { @hold.is_lost(@out) }
-
-// A set's move out of sets/ may have been left unsynced by a failure or a kill. Until this returns,
-// a power cut could bring that set back, so neither its files nor its mark may be removed.
-fn Shelf.sync_removals(self) {
-  @out.top.sync("work")
-  @out.top.sync("sets")
-}
-
-// Both ends of a set's move out of sets/ have been synced.
-spec fn has_synced_removals() -> Bool {
-  io.Folder.sync(_, "work") returned _ and io.Folder.sync(_, "sets") returned _
-}
-
-// It passes over any name that's taken, so nothing that's stuck in work/ is ever in the way.
-fn Shelf.new_work_name(edit self, purpose: Str) -> Text {
-  loop {
-    @work_names_used += 1
-    name = "work/{purpose}-{@work_names_used}"
-    if @out.top.stat(name) is none {
-      @scraps.push(name)
-      return name
-    }
-  }
-}
-
-// Warns of whatever can't be removed. That's tried again next time, unless access was denied.
-fn Shelf.clear_scraps(edit self) {
-  claim before io.Folder.remove_tree(_, _, _) { has_synced_removals() }
-
-  @sync_removals()
-  for name in replace(edit @scraps, []) {
-    @out.top.remove_tree(name, durable: false) catch e {
-      warn("can't remove {e}")
-      if e.reason is not :denied { @scraps.push(name) }
-    }
-  }
-}
-
-// Warns if something can't be removed, such as a read-only folder that an engraver left.
-pub fn Shelf.clear_work(self) {
-  claim before io.Folder.remove_tree(_, _, _) { has_synced_removals() }
-
-  @sync_removals()
-  @out.top.remove_tree("work", durable: false) catch e { Log.line("can't remove {e}") }
-}
 
 // Publishing goes on even if the record is unreadable. `remove_old_sets` reports that.
 fn Shelf.sets_known_to_be_issued(self) -> List<Int> {
@@ -199,13 +153,13 @@ fn Shelf.add_set(edit self, set: CompleteSet) -> Int {
   @out.top.make_folders("sets")
   taken = sets.numbers(@out) + marks.marked_sets(@out) + @sets_known_to_be_issued()
   number = max(taken.max() else 0, @last_number) + 1
-  draft = @new_work_name("draft")
+  draft = @scraps.new_name(@out, "draft")
   @write_set(draft, set)
   origins.save(@out.top, number, set)
 
   // Each rename is durable, so until the last one, even after a crash, the set is marked as
   // unpublished.
-  new_link = @new_work_name("link")
+  new_link = @scraps.new_name(@out, "link")
   file_details.make_symlink_below(@out.top, new_link, "sets/{number}")
   @out.top.rename(new_link, marks.pending)
   @out.top.rename(draft, "sets/{number}")
@@ -248,7 +202,7 @@ fn Shelf.withdraw(edit self) {
   claim before Shelf.withdraw_set(_, mark) { mark == ".next" or mark.starts_with(".next-") }
 
   for mark in marks.list(@out) { @withdraw_set(mark) }
-  @clear_scraps()
+  @scraps.remove(@out)
 }
 
 // A set that can't be removed stays marked, so that it's never issued or counted as one to keep.
@@ -280,7 +234,7 @@ fn Shelf.withdraw_set(edit self, mark: Str) {
     }
   }
 
-  @sync_removals()
+  scraps.sync_removals(@out)
   @out.top.remove(mark, durable: false) catch e { warn("can't remove {e}") }
 }
 
@@ -309,13 +263,13 @@ pub fn Shelf.remove_old_sets(edit self, current: Int, keep: Count) {
     @remove_set(number) catch e { warn("can't remove {e}") }
   }
 
-  @clear_scraps()  // This syncs the removals, so no set can come back without its origin.
+  @scraps.remove(@out)  // This syncs the removals, so no set can come back without its origin.
   origins.keep_only(@out.top, sets.numbers(@out))
 }
 
 // Moves the set out of view, so that a crash can't leave half of it in sets/. It's then a scrap.
 fn Shelf.remove_set(edit self, number: Int) {
-  discarded = @new_work_name("discarded")
+  discarded = @scraps.new_name(@out, "discarded")
 
   // This also syncs the record of the stands into place, in case an issue was killed before it did.
   // `@out.top.sync()` won't do, since after one failure it fails for as long as the folder is open.

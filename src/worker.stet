@@ -11,6 +11,7 @@ import ./plan { Plan, Revision, RunId, Source }
 import ./record
 import ./saves { Save, Watcher }
 import ./score
+import ./scraps
 import ./shelf { Shelf }
 import ./status { Board, Progress, ScoreProblem }
 import ./warnings { warn }
@@ -146,7 +147,10 @@ pub fn run(options: Options) -> Summary? {
 
   worker.engravers.stop_all()
   if worker.shelf.is_lost() { fail lease.Refusal.taken_away }
-  as_cleanup(() => worker.shelf.clear_work() catch e { Log.line("can't remove {e}") })
+  as_cleanup(() => scraps.wipe_work_folder(worker.shelf.out) catch e {
+    Log.line("can't remove {e}")
+  })
+
   if tasks.is_canceled() { none } else { worker.conclude() }
 }
 

@@ -2,6 +2,7 @@
 import file_details
 import io
 import ./output { OutputFolder }
+import ./plan { CompleteSet }
 import ./stands { SetNumber }
 
 // Returns none for a name that this program wouldn't have given a set.
@@ -13,6 +14,11 @@ pub fn number_in(name: Str) -> SetNumber? {
 // Lists the numbers of the sets, oldest first.
 pub fn numbers(out: OutputFolder) -> List<Int> {
   out.top.list_names("sets").filter_map(name => Int(try number_in(name))).sorted()
+}
+
+// Lists the files that a set has once it's in sets/ under this number.
+pub fn files_of(number: Int, set: CompleteSet) -> List<Text> {
+  set.parts.map((part, _) => "sets/{number}/{part}.pdf") + ["sets/{number}/score.txt"]
 }
 
 // Returns none if there's no such link.

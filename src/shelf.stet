@@ -19,9 +19,6 @@ pub type Shelf {
   // The highest number that this rebuilder may have made current. sets/ can't be relied on for
   // that, since anybody can empty it.
   last_number: Int = 0,
-  // The files of the set that this rebuilder published last. It's empty for a link that was there
-  // at the start, and none if there's no set to lose, or its loss has been reported.
-  watched_files: List<Text>? = none,
 }
   claim every method { @last_number >= old @last_number }
 
@@ -29,9 +26,7 @@ pub type Shelf {
 pub fn Shelf.open(path: Path) -> Shelf {
   (out, hold) = lease.acquire(path)
   scraps.wipe_work_folder(out)
-  var shelf = Shelf { out, hold, scraps: Scraps.new() }
-  if shelf.out.top.stat("current")?.kind == :link { shelf.watched_files = [] }
-  shelf
+  Shelf { out, hold, scraps: Scraps.new() }
 }
 
 pub fn Shelf.is_lost(self) -> Bool { @hold.is_lost(@out) }
@@ -39,23 +34,6 @@ pub fn Shelf.is_lost(self) -> Bool { @hold.is_lost(@out) }
 // Publishing goes on even if the record is unreadable. `remove_old_sets` reports that.
 fn Shelf.sets_known_to_be_issued(self) -> List<Int> {
   record.load(@out.top).set_numbers() catch _ { [] }
-}
-
-// Somebody may have pointed `current` back at an older set, so this looks at both.
-fn Shelf.first_missing(self, files: [Text]) -> Text? {
-  if sets.current(@out) is none {
-    return if sets.named_by(@out, "current") is some(number) { "sets/{number}" } else { "current" }
-  }
-
-  files.first_where(file => not @out.top.exists(file))
-}
-
-// Returns the name of something that has gone from the current set, or the last that was published,
-// but only once for each set. A disk that can't answer just now doesn't count.
-pub fn Shelf.notice_loss(edit self) -> Text? {
-  missing = try (@first_missing(try @watched_files) catch _ { none })
-  @watched_files = none
-  @out.top.name_of(missing)
 }
 
 // The names that README.md gives, for the claims. The code spells them out for itself.
@@ -165,14 +143,12 @@ fn Shelf.add_set(edit self, set: CompleteSet) -> Int {
   @out.top.rename(draft, "sets/{number}")
 
   // Somebody may have been emptying the folder as the set was written.
-  files = set.parts.map((part, _) => "sets/{number}/{part}.pdf") + ["sets/{number}/score.txt"]
-  for file in files {
+  for file in sets.files_of(number, set) {
     if not @out.top.exists(file) { fail @out.top.error(file, :missing) }
   }
 
   @last_number = number  // The switch may be made even if it fails.
   @out.top.rename(marks.pending, "current")
-  @watched_files = files
   number
 }
 

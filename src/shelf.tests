@@ -149,33 +149,6 @@ test "a number that was current isn't used again, even if its switch was reporte
   expect shelf.publish_score("tuba") > last
 }
 
-test "a link that's pointed back at an older set is a loss only once that set goes" {
-  var shelf = Shelf.open("out")
-  for score in ["horn", "oboe"] { _ = shelf.publish_score(score) }
-  io.remove("out/current")
-  file_details.make_symlink("sets/1", "out/current")
-  expect shelf.notice_loss() is none
-
-  io.remove_tree("out/sets/1")
-  expect shelf.notice_loss() == "out/sets/1" and shelf.notice_loss() is none
-}
-
-test "a disk that can't answer isn't taken for a loss, and doesn't hide one" {
-  var shelf = Shelf.open("out")
-  _ = shelf.publish_score("horn")
-  io.remove("out/current")
-  file_details.make_symlink(each<Path>("sets/1", "/here/out/sets/1"), "out/current")
-  max_calls = 30
-  sweep = sweep_up_to(max_calls)
-  Fs.failing_calls = [sweep.at]
-  expect shelf.notice_loss() is none
-  sweep.check(Fs.failing_calls.is_empty())
-
-  Fs.failing_calls = []
-  io.remove("out/current/horn.pdf")
-  expect shelf.notice_loss() == "out/sets/1/horn.pdf"
-}
-
 test "a set that was left unpublished stays if somebody has pointed the link at it" {
   var shelf = Shelf.open("out")
   _ = shelf.publish_score("horn")

@@ -7,11 +7,14 @@ import tasks
 import ./editions
 import ./engravers { Engravers }
 import ./lease
+import ./losses { Watched }
+import ./output { OutputFolder }
 import ./plan { Plan, Revision, RunId, Source }
 import ./record
 import ./saves { Save, Watcher }
 import ./score
 import ./scraps
+import ./sets
 import ./shelf { Shelf }
 import ./status { Board, Progress, ScoreProblem }
 import ./warnings { warn }
@@ -54,6 +57,7 @@ type Worker {
   save: Save? = none,
   // The earliest time to publish its set, or none once that has been done.
   publish_at: MonotonicTime? = none,
+  watched: Watched,
   check_for_loss_at: MonotonicTime,
   board: Board,
   // Why the last reading of the score wasn't adopted.
@@ -126,11 +130,13 @@ pub fn run(options: Options) -> Summary? {
     fail lease.Refusal.has_score
   }
 
+  opened = Shelf.open(options.out)
   var worker = Worker {
     watcher,
     plan: Plan.new(options.policy),
     engravers: Engravers.new(options.engraver),
-    shelf: Shelf.open(options.out),
+    watched: Watched.at_start(opened.out),
+    shelf: opened,
     kept_sets: options.kept_sets,
     is_once: options.is_once,
     check_for_loss_at: Clock.monotonic(),
@@ -161,7 +167,7 @@ fn Worker.conclude(edit self) -> Summary {
     warn("the score or the engraver changed too late for set {summary.set}, so run this again")
   }
 
-  if @shelf.notice_loss() is some(missing) {
+  if @watched.notice_loss(@shelf.out) is some(missing) {
     fail Unfinished { reason: "{missing} has gone missing" }
   }
 
@@ -380,15 +386,15 @@ fn Worker.end_run(edit self, id: RunId, part: Str, take outcome: Outcome) {
 }
 
 // Returns true if something has gone from the last set since the last call.
-fn report_loss(edit out: Shelf) -> Bool {
-  missing = out.notice_loss() else return false
+fn report_loss(edit watched: Watched, out: OutputFolder) -> Bool {
+  missing = watched.notice_loss(out) else return false
   warn("{missing} has gone missing, so a new set will follow")
   true
 }
 
 fn Worker.check_for_loss(edit self) {
   // A loss makes a set owed again, and nothing else here does.
-  claim if (any Shelf.notice_loss(_) returned missing { missing is not none }) {
+  claim if (any Watched.notice_loss(_, _) returned missing { missing is not none }) {
     @publish_at is not none
   } else {
     @publish_at == old @publish_at
@@ -397,7 +403,7 @@ fn Worker.check_for_loss(edit self) {
   // The finished parts are kept for that set.
   claim identical(@plan, old @plan)
 
-  if report_loss(edit @shelf) { @publish_at = Clock.monotonic() + republish_delay }
+  if report_loss(edit @watched, @shelf.out) { @publish_at = Clock.monotonic() + republish_delay }
   @board.check_for_loss(@shelf.out.top)
   @check_for_loss_at = Clock.monotonic() + loss_check_interval
 }
@@ -423,7 +429,7 @@ fn Worker.publish_if_ready(edit self) {
 
   if Clock.monotonic() < (@publish_at else return) { return }
   set = @plan.complete_set() else return
-  _ = report_loss(edit @shelf)  // The new set would hide a loss since the last check.
+  _ = report_loss(edit @watched, @shelf.out)  // The new set would hide a loss since the last check.
   number = @shelf.publish(set) catch e {
     @publish_at = Clock.monotonic() + publish_retry_delay
     @publish_failure = e
@@ -431,6 +437,7 @@ fn Worker.publish_if_ready(edit self) {
   }
 
   Log.line("published set {number}")
+  @watched = :link_and_files(sets.files_of(number, set))
   engraved = set.parts.count((_, engraving) => not engraving.is_inherited)
   @last_published = Summary { set: number, engraved, parts: set.parts.size }
   @publish_at = none

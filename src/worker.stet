@@ -121,8 +121,10 @@ pub fn run(options: Options) -> Summary? {
   claim never uses Plan.revise except [Worker.adopt]
   claim never uses Plan.inherit except [Worker.inherit_current_set]
   claim never uses Engravers.cancel except [Worker.adopt]
-  claim never uses Plan.finish except [Worker.take_turn]
-  claim never uses Engravers.start except [Worker.take_turn]
+  claim never uses Plan.finish except [Worker.start_runs, Worker.collect_ended_runs]
+  claim never uses Engravers.collect except [Worker.collect_ended_runs]
+  claim never uses Engravers.start except [Worker.start_runs]
+  claim never uses Worker.start_runs except [Worker.take_turn]
   claim never uses Worker.publish_if_ready except [Worker.take_turn]
 
   watcher = Watcher.new(options.score, options.engraver.program)
@@ -204,20 +206,6 @@ fn Worker.take_turn(edit self) {
     if old @is_once { has_found_few_engraver_changes() }
   }
 
-  // Each engraver is started with the id and the material that the plan has just given out.
-  claim before Engravers.start(_, id, next, _) {
-    last Plan.start_next returned started and started == (id, next)
-  }
-
-  // A run's pages are collected by how that run ended, and the plan gets them under the same id.
-  claim before Engravers.collect(_, id, _, ending, _) {
-    last Engravers.wait returned ended and ended.has((id, ending))
-  }
-
-  claim before Plan.finish(_, id, pages, _) {
-    if pages is some(made) { last Engravers.collect(_, id, _, _, _) returned made }
-  }
-
   if @watcher.poll() is some(reading) { @notice(reading) }
   if @is_once and @watcher.engraver_changes > max_engraver_changes {
     @score_problem = :restless_engraver
@@ -234,15 +222,7 @@ fn Worker.take_turn(edit self) {
   }
 
   if @is_done() { return }
-  for (id, ending) in @engravers.wait(saves.poll_interval) {
-    part = copy (@plan.run(id) else panic("every engraver is in the plan")).part
-    pages = @engravers.collect(id, part, ending, @shelf.out) catch failure {
-      @end_run(id, part, :failed(failure.reason))
-      continue
-    }
-
-    @end_run(id, part, :made(pages))
-  }
+  @collect_ended_runs()
 }
 
 fn Worker.progress(self) -> Progress {
@@ -354,21 +334,45 @@ fn Worker.inherit_current_set(edit self) {
 }
 
 fn Worker.start_runs(edit self) {
+  // Each engraver is started with the id and the material that the plan has just given out.
+  claim before Engravers.start(_, id, next, _) {
+    last Plan.start_next returned started and started == (id, next)
+  }
+
+  // A run that couldn't be started has no pages.
+  claim before Plan.finish(_, _, pages, _) { pages is none }
+
   while not tasks.is_canceled() and @plan.start_next(Clock.monotonic()) is some((id, next)) {
     @engravers.start(id, next, @shelf.out) catch e {
-      @end_run(id, next.part, :failed("can't write {e}"))
+      @end_run(id, next.part, none, "can't write {e}")
     }
   }
 }
 
-type Outcome = made(List<u8>) | failed(LogLine)
-
-fn Worker.end_run(edit self, id: RunId, part: Str, take outcome: Outcome) {
-  (pages, news): (List<u8>?, LogLine) = match take outcome {
-    :made(made) => (made, "engraved")
-    :failed(reason) => (none, reason)
+// Waits for a run to end, or else until it's time to look at the files again.
+fn Worker.collect_ended_runs(edit self) {
+  // A run's pages are collected by how that run ended, and the plan gets them under the same id.
+  claim before Engravers.collect(_, id, _, ending, _) {
+    last Engravers.wait returned ended and ended.has((id, ending))
   }
 
+  claim before Plan.finish(_, id, pages, _) {
+    if pages is some(made) { last Engravers.collect(_, id, _, _, _) returned made }
+  }
+
+  for (id, ending) in @engravers.wait(saves.poll_interval) {
+    part = copy (@plan.run(id) else panic("every engraver is in the plan")).part
+    pages = @engravers.collect(id, part, ending, @shelf.out) catch failure {
+      @end_run(id, part, none, failure.reason)
+      continue
+    }
+
+    @end_run(id, part, pages, "engraved")
+  }
+}
+
+// `pages` is none if the run failed, and `news` then says why.
+fn Worker.end_run(edit self, id: RunId, part: Str, take pages: List<u8>?, news: LogLine) {
   name = system.unquoted_line(part)
   verdict = @plan.finish(id, pages, Clock.monotonic())
   match verdict {

@@ -7,7 +7,9 @@ import system
 import ./engravers
 import ./lease
 import ./librarian
+import ./once
 import ./plan
+import ./rebuilder
 import ./stands { SetNumber }
 import ./worker
 
@@ -39,16 +41,16 @@ Arguments is cli.Cli {
 
 type Timeout = Duration where it > 0s, "must be more than 0s"
 
-fn serve(options: worker.Options) -> u8 {
+fn serve(options: worker.Options, is_once: Bool) -> u8 {
   // It succeeds, or prints anything, only if the worker has a set to report.
-  claim if result == 0 { worker.run returned some(_) } else { Console.print never called }
+  claim if result == 0 { rebuilder.run returned some(_) } else { Console.print never called }
 
-  outcome = worker.run(options) catch e {
+  outcome = rebuilder.run(options, is_once) catch e {
     return match e {
       lease.Refusal(refusal) =>
         io.report(1, "rebuild-parts: can't use {options.out.display()}: {refusal.message}")
       io.Error(cause) => io.report(1, "rebuild-parts: {cause}")
-      worker.Unfinished(unfinished) =>
+      once.Unfinished(unfinished) =>
         io.report(1, "rebuild-parts: {system.unquoted_line(unfinished.reason)}")
     }
   }
@@ -146,12 +148,14 @@ fn watch(score: Path, arguments: Arguments) -> u8 {
     engraver: engravers.Options { program: engraver.setting(), time_limit: arguments.timeout },
     policy: plan.Policy { max_running: arguments.jobs, max_attempts: arguments.attempts },
     kept_sets: arguments.keep,
-    is_once: arguments.once,
   }
 
   // A signal cancels the worker, which then needs long enough to stop its engravers.
-  (exit_code, received) =
-    sockets.until_signal([:int, :term, :hup, :quit], engravers.grace + 10s, () => serve(options))
+  (exit_code, received) = sockets.until_signal(
+    [:int, :term, :hup, :quit],
+    engravers.grace + 10s,
+    () => serve(options, arguments.once),
+  )
   if received is some(signal) { Signals.exit_with_signal(signal) }
   exit_code
 }

@@ -7,15 +7,12 @@ import ./score
 
 const file_name = ".status"
 
-pub type ScoreProblem =
-  | unreadable(io.Error)
-  | no_engraver(io.Error)
-  | mistake(score.Mistake)
-  | restless_engraver
+pub type ScoreProblem = unreadable(io.Error) | no_engraver(io.Error) | mistake(score.Mistake)
 
 pub data Progress {
   // Why the last save couldn't be used.
   score_problem: ScoreProblem?,
+  has_restless_engraver: Bool,
   given_up: List<Text>,
   publish_failure: io.Error?,
   // A save is settling, or is owed a set.
@@ -25,6 +22,7 @@ pub data Progress {
 fn Progress.reasons(self) -> List<Text> {
   claim result.is_empty()
     == (@score_problem is none
+      and not @has_restless_engraver
       and @given_up.is_empty()
       and @publish_failure is none
       and not @has_work_left)
@@ -35,10 +33,10 @@ fn Progress.reasons(self) -> List<Text> {
       :unreadable(e) => "the score is unreadable: {e}"
       :no_engraver(e) => "the engraver is unreadable: {e}"
       :mistake(mistake) => "the score has a mistake: {mistake}"
-      :restless_engraver => "the engraver keeps changing"
     })
   }
 
+  if @has_restless_engraver { reasons.push("the engraver keeps changing") }
   if not @given_up.is_empty() { reasons.push("parts were given up: {@given_up.join(", ")}") }
   if @publish_failure is some(e) { reasons.push("the set can't be published: {e}") }
   if reasons.is_empty() and @has_work_left { reasons.push("parts are still being engraved") }

@@ -6,6 +6,7 @@ with Fs, Disk, FileInfo, FileControl = FakeDisk.new()
 
 const up_to_date = Progress {
   score_problem: none,
+  has_restless_engraver: false,
   given_up: [],
   publish_failure: none,
   has_work_left: false,
@@ -34,13 +35,15 @@ test "every reason is given, on one line" {
   var board = Board.new()
   board.show(top, Progress {
     score_problem: :mistake(:no_parts),
+    has_restless_engraver: true,
     given_up: ["horn", "oboe"],
     publish_failure: io.Error { path: "new\nline", reason: :missing },
     has_work_left: true,
   })
 
   expect warning(top)
-    == "the score has a mistake: it has no parts; parts were given up: horn, oboe; "
+    == "the score has a mistake: it has no parts; the engraver keeps changing; "
+      + "parts were given up: horn, oboe; "
       + `the set can't be published: "new\x0aline": no such file or folder`
 }
 

@@ -1,6 +1,5 @@
-// The event loop. It carries out the plan, and tells it about each save and each run that ends.
-import exec
-import file_details
+// The steps of the event loop. They carry out the plan, and tell it about each save and each run
+// that ends. rebuilder.stet takes them in turn while it watches, and once.stet does for `--once`.
 import io
 import system
 import tasks
@@ -25,14 +24,10 @@ pub data Options {
   engraver: engravers.Options,
   policy: plan.Policy,
   kept_sets: plan.Count,
-  is_once: Bool,
 }
 
 // `engraved` counts the set's parts that weren't taken from an earlier set.
 pub data Summary { set: Int, engraved: Int, parts: Int }
-
-// Why `--once` has no set to report.
-pub data Unfinished { reason: Text }
 
 // How long to wait after a set couldn't be published, as on a full disk.
 const publish_retry_delay = 5s
@@ -43,16 +38,14 @@ const loss_check_interval = 1s
 // How long an `rm -r` has to finish, so that it doesn't take the new set too.
 const republish_delay = 200ms
 
-// `--once` follows only so many, or an engraver that changes itself would never let it end.
-const max_engraver_changes = 2
-
-type Worker {
-  watcher: Watcher,
+pub type Worker {
+  pub readonly watcher: Watcher,
   plan: Plan,
   engravers: Engravers,
   shelf: Shelf,
   kept_sets: plan.Count,
-  is_once: Bool,
+  // Whether a message may say that the worker will wait or try again.
+  pub makes_promises: Bool = true,
   // The save that the plan is for.
   save: Save? = none,
   // The earliest time to publish its set, or none once that has been done.
@@ -62,9 +55,11 @@ type Worker {
   board: Board,
   // Why the last reading of the score wasn't adopted.
   score_problem: ScoreProblem? = none,
+  // The engraver has changed too often to be followed any more.
+  pub has_restless_engraver: Bool = false,
   // Why the last try to publish this save's set failed.
-  publish_failure: io.Error? = none,
-  last_published: Summary? = none,
+  pub readonly publish_failure: io.Error? = none,
+  pub readonly last_published: Summary? = none,
 }
   claim if @save is some(save) {
     is_revision_of(@plan.revision, save)
@@ -72,162 +67,76 @@ type Worker {
     @plan.revision.parts.is_empty()
   }
 
-spec fn was_published(summary: Summary) -> Bool {
+pub spec fn was_published(summary: Summary) -> Bool {
   any Shelf.publish(_, set) returned number {
     number == summary.set and set.parts.size == summary.parts
   }
 }
 
-spec fn Worker.has_tried_to_publish(self) -> Bool {
-  @last_published is not none or @publish_failure is not none
-}
-
-// Rebuilds the parts at each save, until the task is canceled, and then returns none. With
-// `is_once`, it ends at its first set, which it returns, or else at its first problem.
-pub fn run(options: Options) -> Summary? {
-  // However it ends, short of a panic, it waits for the engravers to go.
-  claim after Engravers.start(_, _, _, _) returned _ { Engravers.stop_all called }
-
-  // `--once` tries to publish once at most, and reports only the set that it published.
-  claim if options.is_once { Shelf.publish.calls.size <= 1 }
-  claim if succeeds and result is some(summary) { was_published(summary) }
-
-  // Without it, a restart engraves everything.
-  claim if not options.is_once { Plan.inherit never called }
-
-  // The output folder's name may come to mean another folder, or none. So after it has been opened,
-  // files are changed only through that open folder.
-  claim never uses files except [
-    files.read,
-    Shelf.open,
-    exec.start,
-    file_details.make_symlink_below,
-    io.Folder.lock,
-    io.Folder.make_folders,
-    io.Folder.save,
-    io.Folder.sync,
-    io.Folder.sync_tree,
-    io.Folder.rename,
-    io.Folder.remove,
-    io.Folder.remove_tree,
-    io.Folder.open_to_write,
-    io.File.lock,
-    io.File.write_at,
-    io.File.resize,
-  ]
-
-  // The claims below are about these functions, so nothing may go around them.
-  claim never uses Shelf.publish except [Worker.publish_if_ready]
-  claim never uses Plan.revise except [Worker.adopt]
-  claim never uses Plan.inherit except [Worker.inherit_current_set]
-  claim never uses Engravers.cancel except [Worker.adopt]
-  claim never uses Plan.finish except [Worker.start_runs, Worker.collect_ended_runs]
-  claim never uses Engravers.collect except [Worker.collect_ended_runs]
-  claim never uses Engravers.start except [Worker.start_runs]
-  claim never uses Worker.start_runs except [Worker.take_turn]
-  claim never uses Worker.publish_if_ready except [Worker.take_turn]
-
+pub fn Worker.start(options: Options) -> Worker {
   watcher = Watcher.new(options.score, options.engraver.program)
   if io.exists(options.out) and io.is_within(options.score, options.out) {
     fail lease.Refusal.has_score
   }
 
   opened = Shelf.open(options.out)
-  var worker = Worker {
+  Worker {
     watcher,
     plan: Plan.new(options.policy),
     engravers: Engravers.new(options.engraver),
     watched: Watched.at_start(opened.out),
     shelf: opened,
     kept_sets: options.kept_sets,
-    is_once: options.is_once,
     check_for_loss_at: Clock.monotonic(),
     board: Board.new(),
   }
-
-  while not tasks.is_canceled() and not worker.shelf.is_lost() and not worker.is_done() {
-    invariant if options.is_once {
-      Shelf.publish.calls.size <= if worker.has_tried_to_publish() { 1 } else { 0 }
-    }
-
-    worker.take_turn()
-  }
-
-  worker.engravers.stop_all()
-  if worker.shelf.is_lost() { fail lease.Refusal.taken_away }
-  as_cleanup(() => scraps.wipe_work_folder(worker.shelf.out) catch e {
-    Log.line("can't remove {e}")
-  })
-
-  if tasks.is_canceled() { none } else { worker.conclude() }
 }
 
-// No second set will follow, so a late save or a loss has to be reported.
-fn Worker.conclude(edit self) -> Summary {
-  summary = @last_published else fail Unfinished { reason: @progress().explanation() }
-  if @watcher.is_behind() {
-    warn("the score or the engraver changed too late for set {summary.set}, so run this again")
-  }
+pub fn Worker.can_go_on(self) -> Bool { not tasks.is_canceled() and not @shelf.is_lost() }
 
-  if @watched.notice_loss(@shelf.out) is some(missing) {
-    fail Unfinished { reason: "{missing} has gone missing" }
-  }
-
-  summary
+// Waits for the engravers to go, and tidies up. Fails if the output folder has been taken away.
+pub fn Worker.stop(edit self) {
+  @engravers.stop_all()
+  if @shelf.is_lost() { fail lease.Refusal.taken_away }
+  as_cleanup(() => scraps.wipe_work_folder(@shelf.out) catch e { Log.line("can't remove {e}") })
 }
 
-fn Worker.is_done(self) -> Bool {
-  @is_once
-    and (@last_published is not none
-      or @score_problem is not none
-      or @publish_failure is not none
-      or not @plan.given_up_parts().is_empty())
-}
-
-spec fn has_found_files_settled() -> Bool {
+pub spec fn has_found_files_settled() -> Bool {
   last Watcher.poll(watcher) returned _ and not watcher.is_settling
 }
 
-spec fn has_found_few_engraver_changes() -> Bool {
-  last Watcher.poll(watcher) returned _ and watcher.engraver_changes < 3
+// Looks at the score and the engraver. Returns true if that found a good save.
+pub fn Worker.follow_saves(edit self) -> Bool {
+  reading = @watcher.poll() else return false
+  @notice(reading)
+  @score_problem is none
 }
 
-fn Worker.take_turn(edit self) {
-  // Nothing is started or published unless this turn's look at the files found them settled.
-  claim before Engravers.start(_, _, _, _) { has_found_files_settled() }
-  claim before Shelf.publish(_, _) { has_found_files_settled() }
-
-  // Nor, with `--once`, after the engraver's third change.
-  claim before Engravers.start(_, _, _, _) {
-    if old @is_once { has_found_few_engraver_changes() }
-  }
-
-  claim before Shelf.publish(_, _) {
-    if old @is_once { has_found_few_engraver_changes() }
-  }
-
-  if @watcher.poll() is some(reading) { @notice(reading) }
-  if @is_once and @watcher.engraver_changes > max_engraver_changes {
-    @score_problem = :restless_engraver
-  }
-
+// Checks for a loss if that's due, and tells `reprint` how things stand.
+pub fn Worker.check_and_report(edit self) {
   if Clock.monotonic() >= @check_for_loss_at { @check_for_loss() }
   @board.show(@shelf.out.top, @progress())
-  if @is_done() { return }
-
-  // While a save is settling, anything that was started or published might be obsolete already.
-  if not @watcher.is_settling {
-    @start_runs()
-    @publish_if_ready()
-  }
-
-  if @is_done() { return }
-  @collect_ended_runs()
 }
 
-fn Worker.progress(self) -> Progress {
+pub fn Worker.start_runs_and_publish(edit self) {
+  // While a save is settling, anything that was started or published might be obsolete already.
+  if @watcher.is_settling { return }
+  @start_runs()
+  @publish_if_ready()
+}
+
+// Returns true if something keeps the last save from being published, for now.
+pub fn Worker.has_problem(self) -> Bool {
+  @score_problem is not none
+    or @has_restless_engraver
+    or @publish_failure is not none
+    or not @plan.given_up_parts().is_empty()
+}
+
+pub fn Worker.progress(self) -> Progress {
   Progress {
     score_problem: @score_problem,
+    has_restless_engraver: @has_restless_engraver,
     given_up: @plan.given_up_parts().sorted(),
     publish_failure: @publish_failure,
     has_work_left: @watcher.is_settling or @publish_at is not none,
@@ -236,7 +145,7 @@ fn Worker.progress(self) -> Progress {
 
 // What a message says will happen next, unless the worker is about to exit instead.
 fn Worker.promise(self, sequel: LogLine) -> LogLine {
-  if @is_once { "" } else { sequel }
+  if @makes_promises { sequel } else { "" }
 }
 
 // The revision has the save's text and its parts, no more, each with the sections meant for it.
@@ -265,12 +174,10 @@ fn Worker.notice(edit self, reading: saves.Reading) {
   @score_problem = match reading {
     :saved(save) => @adopt(save).map(mistake => ScoreProblem.mistake(mistake))
     :unreadable(e) => {
-      if not @is_once { warn("waiting for {e}") }
+      if @makes_promises { warn("waiting for {e}") }
       if @watcher.lacks_only_engraver() { :no_engraver(e) } else { :unreadable(e) }
     }
   }
-
-  if @is_once and @score_problem is none { @inherit_current_set() }
 
   // If that score was no use, work goes on with the last good one. A new engraver still has to
   // start it over, or the set would mix the work of two.
@@ -322,8 +229,8 @@ fn Worker.adopt(edit self, save: Save) -> score.Mistake? {
   none
 }
 
-// This follows every save, since one may undo an edit.
-fn Worker.inherit_current_set(edit self) {
+// Takes pages from the current set for each waiting part that it has the same source for.
+pub fn Worker.inherit_current_set(edit self) {
   claim before Plan.inherit(_, part, earlier, _) {
     last editions.current_engravings returned found and found.has((part, earlier))
   }
@@ -350,7 +257,7 @@ fn Worker.start_runs(edit self) {
 }
 
 // Waits for a run to end, or else until it's time to look at the files again.
-fn Worker.collect_ended_runs(edit self) {
+pub fn Worker.collect_ended_runs(edit self) {
   // A run's pages are collected by how that run ended, and the plan gets them under the same id.
   claim before Engravers.collect(_, id, _, ending, _) {
     last Engravers.wait returned ended and ended.has((id, ending))
@@ -389,7 +296,10 @@ fn Worker.end_run(edit self, id: RunId, part: Str, take pages: List<u8>?, news: 
   @engravers.remove_files(id, @shelf.out) catch e { warn("can't remove {e}") }
 }
 
-// Returns true if something has gone from the last set since the last call.
+// Returns the name of something that has gone from the last set since the last call.
+pub fn Worker.notice_loss(edit self) -> Text? { @watched.notice_loss(@shelf.out) }
+
+// Returns true if it had a loss to report.
 fn report_loss(edit watched: Watched, out: OutputFolder) -> Bool {
   missing = watched.notice_loss(out) else return false
   warn("{missing} has gone missing, so a new set will follow")

@@ -2,15 +2,16 @@
 // awkward moments.
 import file_details
 import io
-import sim
 import unix
 import server/scenarios {
   becomes_true, consistently, holds, read_file, set_disk_fault, wait, write_file,
 }
 import ./main
 import ./studio {
-  Journal, Studio, current_score, engravers_running, save, score_in, start_rebuilder, with_studio,
+  Journal, Studio, current_score, engravers_running, save, interrupt_rebuild, score_in,
+  start_rebuilder, with_studio,
 }
+import ./sweeps { pause_at_each_operation }
 
 with scenarios, Studio = Journal {}
 
@@ -92,10 +93,7 @@ test "an engraver that outlives a killed rebuilder can't write over the next one
   })
 }
 
-const max_file_operations = 30  // The test below checks that reading a save takes fewer.
-
 test "a save that begins just as the score is read isn't engraved until it's whole" {
-  operation = each(1..=max_file_operations)
   with_studio(main.main, "horn:a", () => {
     _ = start_rebuilder("")
     wait(1450ms)
@@ -103,16 +101,13 @@ test "a save that begins just as the score is read isn't engraved until it's who
     save("horn:a")
 
     // An editor that writes in place leaves the old [end] there, so half a save is a valid score.
-    (_, interruption) = sim.pause_at_file_operation(
-      operation,
-      1s,
+    _ = pause_at_each_operation(
+      :reading_a_save,
       () => for _ in 0..35 {
         if not holds(read_file("score.txt"), "half") { wait(10ms) }
       },
-      _ => save("horn:half"),
+      () => save("horn:half"),
     )
-    if operation == 1 { expect interruption is not none }
-    if operation == max_file_operations { expect interruption is none }
 
     wait(100ms)
     save("horn:whole")
@@ -139,32 +134,22 @@ fn everything_in_out() -> List<(Text, io.Stat)>? {
   io.walk("out", _ => true).map(entry => (entry.name, entry.stat))
 }
 
-const max_rebuild_operations = 240  // The test below checks that a whole rebuild takes fewer.
-
 test "whenever its folder is moved away, it leaves alone whatever takes that folder's place" {
   set_time_limit(120s)
-  operation = each(1..=max_rebuild_operations)
   successor = each(Successor.all)
   with_studio(main.main, "horn:instant", () => {
     rebuilder = start_rebuilder("--keep 1")
-    wait(450ms)
-    save("shared:adagio horn:instant")
-    (_, interruption) = sim.pause_at_file_operation(
-      operation,
-      1s,
-      () => wait(500ms),
-      _ => {
-        io.rename("out", "elsewhere")
-        successor.move_in()
-        everything_in_out()
-      },
-    )
-    if operation == 1 { expect interruption is not none }
-    if operation == max_rebuild_operations {
-      expect interruption is none and io.list_names("out/sets") == ["2"]
+    interruption = interrupt_rebuild(() => {
+      io.rename("out", "elsewhere")
+      successor.move_in()
+      everything_in_out()
+    })
+
+    left = interruption else {
+      expect io.list_names("out/sets") == ["2"]
+      return
     }
 
-    left = interruption else return
     expect rebuilder.wait_for_exit(3s) == 1 and everything_in_out() == left
     expect score_in("elsewhere/current") is not none
   })
@@ -172,18 +157,10 @@ test "whenever its folder is moved away, it leaves alone whatever takes that fol
 
 test "a publish that's stopped by a signal doesn't push the last set out early" {
   set_time_limit(120s)
-  operation = each(1..=max_rebuild_operations)
   signal = each<unix.SignalKind>(:term, :kill)
   with_studio(main.main, "horn:instant", () => {
     rebuilder = start_rebuilder("--keep 2")
-    wait(450ms)
-    save("shared:adagio horn:instant")
-    (_, some(_)) = sim.pause_at_file_operation(
-      operation,
-      1s,
-      () => wait(500ms),
-      _ => rebuilder.signal(signal),
-    ) else return
+    if interrupt_rebuild(() => rebuilder.signal(signal)) is none { return }
     expect rebuilder.wait_for_exit(3s) is not none
     being_printed = file_details.link_target("out/current").utf8_lossy()
 
@@ -196,17 +173,9 @@ test "a publish that's stopped by a signal doesn't push the last set out early" 
 
 test "whatever is stuck in work/, the next start publishes and removes sets as usual" {
   set_time_limit(120s)
-  operation = each(1..=max_rebuild_operations)
   with_studio(main.main, "horn:instant", () => {
     killed = start_rebuilder("--keep 1")
-    wait(450ms)
-    save("shared:adagio horn:instant")
-    (_, some(_)) = sim.pause_at_file_operation(
-      operation,
-      1s,
-      () => wait(500ms),
-      _ => killed.signal(:kill),
-    ) else return
+    if interrupt_rebuild(() => killed.signal(:kill)) is none { return }
     _ = killed.wait_for_exit(3s)
     wait(2s)
 
@@ -229,20 +198,15 @@ test "whatever is stuck in work/, the next start publishes and removes sets as u
 
 test "whenever a file is deleted from a set that's being written, no part is left out" {
   set_time_limit(120s)
-  operation = each(1..=max_rebuild_operations)
   file = each("score.txt", "horn.pdf")
   with_studio(main.main, "horn:instant", () => {
     _ = start_rebuilder("")
-    wait(450ms)
-    save("shared:adagio horn:instant")
-    (_, some(_)) = sim.pause_at_file_operation(
-      operation,
-      1s,
-      () => wait(500ms),
-      _ => for name in io.list_names("out/work") {
+    interruption = interrupt_rebuild(
+      () => for name in io.list_names("out/work") {
         if name.starts_with("draft") { io.remove("out/work/{name}/{file}") }
-      },
-    ) else return
+      }
+    )
+    if interruption is none { return }
 
     wait(6s)
     expect current_score() == "shared:adagio horn:instant"

@@ -1,13 +1,13 @@
 // These tests run the real main with --once, on a simulated machine.
 import file_details
 import io
-import sim
 import unix
 import server/scenarios { CommandResult, HostProcess, run_command, start_command, wait, write_file }
 import ./main
 import ./studio {
   Journal, Studio, current_score, engravers_running, save, start_rebuilder, with_studio,
 }
+import ./sweeps { pause_at_each_operation }
 
 with scenarios, Studio = Journal {}
 
@@ -282,30 +282,21 @@ test "it goes by the set that's current, even if that's an older one" {
   })
 }
 
-const max_file_operations = 300  // `interrupt_at` checks that a whole run takes fewer.
-
-// Runs it on a score with a new tuba, and pauses it before one of its file operations. Returns none
-// if it ended before that.
-fn interrupt_at(operation: Int, action: concurrent fn(HostProcess)) -> HostProcess? {
+// Runs it on a score with a new tuba, and pauses it before each of its file operations in turn.
+// Returns none if it ended first.
+fn interrupt_run(action: concurrent fn(HostProcess)) -> HostProcess? {
   save("horn:a oboe:a tuba:instant")
   process = start_rebuilder("--once --keep 1")
-  (_, interruption) = sim.pause_at_file_operation(
-    operation,
-    5s,
-    () => process.wait_for_exit(5s),
-    _ => action(process),
-  )
-  if operation == 1 { expect interruption is not none }
-  if operation == max_file_operations { expect interruption is none }
+  (_, interruption) =
+    pause_at_each_operation(:run_with_once, () => process.wait_for_exit(5s), () => action(process))
   expect process.wait_for_exit(5s) is not none and not io.exists("out/sets/3")
   if interruption is none { none } else { process }
 }
 
 test "whenever a save comes, it's in the one set or is reported as too late" {
   set_time_limit(120s)
-  operation = each(1..=max_file_operations)
   with_first_set(() => {
-    process = interrupt_at(operation, running => {
+    process = interrupt_run(running => {
       // Once it has published and tidied up, a save is as good as after its exit.
       if not running.stderr().contains("published") or io.exists("out/work") {
         save("horn:b oboe:a")
@@ -321,10 +312,9 @@ test "whenever a save comes, it's in the one set or is reported as too late" {
 
 test "whenever the old set is deleted, the new one is whole" {
   set_time_limit(120s)
-  operation = each(1..=max_file_operations)
   with_first_set(() => {
     _ = run_command("issue out 1")  // This keeps its number from being used again.
-    process = interrupt_at(operation, _ => io.remove_tree("out/sets/1")) else return
+    process = interrupt_run(_ => io.remove_tree("out/sets/1")) else return
     expect process.stdout()
       == "published set 2, engraved {Studio.take_starts().words().count()} of 3\n"
     expect process.exit_code() == 0 and current_score() == "horn:a oboe:a tuba:instant"
@@ -333,9 +323,8 @@ test "whenever the old set is deleted, the new one is whole" {
 
 test "whenever a signal comes, it reports success only for a set that's current" {
   set_time_limit(120s)
-  operation = each(1..=max_file_operations)
   with_first_set(() => {
-    process = interrupt_at(operation, running => running.signal(:term)) else return
+    process = interrupt_run(running => running.signal(:term)) else return
     expect process.exit_code() == 143
     expect current_score() == "horn:a oboe:a tuba:instant"
       or (current_score() == "horn:a oboe:a" and process.stdout() == "")

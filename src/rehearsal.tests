@@ -1,13 +1,15 @@
 // These tests run the librarian's commands beside a real rebuilder, on a simulated machine.
 import file_details
 import io
-import sim
 import system
 import server/scenarios {
   CommandResult, HostProcess, run_command, set_disk_fault, start_command, wait, write_file,
 }
 import ./main
-import ./studio { Journal, Studio, current_score, save, score_in, start_rebuilder, with_studio }
+import ./studio {
+  Journal, Studio, current_score, interrupt_rebuild, save, score_in, start_rebuilder, with_studio,
+}
+import ./sweeps { pause_at_each_operation }
 
 with scenarios, Studio = Journal {}
 
@@ -84,10 +86,6 @@ test "a score with a command's name is watched if it has ./ before it" {
   })
 }
 
-// The tests below check that a command, or a whole rebuild, takes fewer.
-const max_command_operations = 50
-const max_rebuild_operations = 240
-
 // Set 1 was about to be removed.
 fn check_refused_or_kept(issue: HostProcess) {
   if issue.wait_for_exit(5s) == 0 {
@@ -101,53 +99,41 @@ fn check_refused_or_kept(issue: HostProcess) {
 
 test "wherever a rebuild has got to, an issue is refused or keeps its set whole" {
   set_time_limit(120s)
-  operation = each(1..=max_rebuild_operations)
   with_studio(main.main, "horn:instant", () => {
     _ = start_rebuilder("--keep 1")
-    wait(450ms)
-    save("shared:adagio horn:instant")
-    (_, interruption) = sim.pause_at_file_operation(
-      operation,
-      1s,
-      () => wait(500ms),
-      _ => {
-        issue = start_command("issue out 1")
-        _ = issue.wait_for_exit(100ms)
-        issue
-      },
-    )
-    if operation == max_rebuild_operations { expect interruption is none }
+    (issue, is_early) = interrupt_rebuild(() => {
+      process = start_command("issue out 1")
+      _ = process.wait_for_exit(100ms)
+      (process, not io.exists("out/sets/2"))
+    }) else return
 
-    issue = interruption else return
     wait(1s)
     expect current_score() == "shared:adagio horn:instant"
     check_refused_or_kept(issue)
-    if operation == 1 { expect issue.exit_code() == 0 }
+    if is_early { expect issue.exit_code() == 0 }
   })
 }
 
-// Stalls a command before one of its file operations, while a rebuilder starts and publishes set 2.
-fn stall_while_set_2_is_published(command: Str, operation: Int) -> HostProcess? {
+// Stalls a command before each of its file operations, while a rebuilder starts and publishes
+// set 2.
+fn stall_while_set_2_is_published(command: Str) -> HostProcess? {
   first = start_rebuilder("")
   wait(1s)
   stop(first)
   save("shared:adagio horn:instant")
-  (stalled, interruption) = sim.pause_at_file_operation(
-    operation,
-    5s,
+  (stalled, interruption) = pause_at_each_operation(
+    :command,
     () => {
       process = start_command(command)
       _ = process.wait_for_exit(5s)
       process
     },
-    _ => {
+    () => {
       rebuilder = start_rebuilder("--keep 1")
       wait(1s)
       rebuilder.stderr()
     },
   )
-  if operation == 1 { expect interruption is not none }
-  if operation == max_command_operations { expect interruption is none }
 
   log = try interruption
   expect log.ends_with("published set 2\n")
@@ -156,17 +142,15 @@ fn stall_while_set_2_is_published(command: Str, operation: Int) -> HostProcess? 
 
 test "wherever an issue stalls, a rebuilder starts and publishes, and an issued set stays whole" {
   set_time_limit(120s)
-  operation = each(1..=max_command_operations)
   with_studio(main.main, "horn:instant", () => {
-    check_refused_or_kept(stall_while_set_2_is_published("issue out 1", operation) else return)
+    check_refused_or_kept(stall_while_set_2_is_published("issue out 1") else return)
   })
 }
 
 test "wherever a reprint stalls, a rebuilder starts and publishes, and that doesn't make it fail" {
   set_time_limit(120s)
-  operation = each(1..=max_command_operations)
   with_studio(main.main, "horn:instant", () => {
-    reprint = stall_while_set_2_is_published("reprint out", operation) else return
+    reprint = stall_while_set_2_is_published("reprint out") else return
     expect reprint.exit_code() == 0 and io.list_names("out/sets") == ["2"]
     expect reprint.stdout() is "set 1\nnew horn\n" | "set 2\nnew horn\n"
   })
@@ -174,17 +158,15 @@ test "wherever a reprint stalls, a rebuilder starts and publishes, and that does
 
 test "wherever an issue stalls, it refuses an unpublished set that's taken back meanwhile" {
   set_time_limit(120s)
-  operation = each(1..=max_command_operations)
   with_studio(main.main, "horn:instant", () => {
     write_file("out/.rebuild-parts", "Made by rebuild-parts")
     write_file("out/sets/3/score.txt", "[part tuba]\n[end]\n")
     write_file("out/sets/3/tuba.pdf", "never current")
     file_details.make_symlink("sets/3", "out/.next")
-    (issue, _) = sim.pause_at_file_operation(
-      operation,
-      5s,
+    (issue, _) = pause_at_each_operation(
+      :command,
       () => run_command("issue out 3"),
-      _ => {
+      () => {
         _ = start_rebuilder("")
         wait(1s)
         expect io.list_names("out/sets") == ["1"]
@@ -403,15 +385,13 @@ test "a set whose origin is cut short or unreadable is refused, and one with non
 
 test "wherever a reprint stalls, an edited set isn't believed because its origin has gone with it" {
   set_time_limit(120s)
-  operation = each(1..=max_command_operations)
   with_studio(main.main, "flute:a", () => {
     publish_once()
     write_file("out/sets/1/score.txt", "[part flute]\nb\n[end]\n")
-    (reprint, _) = sim.pause_at_file_operation(
-      operation,
-      5s,
+    (reprint, _) = pause_at_each_operation(
+      :command,
       () => run_command("reprint out 1"),
-      _ => {
+      () => {
         expect start_rebuilder("--once --keep 1").wait_for_exit(3s) == 0
       },
     )
@@ -561,18 +541,15 @@ test "however `current` is spelled, a rebuilder reports and replaces it just if 
 
 test "wherever a reprint stalls, a publish that replaces a link made by hand doesn't make it fail" {
   set_time_limit(120s)
-  operation = each(1..=max_command_operations)
   with_sets_to_link_to(() => {
     point_current_at("/here/out/sets/1")
-    (reprint, interruption) = sim.pause_at_file_operation(
-      operation,
-      5s,
+    (reprint, _) = pause_at_each_operation(
+      :command,
       () => run_command("reprint out"),
-      _ => {
+      () => {
         expect start_rebuilder("--once --keep 1").wait_for_exit(3s) == 0
       },
     )
-    if operation == max_command_operations { expect interruption is none }
     expect reprint.stdout is "set 1\nnew horn\n" | "set 3\nnew horn\n"
   })
 }

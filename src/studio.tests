@@ -4,7 +4,8 @@ import io
 import sockets
 import tasks
 import unix
-import server/scenarios { HostProcess, process_with_pid, start_command, write_file }
+import server/scenarios { HostProcess, process_with_pid, start_command, wait, write_file }
+import ./sweeps { pause_at_each_operation }
 
 // Tests give a score in short, as in "shared:allegro horn:a", with a word for each section.
 fn section(word: Str) -> Text {
@@ -123,6 +124,14 @@ pub fn with_studio(main: concurrent fn() -> u8, score: Str, scene: fn()) {
 
 pub fn start_rebuilder(options: Str) -> HostProcess {
   start_command("score.txt --engraver ./engrave --out out {options}".trim())
+}
+
+// Lets a rebuilder that has just started publish "horn:instant", and then saves an adagio. Pauses
+// that rebuild at each file operation, for `action`. Returns none if the rebuild ended first.
+pub fn interrupt_rebuild<T>(action: concurrent fn() -> T) -> T? {
+  wait(450ms)
+  save("shared:adagio horn:instant")
+  pause_at_each_operation(:rebuild, () => wait(500ms), action).1
 }
 
 // Checks that a folder has the right pages for every part of its score, and nothing else. Returns

@@ -8,8 +8,8 @@ import server/scenarios {
 }
 import ./main
 import ./studio {
-  Journal, Studio, current_score, engravers_running, save, interrupt_rebuild, score_in,
-  start_rebuilder, with_studio,
+  Journal, Studio, current_score, engravers_running, everything_in, interrupt_rebuild, save,
+  score_in, start_rebuilder, stop, with_studio,
 }
 import ./sweeps { pause_at_each_operation }
 
@@ -61,8 +61,7 @@ test "whatever fails, the set is the old one or the new one, and a restart catch
 
     // Reading the sets takes many calls, so a rebuilder that's running late has to be stopped
     // first.
-    rebuilder.signal(:term)
-    expect rebuilder.wait_for_exit(15s) is not none
+    stop(rebuilder, 15s)
     expect becomes_true(2s, () => engravers_running() == 0)
     expect current_score() is some("horn:a oboe:a" | "horn:b oboe:a")
     check_every_set()
@@ -129,11 +128,6 @@ fn Successor.move_in(self) {
   }
 }
 
-fn everything_in_out() -> List<(Text, io.Stat)>? {
-  if not io.exists("out") { return none }
-  io.walk("out", _ => true).map(entry => (entry.name, entry.stat))
-}
-
 test "whenever its folder is moved away, it leaves alone whatever takes that folder's place" {
   set_time_limit(120s)
   successor = each(Successor.all)
@@ -142,7 +136,7 @@ test "whenever its folder is moved away, it leaves alone whatever takes that fol
     interruption = interrupt_rebuild(() => {
       io.rename("out", "elsewhere")
       successor.move_in()
-      everything_in_out()
+      everything_in("out")
     })
 
     left = interruption else {
@@ -150,7 +144,7 @@ test "whenever its folder is moved away, it leaves alone whatever takes that fol
       return
     }
 
-    expect rebuilder.wait_for_exit(3s) == 1 and everything_in_out() == left
+    expect rebuilder.wait_for_exit(3s) == 1 and everything_in("out") == left
     expect score_in("elsewhere/current") is not none
   })
 }

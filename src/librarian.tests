@@ -4,6 +4,7 @@ import server/scenarios {
   CommandResult, check_all_or_nothing, check_concurrent, main_host, run_command, write_file,
 }
 import ./main
+import ./studio { check_prints, everything_in }
 
 with scenarios
 
@@ -44,14 +45,6 @@ fn with_sets(scene: fn()) {
 
     scene()
   })
-}
-
-fn everything_in(folder: Path) -> List<(Text, io.Stat)> {
-  io.walk(folder, _ => true).map(entry => (entry.name, entry.stat))
-}
-
-fn check_prints(command: Str, output: Str) {
-  expect run_command(command) == CommandResult { exit_code: 0, stdout: output }
 }
 
 fn check_refused(command: Str, reason: Str) {

@@ -4,7 +4,8 @@ import server/scenarios {
   CommandResult, HostProcess, consistently, main_host, run_command, start_command, wait, write_file,
 }
 import ./studio {
-  Journal, Studio, current_score, engravers_running, save, start_rebuilder, with_studio,
+  Journal, Studio, current_score, engravers_running, everything_in, save, start_rebuilder, stop,
+  with_studio,
 }
 
 with scenarios, Studio = Journal {}
@@ -357,8 +358,7 @@ test "a loss is reported while a part is slow, even after a restart, and the set
     wait(2s)
     save("horn:slow oboe:a")
     if is_restarted {
-      rebuilder.signal(:term)
-      _ = rebuilder.wait_for_exit(1s)
+      stop(rebuilder)
       rebuilder = start_rebuilder("")
     }
 
@@ -413,8 +413,7 @@ test "it warns and starts again after an engraver has left a read-only folder" {
   with_studio(main, "horn:untidy", () => {
     first = start_rebuilder("")
     wait(2s)
-    first.signal(:term)
-    _ = first.wait_for_exit(1s)
+    stop(first)
     expect first.stderr().ends_with("can't remove \"out/work\": access is denied\n")
 
     save("horn:a")
@@ -430,10 +429,6 @@ test "it warns and starts again after an engraver has left a read-only folder" {
   })
 }
 
-fn everything_here() -> List<(Text, io.Stat)> {
-  io.walk(".", _ => true).map(entry => (entry.name, entry.stat))
-}
-
 test "a folder that isn't its own, or a missing engraver, is refused and nothing is touched" {
   (engraver, file, complaint): (Text, Text, Text) = each(
     ("./engrave", "parts/work/sketch.txt", "other"),
@@ -443,10 +438,10 @@ test "a folder that isn't its own, or a missing engraver, is refused and nothing
   )
   with_studio(main, "flute:a oboe:a", () => {
     write_file(file, "second movement\n")
-    before = everything_here()
+    before = everything_in(".")
     refused = run_command("score.txt --engraver {engraver} --out parts")
     expect refused.exit_code == 1 and refused.stdout == "" and refused.stderr.contains(complaint)
-    expect everything_here() == before
+    expect everything_in(".") == before
   })
 }
 
@@ -454,8 +449,7 @@ test "a score inside the output folder is refused" {
   with_studio(main, "horn:a", () => {
     rebuilder = start_rebuilder("")
     wait(2s)
-    rebuilder.signal(:term)
-    _ = rebuilder.wait_for_exit(1s)
+    stop(rebuilder)
     refused = run_command("out/current/score.txt --engraver ./engrave --out out")
     expect refused.exit_code == 1 and refused.stderr.contains("the score is inside it")
   })

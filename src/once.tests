@@ -5,32 +5,14 @@ import unix
 import server/scenarios { CommandResult, HostProcess, run_command, start_command, wait, write_file }
 import ./main
 import ./studio {
-  Journal, Studio, current_score, engravers_running, save, start_rebuilder, with_studio,
+  Journal, Studio, check_failed, check_once, check_prints, check_published, current_score,
+  engravers_running, save, start_rebuilder, stop, with_studio,
 }
 import ./sweeps { pause_at_each_operation }
 
 with scenarios, Studio = Journal {}
 
 const once = "score.txt --engraver ./engrave --out out --once"
-
-fn check_published(process: HostProcess, summary: Str) {
-  expect process.wait_for_exit(15s) == 0 and process.stdout() == "published {summary}\n"
-  expect engravers_running() == 0 and not io.exists("out/work")
-}
-
-fn check_once(summary: Str) { check_published(start_rebuilder("--once"), summary) }
-
-fn check_prints(command: Str, output: Str) {
-  ended = run_command(command)
-  expect ended.exit_code == 0 and ended.stdout == output
-}
-
-fn check_failed(process: HostProcess, reason: Str) {
-  expect process.wait_for_exit(4s) == 1 and process.stdout() == ""
-  expect process.stderr().lines().last() is some(line)
-    and line.starts_with("rebuild-parts: {reason}")
-  expect engravers_running() == 0 and not io.exists("out/work")
-}
 
 test "with no current set, it engraves every part, publishes one set and exits" {
   with_studio(main.main, "horn:a oboe:a", () => {
@@ -49,7 +31,7 @@ test "it follows saves, and counts the set's parts and not the runs" {
     process = start_rebuilder("--once")
     wait(2s)
     save("horn:b oboe:flaky")
-    check_published(process, "set 1, engraved 2 of 2")
+    check_published(process, "set 1, engraved 2 of 2", 15s)
     expect current_score() == "horn:b oboe:flaky"
     expect Studio.take_starts() == "horn horn oboe oboe oboe tuba"
   })
@@ -166,20 +148,22 @@ test "the ticket's eight cases" {
     )
     options = "--engraver ./engrave --out parts --once"
 
-    check_prints("monday.txt {options}", "published set 1, engraved 5 of 5\n")
+    check_published(start_command("monday.txt {options}"), "set 1, engraved 5 of 5")
     check_prints("issue parts 1", "issued 5 parts from set 1\n")
-    check_prints("tuesday.txt {options}", "published set 2, engraved 3 of 5\n")
+    check_published(start_command("tuesday.txt {options}"), "set 2, engraved 3 of 5")
     check_failed(
       start_command("mistake.txt {options}"),
       "the score has a mistake: line 3: there's no part called oboe",
     )
-    check_prints("tidied.txt {options} --keep 1", "published set 3, engraved 0 of 5\n")
-    check_prints(
-      "reprint parts",
-      "set 3\nnew harp\nwithdraw tuba, issued from set 1\n"
+    check_published(start_command("tidied.txt {options} --keep 1"), "set 3, engraved 0 of 5")
+    expect run_command("reprint parts") == CommandResult {
+      exit_code: 0,
+      stdout: "set 3\nnew harp\nwithdraw tuba, issued from set 1\n"
         + "changed viola, issued from set 1\nchanged violin, issued from set 1\n",
-    )
-    check_prints("faster.txt {options} --jobs 1", "published set 4, engraved 4 of 4\n")
+      stderr: "rebuild-parts: set 3 may be behind the score: no rebuilder is running\n",
+    }
+
+    check_published(start_command("faster.txt {options} --jobs 1"), "set 4, engraved 4 of 4")
     expect io.list_names("parts/sets") == ["1", "3", "4"]
     check_failed(start_rebuilder("--once --attempts 2"), "parts were given up: flute")
   })
@@ -198,8 +182,7 @@ test "it takes pages from a watching rebuilder's set, but that takes none from i
   with_first_set(() => {
     rebuilder = start_rebuilder("")
     wait(2s)
-    rebuilder.signal(:term)
-    _ = rebuilder.wait_for_exit(1s)
+    stop(rebuilder)
     expect Studio.take_starts() == "horn oboe" and rebuilder.stdout() == ""
 
     save("horn:a oboe:b tuba:a")
@@ -229,7 +212,7 @@ test "pages aren't taken from another engraver, or another version of it" {
 
     write_file("other", "version 2")
     other = "score.txt --engraver ./other --out out --once"
-    check_prints(other, "published set 3, engraved 2 of 2\n")
+    check_published(start_command(other), "set 3, engraved 2 of 2")
     check_once("set 4, engraved 2 of 2")
   })
 }
@@ -400,9 +383,9 @@ test "pages aren't taken from the same engraver's file under another name" {
     file_details.make_symlink("engrave", "engrave-a4")
     file_details.make_symlink("engrave", "engrave-letter")
     options = "--out out --once --engraver"
-    check_prints("score.txt {options} ./engrave-a4", "published set 1, engraved 2 of 2\n")
+    check_published(start_command("score.txt {options} ./engrave-a4"), "set 1, engraved 2 of 2")
     save("flute:b oboe:a")
-    check_prints("score.txt {options} ./engrave-letter", "published set 2, engraved 2 of 2\n")
+    check_published(start_command("score.txt {options} ./engrave-letter"), "set 2, engraved 2 of 2")
   })
 }
 
@@ -438,14 +421,13 @@ test "however a set was made, its pages are taken just for the same name and the
       "score.txt --engraver {first} --out out{if was_watching { "" } else { " --once" }}"
     )
     wait(1s)
-    if was_watching { maker.signal(:term) }
-    expect maker.wait_for_exit(1s) is not none
+    if was_watching { stop(maker) } else { check_published(maker, "set 1, engraved 1 of 1", 1s) }
 
     if is_rewritten { write_file("bin/engrave", "version 2") }
     engraved = if first == second and not is_rewritten { 0 } else { 1 }
-    check_prints(
-      "score.txt --engraver {second} --out out --once",
-      "published set 2, engraved {engraved} of 1\n",
+    check_published(
+      start_command("score.txt --engraver {second} --out out --once"),
+      "set 2, engraved {engraved} of 1",
     )
   })
 }
@@ -470,10 +452,10 @@ test "the eight cases of the ticket about a missed reprint" {
     file_details.make_symlink(".", "usr")
     options = "--out parts --once --engraver"
 
-    check_prints("monday.txt {options} ./engrave", "published set 1, engraved 3 of 3\n")
+    check_published(start_command("monday.txt {options} ./engrave"), "set 1, engraved 3 of 3")
     check_prints("issue parts 1", "issued 3 parts from set 1\n")
-    check_prints("tuesday.txt {options} usr/engrave", "published set 2, engraved 3 of 3\n")
-    check_prints("tuesday.txt {options} usr/engrave", "published set 3, engraved 0 of 3\n")
+    check_published(start_command("tuesday.txt {options} usr/engrave"), "set 2, engraved 3 of 3")
+    check_published(start_command("tuesday.txt {options} usr/engrave"), "set 3, engraved 0 of 3")
     write_file("parts/sets/2/score.txt", before)
     check_failed(start_command("reprint parts 2"), "can't use parts: the score.txt of set 2 ")
     write_file("parts/sets/1/score.txt", after)
@@ -501,8 +483,8 @@ test "moving a shared section changes one part, and a damaged record or origin i
       "[shared]\ntempo Lento\n[part flute]\n [c e g]\n[part oboe]\nf g a\n[end]\n",
     )
     options = "--engraver ./engrave --out parts --once"
-    check_prints("./issue {options}", "published set 1, engraved 2 of 2\n")
-    check_prints("moved.txt {options}", "published set 2, engraved 1 of 2\n")
+    check_published(start_command("./issue {options}"), "set 1, engraved 2 of 2")
+    check_published(start_command("moved.txt {options}"), "set 2, engraved 1 of 2")
 
     write_file("parts/.stands", `{"parts":{`)
     process = start_command("moved.txt {options} --keep 1")
@@ -598,7 +580,7 @@ test "however the engraver changes, --once ends at the third burst, and watching
       }
     }
 
-    if is_once { check_published(process, "set 1, engraved 1 of 1") } else { wait(11s) }
+    if is_once { check_published(process, "set 1, engraved 1 of 1", 15s) } else { wait(11s) }
     expect current_score() == "horn:slow"
   })
 }

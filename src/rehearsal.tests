@@ -7,16 +7,12 @@ import server/scenarios {
 }
 import ./main
 import ./studio {
-  Journal, Studio, current_score, interrupt_rebuild, save, score_in, start_rebuilder, with_studio,
+  Journal, Studio, check_once, current_score, interrupt_rebuild, save, score_in, start_rebuilder,
+  stop, with_studio,
 }
 import ./sweeps { pause_at_each_operation }
 
 with scenarios, Studio = Journal {}
-
-fn stop(rebuilder: HostProcess) {
-  rebuilder.signal(:term)
-  expect rebuilder.wait_for_exit(3s) is not none
-}
 
 test "after many saves, a new engraver and a restart, only the changed parts are listed" {
   with_studio(main.main, "horn:a oboe:a tuba:a", () => {
@@ -313,18 +309,16 @@ test "deleting the status file causes a warning for two seconds at most" {
   })
 }
 
-fn publish_once() { expect start_rebuilder("--once").wait_for_exit(5s) == 0 }
-
 test "a correction that's made in a set's own score doesn't keep a part from being reprinted" {
   with_studio(main.main, "flute:a oboe:a", () => {
-    publish_once()
+    check_once("set 1, engraved 2 of 2")
     save("flute:b oboe:a")
     io.copy_file("score.txt", "out/current/score.txt")
     refused = run_command("issue out 1")
     expect refused.exit_code == 1 and refused.stdout == ""
     expect refused.stderr.contains("set 1") and refused.stderr.contains("score.txt")
 
-    publish_once()
+    check_once("set 2, engraved 2 of 2")
     expect run_command("reprint out 2").stdout == "set 2\nnew flute\nnew oboe\n"
   })
 }
@@ -342,7 +336,7 @@ fn check_set_1_refused(reason: Str) {
 // Set 1 is current, and is on the stands.
 fn with_issued_set(scene: fn()) {
   with_studio(main.main, "flute:a oboe:a", () => {
-    publish_once()
+    check_once("set 1, engraved 2 of 2")
     expect run_command("issue out 1").exit_code == 0
     scene()
   })
@@ -361,7 +355,7 @@ test "any edit to a set's score refuses it, and its issued parts can still be co
     check_set_1_refused("the score.txt of set 1 isn't the one it was published with")
 
     save("flute:b oboe:a")
-    publish_once()
+    check_once("set 2, engraved 2 of 2")
     expect run_command("reprint out 2").stdout == "set 2\nchanged flute, issued from set 1\n"
   })
 }
@@ -386,7 +380,7 @@ test "a set whose origin is cut short or unreadable is refused, and one with non
 test "wherever a reprint stalls, an edited set isn't believed because its origin has gone with it" {
   set_time_limit(120s)
   with_studio(main.main, "flute:a", () => {
-    publish_once()
+    check_once("set 1, engraved 1 of 1")
     write_file("out/sets/1/score.txt", "[part flute]\nb\n[end]\n")
     (reprint, _) = pause_at_each_operation(
       :command,
@@ -401,7 +395,7 @@ test "wherever a reprint stalls, an edited set isn't believed because its origin
 
 test "read-only notes in an old set get one warning, and stay read-only" {
   with_studio(main.main, "horn:a", () => {
-    publish_once()
+    check_once("set 1, engraved 1 of 1")
     write_file("out/sets/1/notes/bowings", "down")
     file_details.chmod("out/sets/1/notes", 0o555)
     rebuilder = start_rebuilder("--keep 1")
@@ -419,7 +413,7 @@ test "read-only notes in an old set get one warning, and stay read-only" {
 
 test "a protected set that was never current isn't issued or counted, and goes once it can" {
   with_studio(main.main, "horn:a", () => {
-    publish_once()
+    check_once("set 1, engraved 1 of 1")
     write_file("out/sets/2/score.txt", "[part tuba]\n[end]\n")
     write_file("out/sets/2/tuba.pdf", "never current")
     file_details.make_symlink("sets/2", "out/.next")
@@ -431,7 +425,7 @@ test "a protected set that was never current isn't issued or counted, and goes o
     expect run_command("issue out 2").stderr.ends_with("set 2 was never current\n")
 
     file_details.chmod("out/sets/2", 0o755)
-    publish_once()
+    check_once("set 4, engraved 0 of 1")
     expect io.list_names("out/sets") == ["1", "3", "4"]
     expect not io.list_names("out").any(name => name.starts_with(".next"))
   })
@@ -464,7 +458,8 @@ test "a link that leads nowhere, or to another folder's set, is reported and rep
 // both.
 fn with_sets_to_link_to(scene: fn()) {
   with_studio(main.main, "horn:instant", () => {
-    for _ in 0..2 { publish_once() }
+    check_once("set 1, engraved 1 of 1")
+    check_once("set 2, engraved 0 of 1")
     for name in ["score.txt", "horn.pdf"] {
       write_file("other/sets/1/{name}", io.read("out/sets/1/{name}"))
     }

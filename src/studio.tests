@@ -4,7 +4,9 @@ import io
 import sockets
 import tasks
 import unix
-import server/scenarios { HostProcess, process_with_pid, start_command, wait, write_file }
+import server/scenarios {
+  CommandResult, HostProcess, process_with_pid, run_command, start_command, wait, write_file,
+}
 import ./sweeps { pause_at_each_operation }
 
 // Tests give a score in short, as in "shared:allegro horn:a", with a word for each section.
@@ -124,6 +126,37 @@ pub fn with_studio(main: concurrent fn() -> u8, score: Str, scene: fn()) {
 
 pub fn start_rebuilder(options: Str) -> HostProcess {
   start_command("score.txt --engraver ./engrave --out out {options}".trim())
+}
+
+pub fn stop(rebuilder: HostProcess, time_limit: Duration = 1s) {
+  rebuilder.signal(:term)
+  expect rebuilder.wait_for_exit(time_limit) is not none
+}
+
+// Checks that a command succeeds with this output, and has nothing to say on standard error.
+pub fn check_prints(command: Str, output: Str) {
+  expect run_command(command) == CommandResult { exit_code: 0, stdout: output }
+}
+
+// Checks that `--once` ends with a summary such as "set 1, engraved 2 of 2", and has tidied up.
+pub fn check_published(process: HostProcess, summary: Str, time_limit: Duration = 5s) {
+  expect process.wait_for_exit(time_limit) == 0 and process.stdout() == "published {summary}\n"
+  expect engravers_running() == 0 and not io.exists("out/work")
+}
+
+pub fn check_once(summary: Str) { check_published(start_rebuilder("--once"), summary) }
+
+pub fn check_failed(process: HostProcess, reason: Str) {
+  expect process.wait_for_exit(4s) == 1 and process.stdout() == ""
+  expect process.stderr().lines().last() is some(line)
+    and line.starts_with("rebuild-parts: {reason}")
+  expect engravers_running() == 0 and not io.exists("out/work")
+}
+
+// Lists all that's below a folder, to show that nothing changed. Returns none if it's missing.
+pub fn everything_in(folder: Path) -> List<(Text, io.Stat)>? {
+  if not io.exists(folder) { return none }
+  io.walk(folder, _ => true).map(entry => (entry.name, entry.stat))
 }
 
 // Lets a rebuilder that has just started publish "horn:instant", and then saves an adagio. Pauses

@@ -1,19 +1,10 @@
 #!/bin/sh
 # Runs --once as the librarian's script would, with real processes and a score with 200 parts.
 set -eu
+. "$(dirname "$0")/helpers.sh"
 
 # score CADENZA: saves a score in which only player-7 has the cadenza.
-score() {
-  awk -v cadenza="$1" 'BEGIN {
-    print "[shared]\ntempo 60"
-    for (part = 1; part <= 200; part++) {
-      print "[part player-" part "]"
-      for (bar = 1; bar <= 500; bar++) print "c4 d8 e8 f4 g4 | a4 b4 c2 | bar " bar
-      if (part == 7) print cadenza
-    }
-    print "[end]"
-  }' > score.txt
-}
+score() { large_score 60 "$1" > score.txt; }
 
 # once CODE OUTPUT: checks that a run has that exit code and that standard output.
 once() {

@@ -1,18 +1,7 @@
 #!/bin/sh
 # Revises a score for 200 players at all speeds, while a librarian keeps reading the current set.
 set -eu
-
-# score TEMPO: prints 200 parts of 500 lines each.
-score() {
-  awk -v tempo="$1" 'BEGIN {
-    print "[shared]\ntempo " tempo
-    for (part = 1; part <= 200; part++) {
-      print "[part player-" part "]"
-      for (bar = 1; bar <= 500; bar++) print "c4 d8 e8 f4 g4 | a4 b4 c2 | bar " bar
-    }
-    print "[end]"
-  }'
-}
+. "$(dirname "$0")/helpers.sh"
 
 # Checks that every part in the current set has the tempo of that set's score, and sets $tempo.
 check_current() {
@@ -33,7 +22,7 @@ read_until() {
 
 printf '#!/bin/sh\nexec cp "$1" "$2"\n' > engrave
 chmod +x engrave
-score 60 > score.txt
+large_score 60 > score.txt
 "$PROGRAM" score.txt --engraver ./engrave --out parts --jobs 8 --keep 20 2> log &
 rebuilder=$!
 trap 'kill $rebuilder 2> /dev/null || true' EXIT
@@ -43,7 +32,7 @@ read_until 60
 (
   next=61
   for pause in 0.05 0.4 0.5 0 0.7 1 0.35 1.5 0.1 0; do
-    score $next > score.txt
+    large_score $next > score.txt
     next=$((next + 1))
     sleep $pause
   done

@@ -1,17 +1,7 @@
 #!/bin/sh
 # Checks that no real process outlives its run, however the run or the built program ends.
 set -eu
-
-# wait_for TEST...: waits up to 30 seconds for the test to pass.
-wait_for() {
-  for _ in $(seq 300); do
-    if "$@"; then return; fi
-    sleep 0.1
-  done
-  echo "still not true: $*"
-  cat log
-  exit 1
-}
+. "$(dirname "$0")/helpers.sh"
 
 score() { printf '[part horn]\n%s\n[end]\n' "$1" > score.txt; }
 published() { grep -qsx "$1" parts/current/horn.pdf; }

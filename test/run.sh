@@ -1,18 +1,8 @@
 #!/bin/sh
 # Tests the built program, $PROGRAM, with real files and processes. It runs in an empty folder.
 set -eu
+. "$(dirname "$0")/helpers.sh"
 umask 022
-
-# wait_for TEST...: waits up to 30 seconds for the test to pass.
-wait_for() {
-  for _ in $(seq 300); do
-    if "$@"; then return; fi
-    sleep 0.1
-  done
-  echo "still not true: $*"
-  cat log
-  exit 1
-}
 
 # score TEMPO HORN: prints a score with that tempo and that music for the horn.
 score() { printf '[shared]\n%s\n[part horn]\n%s\n[part oboe]\nc d e\n[end]\n' "$1" "$2"; }

@@ -1,30 +1,13 @@
 #!/bin/sh
 # Runs the librarian's commands beside a real rebuilder, for a score with 200 parts.
 set -eu
+. "$(dirname "$0")/helpers.sh"
+evidence="log listed warning"
 umask 022
-
-# wait_for TEST...: waits up to 30 seconds for the test to pass.
-wait_for() {
-  for _ in $(seq 300); do
-    if "$@"; then return; fi
-    sleep 0.1
-  done
-  echo "still not true: $*"
-  cat log listed warning
-  exit 1
-}
 
 # score DRAFT: saves a score in which only player-7's music depends on the draft.
 score() {
-  awk -v draft="$1" 'BEGIN {
-    print "# draft " draft "\n[shared]\ntempo 60"
-    for (part = 1; part <= 200; part++) {
-      print "[part player-" part "]"
-      for (bar = 1; bar <= 500; bar++) print "c4 d8 e8 f4 g4 | a4 b4 c2 | bar " bar
-      if (part == 7) print "cadenza " draft
-    }
-    print "[end]"
-  }' > new.txt
+  { echo "# draft $1"; large_score 60 "cadenza $1"; } > new.txt
   mv new.txt score.txt
 }
 

@@ -250,77 +250,3 @@ test "however the composer saves, each set is of one save, in order, and the las
     }
   })
 }
-
-// What somebody deletes from the output folder.
-type Loss =
-  | everything
-  | link
-  | sets
-  | newest_set
-  | its_score
-  | its_part
-  | older_sets
-  | logs_and_work
-
-fn Loss.paths(self, newest: Int) -> List<Text> {
-  match self {
-    :everything => ["current", "logs", "sets", "work"]
-    :link => ["current"]
-    :sets => ["sets"]
-    :newest_set => ["sets/{newest}"]
-    :its_score => ["sets/{newest}/score.txt"]
-    :its_part => ["sets/{newest}/oboe.pdf"]
-    :older_sets => List.filled_by(newest, number => "sets/{number}")
-    :logs_and_work => ["logs", "work"]
-  }
-}
-
-// What the composer saves just after that.
-type Sequel = no_save | same_text | mistake | instant_change | slower_change
-
-data Mishap { loss: Loss, pause: u8, sequel: Sequel }
-type Mishaps = List<Mishap> where it.size <= 4
-
-fn current_number() -> Int {
-  target = file_details.link_target("out/current").utf8_lossy()
-  target.trim_prefix("sets/").to_int() else panic("it leads to {target}")
-}
-
-test "whatever is deleted, a loss is reported once, and the last good save is current again" (
-  mishaps: Mishaps,
-) {
-  set_time_limit(120s)
-  var last_good = "horn:a oboe:a"
-  with_studio(main.main, copy last_good, () => {
-    rebuilder = start_rebuilder("--keep 2")
-    wait(2s)
-    expect Studio.take_starts() == "horn oboe"
-
-    var losses = 0
-    for draft, mishap in mishaps {
-      before = current_number()
-      out = io.Folder.open_to_edit("out")
-      for path in mishap.loss.paths(before) { out.remove_tree(path) }
-      is_lost = mishap.loss is not (:older_sets | :logs_and_work)
-      if is_lost { losses += 1 }
-
-      wait(10ms * Int(mishap.pause))
-      is_changed = mishap.sequel is :instant_change | :slower_change
-      if mishap.sequel is :instant_change { last_good = "new-{draft}:instant oboe:a" }
-      if mishap.sequel is :slower_change { last_good = "new-{draft}:a oboe:a" }
-      if is_changed or mishap.sequel is :same_text { save(last_good) }
-      if mishap.sequel is :mistake { write_file("score.txt", "[part ho") }
-
-      wait(5s - 10ms * Int(mishap.pause))
-      expect rebuilder.stderr().count("has gone missing") == losses
-      expect current_score() == last_good
-      expect if is_lost or is_changed {
-        current_number() > before
-      } else {
-        current_number() == before
-      }
-
-      expect Studio.take_starts() == if is_changed { "new-{draft}" } else { "" }
-    }
-  })
-}

@@ -69,7 +69,7 @@ fn check_reprint(operands: Str, output: Str) {
   expect everything_in(".") == before
 }
 
-test "the ticket's eight cases" {
+test "reprint follows the stands through whole and partial issues, and a refused one" {
   with_sets(() => {
     sets = everything_in("parts/sets")
     check_reprint("parts 3", "set 3\nnew horn\nnew tuba\nnew viola\nnew violin\n")

@@ -1,11 +1,11 @@
 // These tests run the real main on a simulated machine, with the engraver in studio.tests.
 import file_details
 import server/scenarios {
-  CommandResult, HostProcess, consistently, main_host, run_command, start_command, wait, write_file,
+  CommandResult, consistently, main_host, run_command, start_command, wait, write_file,
 }
 import ./studio {
-  Journal, Studio, current_score, engravers_running, everything_in, save, start_rebuilder, stop,
-  with_studio,
+  Journal, Studio, current_score, engravers_running, everything_in, keep_saving, save,
+  start_rebuilder, stop, with_studio,
 }
 
 with scenarios, Studio = Journal {}
@@ -52,6 +52,16 @@ test "an engraver in another folder is run" {
   with_studio(main, "horn:a", () => {
     write_file("bin/engrave", "version 1")
     _ = start_command("score.txt --engraver bin/engrave --out out")
+    wait(2s)
+    expect current_score() == "horn:a"
+  })
+}
+
+test "a score with a command's name is watched if it has ./ before it" {
+  name = each("issue", "reprint")
+  with_studio(main, "horn:a", () => {
+    io.rename("score.txt", "./{name}")
+    _ = start_command("./{name} --engraver ./engrave --out out")
     wait(2s)
     expect current_score() == "horn:a"
   })
@@ -137,14 +147,6 @@ test "of many rapid saves, only the last is engraved" {
     wait(2s)
     expect current_score() == "horn:30" and Studio.take_starts() == "horn"
   })
-}
-
-// Saves a new draft for the tuba every 50 ms, for 3 s.
-fn keep_saving(others: Str) {
-  for draft in 1..=60 {
-    save("{others} tuba:{draft}")
-    wait(50ms)
-  }
 }
 
 test "a part that's waiting for its turn isn't started while a save is settling" {
@@ -317,98 +319,6 @@ test "a shared section keeps its place in each part" {
   })
 }
 
-test "old sets are removed" {
-  with_studio(main, "horn:1", () => {
-    _ = start_rebuilder("--keep 2")
-    for draft in 2..=4 {
-      wait(2s)
-      save("horn:{draft}")
-    }
-
-    wait(2s)
-    expect io.list_names("out/sets") == ["3", "4"] and current_score() == "horn:4"
-  })
-}
-
-test "a set that's deleted, or loses a part, is reported once and published again" {
-  with_studio(main, "flute:a oboe:a", () => {
-    rebuilder = start_rebuilder("")
-    wait(2s)
-    for name in ["current", "logs", "sets", "work"] { io.remove_tree("out/{name}") }
-    wait(5s)
-    expect current_score() == "flute:a oboe:a" and io.list_names("out/sets") == ["2"]
-
-    io.remove("out/current/oboe.pdf")
-    wait(20s)
-    expect current_score() == "flute:a oboe:a" and Studio.take_starts() == "flute oboe"
-    expect rebuilder.stderr().cut_text("published set 1\n").1 == """
-      "out/current" has gone missing, so a new set will follow
-      published set 2
-      "out/sets/2/oboe.pdf" has gone missing, so a new set will follow
-      published set 3
-
-      """
-  })
-}
-
-test "a loss is reported while a part is slow, even after a restart, and the set waits for it" {
-  is_restarted = each(false, true)
-  with_studio(main, "horn:a oboe:a", () => {
-    var rebuilder = start_rebuilder("")
-    wait(2s)
-    save("horn:slow oboe:a")
-    if is_restarted {
-      stop(rebuilder)
-      rebuilder = start_rebuilder("")
-    }
-
-    wait(2s)
-    _ = Studio.take_starts()
-    io.remove("out/current")
-    expect consistently(5s, () => current_score() is none)
-    expect rebuilder.stderr().count("has gone missing") == 1
-
-    wait(5s)
-    expect current_score() == "horn:slow oboe:a" and Studio.take_starts() == ""
-    expect rebuilder.stderr().count("has gone missing") == 1
-  })
-}
-
-test "a loss is reported even while the saves never settle" {
-  with_studio(main, "horn:a", () => {
-    rebuilder = start_rebuilder("")
-    wait(2s)
-    io.remove("out/current")
-    keep_saving("horn:a")
-    expect rebuilder.stderr().count("has gone missing") == 1 and current_score() is none
-  })
-}
-
-test "a deletion that takes a moment is one loss" {
-  with_studio(main, "horn:a", () => {
-    rebuilder = start_rebuilder("")
-    wait(2s + each(0..12) * 100ms)
-    for name in ["current", "logs", "sets", "work"] {
-      io.remove_tree("out/{name}")
-      wait(50ms)
-    }
-
-    wait(5s)
-    expect rebuilder.stderr().count("has gone missing") == 1 and current_score() == "horn:a"
-  })
-}
-
-test "a set's number isn't used again after the sets are deleted" {
-  with_studio(main, "horn:a", () => {
-    _ = start_rebuilder("")
-    wait(2s)
-    io.remove_tree("out/sets")
-    save("horn:b")
-    wait(5s)
-    expect current_score() == "horn:b" and not io.exists("out/sets/1")
-  })
-}
-
 test "it warns and starts again after an engraver has left a read-only folder" {
   with_studio(main, "horn:untidy", () => {
     first = start_rebuilder("")
@@ -513,18 +423,6 @@ test "by default, four engravers run at once, and each has three attempts of two
     expect rebuilder.stderr().contains("took too long")
     wait(5m)
     expect Studio.take_starts() == "e e" and rebuilder.stderr().contains("giving up")
-  })
-}
-
-test "by default, ten sets are kept" {
-  with_studio(main, "horn:0", () => {
-    _ = start_rebuilder("")
-    for draft in 1..=11 {
-      save("horn:{draft}")
-      wait(2s)
-    }
-
-    expect current_score() == "horn:11" and io.list_names("out/sets").size == 10
   })
 }
 

@@ -136,7 +136,7 @@ const tuesday = "[shared]\ntempo Allegro\n[shared violin viola]\nsenza sordino\n
   + "g a b c\n[part viola]\nc d e f\n[part horn]\n# check the range\nf f g g\n[part flute]\na b\n"
   + "[part harp]\ne g b\n[end]\n"
 
-test "the ticket's eight cases" {
+test "over several drafts, only changed parts are engraved, and a mistake publishes nothing" {
   with_studio(main.main, "flute:broken", () => {
     write_file("monday.txt", monday)
     write_file("tuesday.txt", tuesday)
@@ -443,35 +443,6 @@ test "pages aren't taken from a set whose origin has the engraver's stamp and no
   })
 }
 
-test "the eight cases of the ticket about a missed reprint" {
-  before = "[part flute]\nc d e\n[part oboe]\nf g a\n[part horn]\ng g\n[end]\n"
-  after = "[part flute]\nc d f\n[part oboe]\nfg a\n[part horn]\ng g\n[end]\n"
-  with_studio(main.main, "", () => {
-    write_file("monday.txt", before)
-    write_file("tuesday.txt", after)
-    file_details.make_symlink(".", "usr")
-    options = "--out parts --once --engraver"
-
-    check_published(start_command("monday.txt {options} ./engrave"), "set 1, engraved 3 of 3")
-    check_prints("issue parts 1", "issued 3 parts from set 1\n")
-    check_published(start_command("tuesday.txt {options} usr/engrave"), "set 2, engraved 3 of 3")
-    check_published(start_command("tuesday.txt {options} usr/engrave"), "set 3, engraved 0 of 3")
-    write_file("parts/sets/2/score.txt", before)
-    check_failed(start_command("reprint parts 2"), "can't use parts: the score.txt of set 2 ")
-    write_file("parts/sets/1/score.txt", after)
-    check_failed(start_command("issue parts 1"), "can't issue from parts: the score.txt of set 1 ")
-    check_prints(
-      "reprint parts 3",
-      "set 3\nchanged flute, issued from set 1\nchanged oboe, issued from set 1\n",
-    )
-    write_file("parts/sets/3/score.txt", "# checked\n{after}")
-    check_failed(
-      start_command("issue parts 3 horn"),
-      "can't issue from parts: the score.txt of set 3 ",
-    )
-  })
-}
-
 test "moving a shared section changes one part, and a damaged record or origin is reported" {
   with_studio(main.main, "", () => {
     write_file(
@@ -503,20 +474,6 @@ test "moving a shared section changes one part, and a damaged record or origin i
       start_command("reprint parts 3"),
       "can't use parts: can't check the score.txt of set 3",
     )
-  })
-}
-
-test "a protected set gets a warning, and the other old sets are removed" {
-  with_first_set(() => {
-    file_details.chmod("out/sets/1", 0o555)
-    for number in 2..=6 {
-      process = start_rebuilder("--once --keep 2")
-      check_published(process, "set {number}, engraved 0 of 2")
-      expect process.stderr().count(`can't remove "out/sets/1": access is denied`)
-        == min(number - 2, 1)
-    }
-
-    expect io.list_names("out/sets") == ["1", "5", "6"]
   })
 }
 

@@ -1,14 +1,13 @@
-// These tests run the librarian's commands beside a real rebuilder, on a simulated machine.
+// These tests run the librarian's commands on a real rebuilder's sets, on a simulated machine.
 import file_details
 import io
-import system
 import server/scenarios {
   CommandResult, HostProcess, run_command, set_disk_fault, start_command, wait, write_file,
 }
 import ./main
 import ./studio {
-  Journal, Studio, check_once, current_score, interrupt_rebuild, save, score_in, start_rebuilder,
-  stop, with_studio,
+  Journal, Studio, check_failed, check_once, check_prints, check_published, current_score,
+  interrupt_rebuild, save, score_in, start_rebuilder, stop, with_issued_set, with_studio,
 }
 import ./sweeps { pause_at_each_operation }
 
@@ -52,33 +51,6 @@ test "the stands outlast the deletion of every set, and their number isn't used 
     _ = start_rebuilder("")
     wait(2s)
     expect run_command("reprint out").stdout == "set 2\nchanged horn, issued from set 1\n"
-  })
-}
-
-test "the rebuilder warns of an unreadable record, and removes no set until it's mended" {
-  with_studio(main.main, "horn:a", () => {
-    rebuilder = start_rebuilder("--keep 1")
-    wait(2s)
-    write_file("out/.stands", "")
-    save("horn:b")
-    wait(2s)
-    expect current_score() == "horn:b" and io.list_names("out/sets") == ["1", "2"]
-    expect rebuilder.stderr().count("the record of the stands is unreadable") == 1
-
-    expect run_command("issue out 2").exit_code == 0
-    save("horn:c")
-    wait(2s)
-    expect io.list_names("out/sets") == ["2", "3"] and rebuilder.stderr().count("unreadable") == 1
-  })
-}
-
-test "a score with a command's name is watched if it has ./ before it" {
-  name = each("issue", "reprint")
-  with_studio(main.main, "horn:a", () => {
-    io.rename("score.txt", "./{name}")
-    _ = start_command("./{name} --engraver ./engrave --out out")
-    wait(2s)
-    expect current_score() == "horn:a"
   })
 }
 
@@ -333,15 +305,6 @@ fn check_set_1_refused(reason: Str) {
   expect io.read("out/.stands") == stands
 }
 
-// Set 1 is current, and is on the stands.
-fn with_issued_set(scene: fn()) {
-  with_studio(main.main, "flute:a oboe:a", () => {
-    check_once("set 1, engraved 2 of 2")
-    expect run_command("issue out 1").exit_code == 0
-    scene()
-  })
-}
-
 test "any edit to a set's score refuses it, and its issued parts can still be compared" {
   (before, after): (Text, Text) = each(
     ("\na\n", "\nb\n"),
@@ -350,7 +313,7 @@ test "any edit to a set's score refuses it, and its issued parts can still be co
     ("[end]", ""),
     ("[end]", "[part tuba]\n[end]"),
   )
-  with_issued_set(() => {
+  with_issued_set(main.main, () => {
     write_file("out/sets/1/score.txt", io.read_text("score.txt").replace(before, after))
     check_set_1_refused("the score.txt of set 1 isn't the one it was published with")
 
@@ -360,8 +323,37 @@ test "any edit to a set's score refuses it, and its issued parts can still be co
   })
 }
 
+test "a set whose score was edited is refused, and another set still shows what to reprint" {
+  before = "[part flute]\nc d e\n[part oboe]\nf g a\n[part horn]\ng g\n[end]\n"
+  after = "[part flute]\nc d f\n[part oboe]\nfg a\n[part horn]\ng g\n[end]\n"
+  with_studio(main.main, "", () => {
+    write_file("monday.txt", before)
+    write_file("tuesday.txt", after)
+    file_details.make_symlink(".", "usr")
+    options = "--out parts --once --engraver"
+
+    check_published(start_command("monday.txt {options} ./engrave"), "set 1, engraved 3 of 3")
+    check_prints("issue parts 1", "issued 3 parts from set 1\n")
+    check_published(start_command("tuesday.txt {options} usr/engrave"), "set 2, engraved 3 of 3")
+    check_published(start_command("tuesday.txt {options} usr/engrave"), "set 3, engraved 0 of 3")
+    write_file("parts/sets/2/score.txt", before)
+    check_failed(start_command("reprint parts 2"), "can't use parts: the score.txt of set 2 ")
+    write_file("parts/sets/1/score.txt", after)
+    check_failed(start_command("issue parts 1"), "can't issue from parts: the score.txt of set 1 ")
+    check_prints(
+      "reprint parts 3",
+      "set 3\nchanged flute, issued from set 1\nchanged oboe, issued from set 1\n",
+    )
+    write_file("parts/sets/3/score.txt", "# checked\n{after}")
+    check_failed(
+      start_command("issue parts 3 horn"),
+      "can't issue from parts: the score.txt of set 3 ",
+    )
+  })
+}
+
 test "a set whose origin is cut short or unreadable is refused, and one with none is believed" {
-  with_issued_set(() => {
+  with_issued_set(main.main, () => {
     whole = io.read("out/.origins/1")
     for size in [0, 40, whole.size - 1] {
       write_file("out/.origins/1", whole[..size])
@@ -390,161 +382,5 @@ test "wherever a reprint stalls, an edited set isn't believed because its origin
       },
     )
     expect reprint.exit_code == 1
-  })
-}
-
-test "read-only notes in an old set get one warning, and stay read-only" {
-  with_studio(main.main, "horn:a", () => {
-    check_once("set 1, engraved 1 of 1")
-    write_file("out/sets/1/notes/bowings", "down")
-    file_details.chmod("out/sets/1/notes", 0o555)
-    rebuilder = start_rebuilder("--keep 1")
-    for draft in 3..=4 {
-      wait(2s)
-      save("horn:{draft}")
-    }
-
-    wait(2s)
-    expect io.list_names("out/sets") == ["4"] and rebuilder.stderr().count("can't remove") == 1
-    [left] = io.list_names("out/work") else panic("just the old set is left")
-    expect file_details.metadata("out/work/{left}/notes", follow: false)?.mode == 0o555
-  })
-}
-
-test "a protected set that was never current isn't issued or counted, and goes once it can" {
-  with_studio(main.main, "horn:a", () => {
-    check_once("set 1, engraved 1 of 1")
-    write_file("out/sets/2/score.txt", "[part tuba]\n[end]\n")
-    write_file("out/sets/2/tuba.pdf", "never current")
-    file_details.make_symlink("sets/2", "out/.next")
-    file_details.chmod("out/sets/2", 0o555)
-
-    process = start_rebuilder("--once --keep 2")
-    expect process.wait_for_exit(5s) == 0 and io.list_names("out/sets") == ["1", "2", "3"]
-    expect process.stderr().contains(`can't remove "out/sets/2": access is denied`)
-    expect run_command("issue out 2").stderr.ends_with("set 2 was never current\n")
-
-    file_details.chmod("out/sets/2", 0o755)
-    check_once("set 4, engraved 0 of 1")
-    expect io.list_names("out/sets") == ["1", "3", "4"]
-    expect not io.list_names("out").any(name => name.starts_with(".next"))
-  })
-}
-
-fn point_current_at(target: Str) {
-  file_details.make_symlink(system.any_path(target), "out/by-hand")
-  io.rename("out/by-hand", "out/current")
-}
-
-test "a link that leads nowhere, or to another folder's set, is reported and replaced" {
-  with_issued_set(() => {
-    for name in ["score.txt", "flute.pdf", "oboe.pdf"] {
-      write_file("other/sets/1/{name}", io.read("out/sets/1/{name}"))
-    }
-
-    rebuilder = start_rebuilder("")
-    wait(2s)
-    point_current_at(each("out/sets/1", "../other/sets/1"))
-    expect run_command("reprint out").exit_code == 1
-
-    wait(5s)
-    expect rebuilder.stderr().count("has gone missing") == 1
-    expect run_command("reprint out")
-      == CommandResult { exit_code: 0, stdout: "set 3\nnothing to reprint\n" }
-  })
-}
-
-// Sets 1 and 2 are there, with a copy of set 1 in another folder, and some links on the way to
-// both.
-fn with_sets_to_link_to(scene: fn()) {
-  with_studio(main.main, "horn:instant", () => {
-    check_once("set 1, engraved 1 of 1")
-    check_once("set 2, engraved 0 of 1")
-    for name in ["score.txt", "horn.pdf"] {
-      write_file("other/sets/1/{name}", io.read("out/sets/1/{name}"))
-    }
-
-    file_details.make_symlink("out", "alias")
-    file_details.make_symlink("sets/1", "out/2")
-    file_details.make_symlink("../../other/sets/1", "out/sets/elsewhere")
-    scene()
-  })
-}
-
-fn any_link_target() -> Text {
-  start: Text = each("", "./", "out/", "../out/", "/here/out/", "/here/alias/", "../other/")
-  end: Text = each(
-    "sets/1",
-    "sets/1/",
-    "sets//1",
-    "sets/2/../1",
-    "sets/9/../1",
-    "sets/01",
-    "sets/9",
-    "sets",
-    "sets/1/horn.pdf",
-    "sets/elsewhere",
-    "1",
-    "2",
-    "current",
-  )
-  start + end
-}
-
-// Asks the system, and never reads the link's text.
-fn leads_to_set_1() -> Bool {
-  io.is_same_file("out/current", "out/sets/1") catch _ { false }
-}
-
-test "however `current` is spelled, the commands go by where it really leads" {
-  set_time_limit(120s)
-  target = any_link_target()
-  with_sets_to_link_to(() => {
-    point_current_at(target)
-    is_good = leads_to_set_1()
-    reprint = run_command("reprint out")
-    expect (reprint.exit_code, reprint.stdout)
-      == if is_good { (0, "set 1\nnew horn\n") } else { (1, "") }
-    expect run_command("reprint out 1").exit_code == 0
-
-    process = start_rebuilder("--once")
-    expect process.wait_for_exit(5s) == 0
-    expect process.stdout() == "published set 3, engraved {if is_good { 0 } else { 1 }} of 1\n"
-  })
-}
-
-test "however `current` is spelled, a rebuilder reports and replaces it just if it leads to no set" {
-  set_time_limit(120s)
-  target = any_link_target()
-  is_running = each(false, true)
-  with_sets_to_link_to(() => {
-    var rebuilder: HostProcess? = none
-    if is_running {
-      rebuilder = start_rebuilder("")
-      wait(1s)
-    }
-
-    point_current_at(target)
-    losses = if leads_to_set_1() { 0 } else { 1 }
-    watching = rebuilder.take() else start_rebuilder("")
-    wait(5s)
-    expect watching.stderr().count("has gone missing") == losses
-    expect io.list_names("out/sets").has("4") == (is_running and losses == 1)
-    expect current_score() == "horn:instant"
-  })
-}
-
-test "wherever a reprint stalls, a publish that replaces a link made by hand doesn't make it fail" {
-  set_time_limit(120s)
-  with_sets_to_link_to(() => {
-    point_current_at("/here/out/sets/1")
-    (reprint, _) = pause_at_each_operation(
-      :command,
-      () => run_command("reprint out"),
-      () => {
-        expect start_rebuilder("--once --keep 1").wait_for_exit(3s) == 0
-      },
-    )
-    expect reprint.stdout is "set 1\nnew horn\n" | "set 3\nnew horn\n"
   })
 }

@@ -22,6 +22,14 @@ fn in_full(score: Str) -> Text {
 
 pub fn save(score: Str) { write_file("score.txt", in_full(score)) }
 
+// Saves a new draft for the tuba every 50 ms, for 3 s.
+pub fn keep_saving(others: Str) {
+  for draft in 1..=60 {
+    save("{others} tuba:{draft}")
+    wait(50ms)
+  }
+}
+
 pub shared port Studio = Journal { note_start, take_starts, pids, last_output }
 
 pub type Journal {
@@ -151,6 +159,15 @@ pub fn check_failed(process: HostProcess, reason: Str) {
   expect process.stderr().lines().last() is some(line)
     and line.starts_with("rebuild-parts: {reason}")
   expect engravers_running() == 0 and not io.exists("out/work")
+}
+
+// Set 1 has a flute and an oboe, is current, and is on the stands.
+pub fn with_issued_set(main: concurrent fn() -> u8, scene: fn()) {
+  with_studio(main, "flute:a oboe:a", () => {
+    check_once("set 1, engraved 2 of 2")
+    expect run_command("issue out 1").exit_code == 0
+    scene()
+  })
 }
 
 // Lists all that's below a folder, to show that nothing changed. Returns none if it's missing.

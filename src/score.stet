@@ -198,27 +198,8 @@ pub spec fn Score.sections_meant_for(self, part: Str) -> [Text] {
 // Returns all that the engraver is told about a part, a section at a time. It sees nothing else of
 // the score, so a part can't depend on anything that's left out here.
 pub fn Score.material_for(self, part: Str) -> List<Text> {
+  // A player is never handed another's music, and never misses their own or a shared marking.
   claim result == @sections_meant_for(part)
-
-  // A player is never handed another's music, or a marking that's only for others.
-  claim every text in result {
-    any section in @sections {
-      section.text == text and match section.audience {
-        :everyone => true
-        :some_parts(names) => names.any(name => name == part)
-        :own_part(name) => name == part
-      }
-    }
-  }
-
-  // A player never misses their own music, or a marking that's shared with them.
-  claim every section in @sections {
-    match section.audience {
-      :everyone => result.has(section.text)
-      :some_parts(names) => names.all(name => name != part) or result.has(section.text)
-      :own_part(name) => name != part or result.has(section.text)
-    }
-  }
 
   @sections.filter(section => section.is_for(part)).map(section => section.text)
 }

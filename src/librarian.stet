@@ -48,7 +48,7 @@ pub fn issue(folder: Path, number: SetNumber, names: Set<Text>) -> Int {
     record.load(out.top).after_issuing(edition, names)
   }
 
-  // Anyone who can read the parts has to be able to read the record.
+  // Anyone who can read this set's parts has to be able to read the record.
   record.save(out.top, after, model: "sets/{number}/score.txt")
   if names.is_empty() { edition.parts.size } else { names.count(name => edition.parts.has(name)) }
 }
